@@ -1,0 +1,3 @@
+# dotlabel
+
+Lays out labels on a printer's dot grid, and writes them as packed one-bit rows.

@@ -1,0 +1,75 @@
+// The command. This is the only module that reads or writes anything.
+import cli
+import io
+import system
+import ./bitmap { Bitmap }
+import ./design { Design }
+import ./label
+import ./printer { DotSize, Printer }
+
+type Format = pbm | raw
+
+// Lays out a label on a printer's dot grid, and writes it as packed one-bit rows.
+data Options {
+  design: cli.File,       // the label's design, in JSON
+  dot: DotSize,           // the width of one of the printer's dots
+  format: Format = :pbm,  // raw is the rows alone, and pbm puts their size in front
+  out: cli.File?,         // where to write the label, if not to standard output
+}
+
+Options is cli.Cli {
+  design as "DESIGN"
+  dot as "--dot MM"
+  format as "--format"
+  out as "-o --out FILE"
+}
+
+table Fault     | exit_code: u8 {
+  rejected      | 1
+  bad_input     | 2
+  output_failed | 3
+}
+
+data Failure { fault: Fault, message: Text }
+
+fn bad_input(message: Str) -> Failure { Failure { fault: :bad_input, message } }
+
+fn read_design(file: cli.File) -> Design {
+  source = io.read(file.path()) catch e { fail bad_input(e.unquoted()) }
+  Design.parse(source) catch e { fail bad_input("{file.text()}: {e}") }
+}
+
+fn refuse_to_overwrite(input: Path?, out: Path?) {
+  (some(read_path), some(written_path)) = (input, out) else return
+  is_same = io.is_same_file(read_path, written_path) catch e { fail bad_input(e.unquoted()) }
+  if is_same { fail bad_input("--out names one of the inputs") }
+}
+
+fn write_rows(bitmap: Bitmap, format: Format, out: Path?) {
+  io.save_or_print(out, add => {
+    if format is :pbm { add(bitmap.pbm_header()) }
+    add(bitmap.bytes)
+  }) catch e {
+    fail Failure { fault: :output_failed, message: e.unquoted() }
+  }
+}
+
+fn run(options: Options) {
+  design = read_design(options.design)
+  refuse_to_overwrite(options.design.path(), options.out?.path())
+  bitmap = label.render(design, Printer { dot: options.dot }) catch e {
+    fail Failure { fault: :rejected, message: "rejected: {e}" }
+  }
+
+  write_rows(bitmap, options.format, options.out?.path())
+  io.print_error("{bitmap.width} x {bitmap.height} dots, {bitmap.bytes_per_row()} bytes a row")
+}
+
+fn main() -> u8 {
+  options = cli.read<Options>("dotlabel") catch e { return cli.report(e) }
+  run(options) catch failure {
+    return io.report(failure.fault.exit_code, "dotlabel: {system.unquoted_line(failure.message)}")
+  }
+
+  0
+}
