@@ -1,0 +1,17 @@
+// A grid of dark and light cells: the shape of a code or a line of text, before it has a size.
+
+pub type Cells { pub readonly columns: Size, pub readonly rows: Size, dark: List<Bool> }
+
+pub fn Cells.light(columns: Size, rows: Size) -> Cells {
+  Cells { columns, rows, dark: List.filled(columns * rows, false) }
+}
+
+pub fn Cells.row(self, row: Int) -> [Bool] { @dark[row * @columns..(row + 1) * @columns] }
+
+pub fn Cells.is_dark(self, column: Int, row: Int) -> Bool { @row(row)[column] }
+
+pub fn Cells.set(edit self, column: Int, row: Int, is_dark: Bool) {
+  require 0 <= column < @columns
+
+  @dark[row * @columns + column] = is_dark
+}

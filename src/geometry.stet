@@ -1,0 +1,17 @@
+// Spans and rectangles. They count dots, except where a name or a comment says nanometers.
+
+// Runs from `start` up to, but not including, `end`.
+pub data Span { start: Int, end: Int }
+
+pub fn Span.size(self) -> Int { @end - @start }
+
+pub fn Span.contains(self, other: Span) -> Bool { @start <= other.start and other.end <= @end }
+
+// x grows to the right, and y grows downward.
+pub data Rect { x: Span, y: Span }
+
+pub fn Rect.new(left: Int, top: Int, width: Int, height: Int) -> Rect {
+  Rect { x: Span { start: left, end: left + width }, y: Span { start: top, end: top + height } }
+}
+
+pub fn Rect.contains(self, other: Rect) -> Bool { @x.contains(other.x) and @y.contains(other.y) }

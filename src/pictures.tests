@@ -1,0 +1,34 @@
+// Lets tests write and read grids as pictures, with # for dark and . for light.
+import ./bitmap { Bitmap }
+import ./cells { Cells }
+
+pub fn cells_of(picture: [Str]) -> Cells {
+  var cells = Cells.light(picture[0].size, picture.size)
+  for row, line in picture {
+    for column, mark in line.bytes { cells.set(column, row, mark == '#') }
+  }
+
+  cells
+}
+
+pub fn is_black(bitmap: Bitmap, x: Int, y: Int) -> Bool {
+  (bitmap.bytes[y * ((bitmap.width + 7) / 8) + x / 8] >> (7 - x % 8)) & 1 == 1
+}
+
+pub fn picture_of(bitmap: Bitmap) -> List<Text> {
+  draw(bitmap.width, bitmap.height, (x, y) => is_black(bitmap, x, y))
+}
+
+pub fn draw(width: Int, height: Int, is_dark: fn(Int, Int) -> Bool) -> List<Text> {
+  var lines = List<Text>()
+  for y in 0..height {
+    var line = ""
+    for x in 0..width {
+      line.push(if is_dark(x, y) { '#' } else { '.' })
+    }
+
+    lines.push(line)
+  }
+
+  lines
+}
