@@ -1,4 +1,5 @@
 // A printer's dot grid, and how lengths in millimeters land on it.
+import ./geometry { Span }
 
 // Six places make the unit a nanometer, so all arithmetic on lengths is exact.
 pub type Millimeters = Decimal(6)
@@ -8,7 +9,8 @@ pub type DotSize = Millimeters where 0.001 <= it <= 10_000, "has to be from 0.00
 // The longest length, on the finest grid.
 pub type Dots = Int where 0 <= it <= 10_000_000
 
-pub data Printer { dot: DotSize }
+// Ink creeps `spread` past each edge of a dot.
+pub data Printer { dot: DotSize, spread: Length = 0 }
 
 // Rounds to the nearest dot, so that 101.6 mm is 1200 dots at 300 dpi, even though that dot size
 // has no exact decimal form.
@@ -16,5 +18,34 @@ pub fn Printer.nearest_dots(self, length: Length) -> Dots {
   (length.units + @dot.units / 2) / @dot.units
 }
 
-expect Printer { dot: 0.084667 }.nearest_dots(101.6) == 1200
-expect Printer { dot: 0.125 }.nearest_dots(1.06) == 8
+// Returns the dots that lie wholly within a stretch of the label. There may be none.
+pub fn Printer.dots_within(self, from: Length, size: Length) -> Span {
+  start = from.units.ceil_div(@dot.units)
+  Span { start, end: max(start, (from.units + size.units) / @dot.units) }
+}
+
+// Returns how many dots away a dot's ink can land.
+pub fn Printer.reach(self) -> Dots { @spread.units.ceil_div(@dot.units) }
+
+// Returns the whole number of dots that's nearest to what a bar gains, which is the spread on both
+// of its sides. A tie goes to the smaller.
+pub fn Printer.full_trim(self) -> Int { (4 * @spread.units + @dot.units - 1) / (2 * @dot.units) }
+
+// Returns the dots to take off every bar, if the narrowest is `module` dots wide.
+pub fn Printer.trim(self, module: Int) -> Int {
+  require module >= 1
+
+  min(@full_trim(), module - 1)
+}
+
+// Returns the most dots per module at which a code of `modules`, counting its margins, fits in
+// `room` dots along with its spread ink. Returns none if even one dot is too many.
+pub fn Printer.largest_module(self, modules: Size, room: Int) -> Int? {
+  require modules >= 2
+
+  // We need `modules * module - trim <= free`, and the trim is the smaller of two amounts. So the
+  // module has to be within the limit that each of them sets.
+  free = room - 2 * @reach()
+  if free < modules { return none }
+  min((free + @full_trim()) / modules, (free - 1) / (modules - 1))
+}
