@@ -15,3 +15,8 @@ pub fn Rect.new(left: Int, top: Int, width: Int, height: Int) -> Rect {
 }
 
 pub fn Rect.contains(self, other: Rect) -> Bool { @x.contains(other.x) and @y.contains(other.y) }
+
+// A clockwise turn, in degrees.
+pub type Turn = Int where it is 0 | 90 | 180 | 270, "has to be 0, 90, 180 or 270"
+
+pub const turns: [Turn; 4] = [0, 90, 180, 270]
