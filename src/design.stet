@@ -1,9 +1,48 @@
 // A label's design, as its JSON file gives it. It's in millimeters, and knows of no printer.
 import json { Json }
-import ./printer { Length }
+import ./geometry { Rect }
+import ./printer { Length, Printer }
 
-pub data Design { width: Length, height: Length }
+// x and y are measured from the label's top left corner.
+pub data Area { x: Length, y: Length, width: Length, height: Length }
+
+pub type Kind = bar | square
+
+// The box is for the code and its margins, and nothing else is printed there.
+pub data Code { kind: Kind, box: Area, data: Text }
+
+pub data Design { width: Length, height: Length, codes: List<Code> = [] }
 
 pub Design is Json
 
-pub fn Design.parse(source: [u8]) -> Design { json.decode_strict<Design>(source) }
+// Something that would be wrong on any printer.
+pub data Mistake { message: Text }
+
+pub Mistake is Shown {
+  fn text(self) -> Text { @message }
+}
+
+fn Area.nanometers(self) -> Rect { Rect(@x.units, @y.units, @width.units, @height.units) }
+
+pub fn Area.dots(self, printer: Printer) -> Rect {
+  Rect { x: printer.dots_within(@x, @width), y: printer.dots_within(@y, @height) }
+}
+
+pub fn Design.parse(source: [u8]) -> Design {
+  design = json.decode_strict<Design>(source)
+  design.check_boxes("code", design.codes.map(code => code.box.nanometers()))
+  design
+}
+
+fn Design.check_boxes(self, noun: Str, boxes: [Rect]) {
+  label = Rect(0, 0, @width.units, @height.units)
+  for i, box in boxes {
+    if not label.contains(box) {
+      fail Mistake { message: "{noun} {i + 1} runs off the label" }
+    }
+
+    if boxes[..i].find_where(other => other.overlaps(box)) is some(earlier) {
+      fail Mistake { message: "{noun} {i + 1} overlaps {noun} {earlier + 1}" }
+    }
+  }
+}

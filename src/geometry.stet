@@ -7,6 +7,11 @@ pub fn Span.size(self) -> Int { @end - @start }
 
 pub fn Span.contains(self, other: Span) -> Bool { @start <= other.start and other.end <= @end }
 
+pub fn Span.overlaps(self, other: Span) -> Bool { max(@start, other.start) < min(@end, other.end) }
+
+// Returns where something of this size starts if it's in the middle of the span.
+pub fn Span.centered_start(self, size: Int) -> Int { @start + (@size() - size) / 2 }
+
 // x grows to the right, and y grows downward.
 pub data Rect { x: Span, y: Span }
 
@@ -15,6 +20,8 @@ pub fn Rect.new(left: Int, top: Int, width: Int, height: Int) -> Rect {
 }
 
 pub fn Rect.contains(self, other: Rect) -> Bool { @x.contains(other.x) and @y.contains(other.y) }
+
+pub fn Rect.overlaps(self, other: Rect) -> Bool { @x.overlaps(other.x) and @y.overlaps(other.y) }
 
 // A clockwise turn, in degrees.
 pub type Turn = Int where it is 0 | 90 | 180 | 270, "has to be 0, 90, 180 or 270"

@@ -4,8 +4,8 @@ import io
 import system
 import ./bitmap { Bitmap }
 import ./design { Design }
-import ./label
-import ./printer { DotSize, Printer }
+import ./label { Label, render }
+import ./printer { DotSize, Length, Printer }
 
 type Format = pbm | raw
 
@@ -13,6 +13,7 @@ type Format = pbm | raw
 data Options {
   design: cli.File,       // the label's design, in JSON
   dot: DotSize,           // the width of one of the printer's dots
+  spread: Length,         // how far ink creeps past each edge of a dot
   format: Format = :pbm,  // raw is the rows alone, and pbm puts their size in front
   out: cli.File?,         // where to write the label, if not to standard output
 }
@@ -20,6 +21,7 @@ data Options {
 Options is cli.Cli {
   design as "DESIGN"
   dot as "--dot MM"
+  spread as "--spread MM"
   format as "--format"
   out as "-o --out FILE"
 }
@@ -54,15 +56,25 @@ fn write_rows(bitmap: Bitmap, format: Format, out: Path?) {
   }
 }
 
+fn report_sizes(label: Label) {
+  bitmap = label.bitmap
+  io.print_error("{bitmap.width} x {bitmap.height} dots, {bitmap.bytes_per_row()} bytes a row")
+  for i, sizing in label.sizings {
+    module = sizing.module.with_noun("dot", "dots")
+    io.print_error("code {i + 1}: {module} a module, trimmed by {sizing.trim}")
+  }
+}
+
 fn run(options: Options) {
   design = read_design(options.design)
   refuse_to_overwrite(options.design.path(), options.out?.path())
-  bitmap = label.render(design, Printer { dot: options.dot }) catch e {
+  printer = Printer { dot: options.dot, spread: options.spread }
+  label = render(design, printer) catch e {
     fail Failure { fault: :rejected, message: "rejected: {e}" }
   }
 
-  write_rows(bitmap, options.format, options.out?.path())
-  io.print_error("{bitmap.width} x {bitmap.height} dots, {bitmap.bytes_per_row()} bytes a row")
+  write_rows(label.bitmap, options.format, options.out?.path())
+  report_sizes(label)
 }
 
 fn main() -> u8 {

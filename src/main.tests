@@ -14,39 +14,58 @@ const blank = `{"width": 9, "height": 2}`
 test "rows are padded to whole bytes, with or without a header" with scenarios {
   with_design(blank, () => {
     stderr = "9 x 2 dots, 2 bytes a row\n"
-    expect run_command("design --dot 1") == CommandResult { stdout: "P4\n9 2\n\0\0\0\0", stderr }
-    expect run_command("design --dot 1 --format raw -o rows") == CommandResult { stderr }
+    expect run_command("design --dot 1 --spread 0")
+      == CommandResult { stdout: "P4\n9 2\n\0\0\0\0", stderr }
+    expect run_command("design --dot 1 --spread 0 --format raw -o rows") == CommandResult { stderr }
     expect read_file("rows") == "\0\0\0\0"
   })
 }
 
 test "a label that's too small or too large for the grid is rejected" with scenarios {
   with_design(blank, () => {
-    expect run_command("design --dot 5")
+    expect run_command("design --dot 5 --spread 0")
       == failed(1, "rejected: the label is less than one dot across")
     write_file("design", `{"width": 10000, "height": 10000}`)
-    expect run_command("design --dot 0.001")
+    expect run_command("design --dot 0.001 --spread 0")
       == failed(1, "rejected: the label has more than 4,294,967,296 dots")
   })
 }
 
 test "bad input is refused" with scenarios {
   with_design(blank, () => {
-    expect run_command("missing --dot 1") == failed(2, "missing: no such file or folder")
-    expect run_command("design --dot 0").exit_code == 2
-    expect run_command("design --dot 1 -o design") == failed(2, "--out names one of the inputs")
+    expect run_command("missing --dot 1 --spread 0") == failed(2, "missing: no such file or folder")
+    expect run_command("design --dot 0 --spread 0").exit_code == 2
+    expect run_command("design --dot 1 --spread 0 -o design")
+      == failed(2, "--out names one of the inputs")
     write_file("design", `{"width": -1, "height": 2}`)
-    expect run_command("design --dot 1")
+    expect run_command("design --dot 1 --spread 0")
       == failed(2, `design: "width": has to be from 0 to 10000 mm`)
   })
 }
 
 test "output that can't be written is reported" with scenarios {
   with_design(blank, () => {
-    expect run_command("design --dot 1 -o no/rows") == failed(3, "no/rows: no such file or folder")
+    expect run_command("design --dot 1 --spread 0 -o no/rows")
+      == failed(3, "no/rows: no such file or folder")
   })
 }
 
 test "whatever fails, the output file is whole or absent" with scenarios {
-  with_design(blank, () => check_all_or_nothing("design --dot 1 -o rows"))
+  with_design(blank, () => check_all_or_nothing("design --dot 1 --spread 0 -o rows"))
+}
+
+const one_bar_code = `
+  {"width": 50, "height": 4, "codes": [
+    {"kind": "bar", "data": "42", "box": {"x": 0, "y": 0, "width": 50, "height": 4}}]}
+  `
+
+test "the report gives each code's size, or why it has none" with scenarios {
+  with_design(one_bar_code, () => {
+    expect run_command("design --dot 0.125 --spread 0.06 -o rows") == CommandResult {
+      stderr: "400 x 32 dots, 50 bytes a row\ncode 1: 7 dots a module, trimmed by 1\n",
+    }
+
+    expect run_command("design --dot 1 --spread 0.1")
+      == failed(1, "rejected: code 1 needs 58 x 3 dots with its margins, and its box has 50 x 4")
+  })
 }

@@ -3,5 +3,5 @@
 set -eu
 
 echo '{"width": 101.6, "height": 152.4}' > design.json
-"$PROGRAM" design.json --dot 0.084667 --format raw > rows
+"$PROGRAM" design.json --dot 0.084667 --spread 0 --format raw > rows
 test "$(wc -c < rows)" -eq $((150 * 1800))
