@@ -62,3 +62,75 @@ fn merge(edit target: [u8], source: [u8]) {
 
   for i in 0..source.size { target[i] |= source[i] }
 }
+
+// Returns the runs of columns in which the region has a black dot.
+pub fn Bitmap.black_columns(self, region: Rect) -> List<Span> {
+  require @bounds().contains(region), region.x.size() > 0
+
+  mask = Strip.filled(region.x)
+  var strip = Strip(region.x)
+  for row in region.y.start..region.y.end { merge(edit strip.bytes, @under(mask, row)) }
+  for i, edit byte in strip.bytes { byte &= mask.bytes[i] }
+  strip.runs()
+}
+
+// Returns the runs of rows in which the region has a black dot.
+pub fn Bitmap.black_rows(self, region: Rect) -> List<Span> {
+  require @bounds().contains(region), region.x.size() > 0
+
+  mask = Strip.filled(region.x)
+  var runs = List<Span>()
+  for row in region.y.start..region.y.end {
+    if not share_a_bit(@under(mask, row), mask.bytes) { continue }
+    if edit runs.last() is some(run) and run.end == row {
+      run.end += 1
+    } else {
+      runs.push(Span { start: row, end: row + 1 })
+    }
+  }
+
+  runs
+}
+
+fn Bitmap.under(self, strip: Strip, row: Int) -> [u8] {
+  from self
+
+  at = row * @bytes_per_row() + strip.first_byte
+  @bytes[at..at + strip.bytes.size]
+}
+
+fn share_a_bit(a: [u8], b: [u8]) -> Bool {
+  require a.size == b.size
+
+  var shared_bits = u8(0)
+  for i in 0..a.size { shared_bits |= a[i] & b[i] }
+  shared_bits != 0
+}
+
+fn Strip.filled(columns: Span) -> Strip {
+  var strip = Strip(columns)
+  strip.blacken(columns)
+  strip
+}
+
+// Finds the edges of the black runs 64 dots at a time.
+fn Strip.runs(take self) -> List<Span> {
+  // At least one blank byte is added, so that the last run ends.
+  @bytes.grow_to((@bytes.size + 1).round_up(8), 0)
+  var runs = List<Span>(), start = 0, previous = u64(0)
+  for at in 0..@bytes.size by 8 {
+    word = @bytes.load_be64(at)
+    var edges = word ^ ((word >> 1) | (previous <<% 63))
+    while edges != 0 {
+      offset = edges.leading_zeros()
+      bit = u64(1) << (63 - offset)
+      column = (@first_byte + at) * 8 + offset
+      if word & bit != 0 { start = column } else { runs.push(Span { start, end: column }) }
+      edges ^= bit
+    }
+
+    previous = word
+  }
+
+  runs
+}

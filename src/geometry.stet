@@ -23,6 +23,16 @@ pub fn Rect.contains(self, other: Rect) -> Bool { @x.contains(other.x) and @y.co
 
 pub fn Rect.overlaps(self, other: Rect) -> Bool { @x.overlaps(other.x) and @y.overlaps(other.y) }
 
+pub type Axis = across | down
+
+pub fn Axis.other(self) -> Axis {
+  if self is :across { :down } else { :across }
+}
+
+pub fn Rect.along(self, axis: Axis) -> Span {
+  if axis is :across { @x } else { @y }
+}
+
 // A clockwise turn, in degrees.
 pub type Turn = Int where it is 0 | 90 | 180 | 270, "has to be 0, 90, 180 or 270"
 

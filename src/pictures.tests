@@ -1,6 +1,7 @@
 // Lets tests write and read grids as pictures, with # for dark and . for light.
 import ./bitmap { Bitmap }
 import ./cells { Cells }
+import ./stamp { Stamp }
 
 pub fn cells_of(picture: [Str]) -> Cells {
   var cells = Cells.light(picture[0].size, picture.size)
@@ -9,6 +10,13 @@ pub fn cells_of(picture: [Str]) -> Cells {
   }
 
   cells
+}
+
+// Returns a bitmap with a dot for each cell.
+pub fn bitmap_of(cells: Cells) -> Bitmap {
+  var bitmap = Bitmap.blank(cells.columns, cells.rows)
+  Stamp { cells, left: 0, top: 0, cell_width: 1, cell_height: 1, trim: 0 }.draw(edit bitmap)
+  bitmap
 }
 
 pub fn is_black(bitmap: Bitmap, x: Int, y: Int) -> Bool {
