@@ -9,6 +9,8 @@ pub fn Span.contains(self, other: Span) -> Bool { @start <= other.start and othe
 
 pub fn Span.overlaps(self, other: Span) -> Bool { max(@start, other.start) < min(@end, other.end) }
 
+pub fn Span.grown(self, amount: Int) -> Span { Span { start: @start - amount, end: @end + amount } }
+
 // Returns where something of this size starts if it's in the middle of the span.
 pub fn Span.centered_start(self, size: Int) -> Int { @start + (@size() - size) / 2 }
 
@@ -22,6 +24,8 @@ pub fn Rect.new(left: Int, top: Int, width: Int, height: Int) -> Rect {
 pub fn Rect.contains(self, other: Rect) -> Bool { @x.contains(other.x) and @y.contains(other.y) }
 
 pub fn Rect.overlaps(self, other: Rect) -> Bool { @x.overlaps(other.x) and @y.overlaps(other.y) }
+
+pub fn Rect.grown(self, amount: Int) -> Rect { Rect { x: @x.grown(amount), y: @y.grown(amount) } }
 
 pub type Axis = across | down
 

@@ -1,0 +1,100 @@
+import ./bitmap { Bitmap }
+import ./geometry { Turn, turns }
+import ./pictures { cells_of }
+import ./printer { Length, Printer }
+import ./stamp { Stamp }
+
+const module = 4
+const message = "Lot 1207"
+
+// Draws a code with no trim, at 4 dots a module, with this many blank dots around it.
+fn printed(kind: Kind, border: Int, turn: Turn = 0) -> Bitmap {
+  cells = match kind {
+    :bar => bar_code.to_cells(bar_code.encode(message))
+    :square => square_code.encode(message)
+  }
+
+  stamp = Stamp {
+    cells: cells.turned(turn),
+    left: border,
+    top: border,
+    cell_width: module,
+    cell_height: module,
+    trim: 0,
+  }
+
+  var bitmap = Bitmap.blank(stamp.bounds().x.end + border, stamp.bounds().y.end + border)
+  stamp.draw(edit bitmap)
+  bitmap
+}
+
+fn blot(edit bitmap: Bitmap, left: Int, top: Int, width: Int, height: Int) {
+  stamp = Stamp {
+    cells: cells_of(["#"]),
+    left,
+    top,
+    cell_width: width,
+    cell_height: height,
+    trim: 0,
+  }
+
+  stamp.draw(edit bitmap)
+}
+
+fn scanned(bitmap: Bitmap, kind: Kind, spread: Length = 0) -> List<u8>? {
+  scan_code(Page { bitmap, printer: Printer { dot: 0.1, spread } }, kind, bitmap.bounds())
+}
+
+test "a code reads until its bars have gained half a module, however it's turned" {
+  kind = each(Kind.all)
+  bitmap = printed(kind, 50, each(turns))
+  expect scanned(bitmap, kind) == message.bytes
+  expect scanned(bitmap, kind, 0.099) == message.bytes
+  too_much: List<Length> = [0.1, 0.101, 0.15, 0.2, 0.3, 0.4]
+  for spread in too_much { expect scanned(bitmap, kind, spread) is none }
+}
+
+test "a margin has to be whole, after the ink has spread" {
+  (kind, modules) = each((Kind.bar, 10), (Kind.square, 2))
+  turn = each(turns)
+  expect scanned(printed(kind, modules * module, turn), kind) == message.bytes
+  expect scanned(printed(kind, modules * module - 1, turn), kind) is none
+  expect scanned(printed(kind, modules * module, turn), kind, 0.000001) is none
+}
+
+test "a speck in the margin spoils a code" {
+  kind = each(Kind.all)
+  var bitmap = printed(kind, 50)
+  blot(edit bitmap, 44, 51, 1, 1)
+  expect scanned(bitmap, kind) is none
+}
+
+test "a blot on only some scan lines spoils a bar code" {
+  var bitmap = printed(:bar, 50)
+  blot(edit bitmap, 62, 53, 4, 1)
+  expect scanned(bitmap, :bar) is none
+}
+
+test "a blot on half of a cell spoils a square code" {
+  var bitmap = printed(:square, 50)
+  blot(edit bitmap, 50, 56, 4, 2)
+  expect scanned(bitmap, :square) is none
+}
+
+test "a blank box, or the other kind of code, doesn't read" {
+  expect scanned(Bitmap.blank(90, 90), each(Kind.all)) is none
+  expect scanned(printed(:bar, 50), :square) is none
+  expect scanned(printed(:square, 50), :bar) is none
+}
+
+type Place = Int where 0 <= it < 150
+type Extent = Int where 1 <= it <= 6
+
+test "a blotted code reads as its own data or not at all" (
+  kind: Kind,
+  blots: List<(Place, Place, Extent, Extent)>,
+) {
+  var bitmap = printed(kind, 78)
+  for (left, top, width, height) in blots { blot(edit bitmap, left, top, width, height) }
+  if scanned(bitmap, kind, 0.02) is some(data) { expect data == message.bytes }
+}
