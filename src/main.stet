@@ -59,10 +59,7 @@ fn write_rows(bitmap: Bitmap, format: Format, out: Path?) {
 fn report_sizes(label: Label) {
   bitmap = label.bitmap
   io.print_error("{bitmap.width} x {bitmap.height} dots, {bitmap.bytes_per_row()} bytes a row")
-  for i, sizing in label.sizings {
-    module = sizing.module.with_noun("dot", "dots")
-    io.print_error("code {i + 1}: {module} a module, trimmed by {sizing.trim}")
-  }
+  for i, sizing in label.sizings { io.print_error("code {i + 1} reads back at {sizing}") }
 }
 
 fn run(options: Options) {

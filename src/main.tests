@@ -62,10 +62,24 @@ const one_bar_code = `
 test "the report gives each code's size, or why it has none" with scenarios {
   with_design(one_bar_code, () => {
     expect run_command("design --dot 0.125 --spread 0.06 -o rows") == CommandResult {
-      stderr: "400 x 32 dots, 50 bytes a row\ncode 1: 7 dots a module, trimmed by 1\n",
+      stderr: "400 x 32 dots, 50 bytes a row\ncode 1 reads back at 7 dots a module, trimmed by 1\n",
     }
 
     expect run_command("design --dot 1 --spread 0.1")
       == failed(1, "rejected: code 1 needs 58 x 3 dots with its margins, and its box has 50 x 4")
+  })
+}
+
+test "a label that doesn't read back isn't written" with scenarios {
+  with_design(one_bar_code, () => {
+    rejected = failed(
+      1,
+      "rejected: code 1 doesn't read back once the ink has spread, at 1 dot a module, trimmed by 0",
+    )
+    expect run_command("design --dot 0.5 --spread 0.125") == rejected
+    write_file("rows", "the last label")
+    expect run_command("design --dot 0.5 --spread 0.125 -o rows") == rejected
+    expect read_file("rows") == "the last label"
+    expect run_command("design --dot 0.5 --spread 0.124 -o rows").exit_code == 0
   })
 }

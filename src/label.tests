@@ -1,0 +1,101 @@
+// Checks the rules in NOTES.md on whole labels, by counting their dots.
+import ./bar_code
+import ./design { Area, Kind }
+import ./pictures { is_black }
+import ./printer { Length }
+
+type DotMicrons = Int where 100 <= it <= 260
+type SpreadMicrons = Int where 0 <= it <= 150
+type Slack = Int where 0 <= it <= 12_000
+type Letter = a | b | digit | wide
+
+data Job {
+  dot: DotMicrons,
+  spread: SpreadMicrons,
+  left: Slack,
+  bar_slack: Slack,
+  square_slack: Slack,
+  letters: [Letter; 3],
+}
+
+fn microns(count: Int) -> Length { Length.units(count * 1000) }
+
+fn area(x: Int, y: Int, width: Int, height: Int) -> Area {
+  Area { x: microns(x), y: microns(y), width: microns(width), height: microns(height) }
+}
+
+fn Job.printer(self) -> Printer { Printer { dot: microns(@dot), spread: microns(@spread) } }
+
+// The two boxes touch, and each has room for its code at one dot a module, or more.
+fn Job.design(self) -> Design {
+  data = @letters.map(letter => ["a", "B", "7", "é"][Int(letter)]).join("")
+  (width, side) = (33_000 + 3 * @bar_slack, 5500 + @square_slack)
+  codes: List<Code> = [
+    Code { kind: :bar, data, box: area(@left, 0, width, 1500) },
+    Code { kind: :square, data, box: area(@left, 1500, side + 700, side) },
+  ]
+  Design { width: microns(@left + width), height: microns(1500 + side), codes }
+}
+
+// Returns the dots in each bar and space on a row, from the first bar to the last.
+fn runs_on_row(bitmap: Bitmap, y: Int) -> List<Int> {
+  var runs: List<Int> = [0]
+  for x in 0..bitmap.width {
+    if is_black(bitmap, x, y) == (runs.size % 2 == 1) { runs.push(0) }
+    runs[runs.size - 1] += 1
+  }
+
+  copy runs[1..runs.size - 1]
+}
+
+test "bars of one nominal width have the same dots, and so do spaces" (job: Job) {
+  design = job.design()
+  label = lay_out(design, job.printer())
+  Sizing { module, trim } = label.sizings[0]
+  var expected = List<Int>()
+  for i, width in bar_code.encode(design.codes[0].data) {
+    expected.push(width * module + if i % 2 == 0 { -trim } else { trim })
+  }
+
+  expect runs_on_row(label.bitmap, 750 / job.dot) == expected
+}
+
+test "every dot's ink is in a box, and clear of that box's margins" (job: Job) {
+  design = job.design()
+  label = lay_out(design, job.printer())
+  for y in 0..label.bitmap.height {
+    i = if y * job.dot < 1500 { 0 } else { 1 }
+    (across, down) = [(10, 0), (2, 2)][i]
+    box = design.codes[i].box
+    module = label.sizings[i].module * job.dot
+    for x in 0..label.bitmap.width {
+      if not is_black(label.bitmap, x, y) { continue }
+      expect (x * job.dot - job.spread - across * module) * 1000 >= box.x.units
+      expect (y * job.dot - job.spread - down * module) * 1000 >= box.y.units
+      expect ((x + 1) * job.dot + job.spread + across * module) * 1000 <= (box.x + box.width).units
+      expect ((y + 1) * job.dot + job.spread + down * module) * 1000 <= (box.y + box.height).units
+    }
+  }
+}
+
+test "a label is rejected just when a code's bars print half a module off" (job: Job) {
+  sizings = lay_out(job.design(), job.printer()).sizings
+  first_bad = sizings.find_where(sizing => {
+    error = 2 * job.spread - sizing.trim * job.dot
+    2 * error.abs() >= sizing.module * job.dot
+  })
+
+  if first_bad is some(i) {
+    expect render(job.design(), job.printer()) fails :unreadable(number, _) and number == i + 1
+  } else {
+    expect render(job.design(), job.printer()).sizings == sizings
+  }
+}
+
+test "a code that holds other data doesn't count as reading back" {
+  printer = Printer { dot: 0.125 }
+  code = Code { kind: each(Kind.all), data: "1234", box: area(0, 0, 20_000, 5000) }
+  bitmap = render(Design { width: 20, height: 5, codes: [code] }, printer).bitmap
+  expect reads_back(bitmap, code, printer)
+  expect not reads_back(bitmap, Code { ..code, data: "1235" }, printer)
+}
