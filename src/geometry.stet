@@ -41,3 +41,20 @@ pub fn Rect.along(self, axis: Axis) -> Span {
 pub type Turn = Int where it is 0 | 90 | 180 | 270, "has to be 0, 90, 180 or 270"
 
 pub const turns: [Turn; 4] = [0, 90, 180, 270]
+
+pub fn is_sideways(turn: Turn) -> Bool { turn == 90 or turn == 270 }
+
+// A label's size as it's designed, and how it's turned on its way to the printer.
+pub data Sheet { width: Int, height: Int, turn: Turn }
+
+// Returns where a part of the upright label lands.
+pub fn Sheet.turned(self, rect: Rect) -> Rect {
+  from_right = Span { start: @width - rect.x.end, end: @width - rect.x.start }
+  from_bottom = Span { start: @height - rect.y.end, end: @height - rect.y.start }
+  match @turn {
+    0 => rect
+    90 => Rect { x: from_bottom, y: rect.x }
+    180 => Rect { x: from_right, y: from_bottom }
+    else => Rect { x: rect.y, y: from_right }
+  }
+}

@@ -1,7 +1,7 @@
 // Turns a design into the dots for one printer.
 import ./bitmap { Bitmap }
 import ./design { Code, Design }
-import ./geometry { Rect }
+import ./geometry { Rect, Sheet, Turn, is_sideways }
 import ./ink { Page }
 import ./placement { NoRoom, place }
 import ./printer { Printer }
@@ -19,7 +19,7 @@ pub Sizing is Shown {
   }
 }
 
-pub data Label { bitmap: Bitmap, sizings: List<Sizing> }
+pub data Label { bitmap: Bitmap, sheet: Sheet, sizings: List<Sizing> }
 
 // Why a label can't be printed on this printer. Codes are numbered from 1.
 pub type Rejection =
@@ -42,29 +42,36 @@ pub Rejection is Shown {
   }
 }
 
-pub fn render(design: Design, printer: Printer) -> Label {
-  label = lay_out(design, printer)
+pub fn render(design: Design, printer: Printer, turn: Turn = 0) -> Label {
+  label = lay_out(design, printer, turn)
   for i, code in design.codes {
-    if not reads_back(label.bitmap, code, printer) {
-      fail Rejection.unreadable(i + 1, label.sizings[i])
-    }
+    if not reads_back(label, code, printer) { fail Rejection.unreadable(i + 1, label.sizings[i]) }
   }
 
   label
 }
 
 // This reads the very bytes that will be written, with everything else on the label in place.
-pub fn reads_back(bitmap: Bitmap, code: Code, printer: Printer) -> Bool {
-  scan_code(Page { bitmap, printer }, code.kind, code.box.dots(printer)) == code.data.bytes
+pub fn reads_back(label: Label, code: Code, printer: Printer) -> Bool {
+  box = label.sheet.turned(code.box.dots(printer))
+  scan_code(Page { bitmap: label.bitmap, printer }, code.kind, box) == code.data.bytes
 }
 
-fn lay_out(design: Design, printer: Printer) -> Label {
+// Sizes and places are chosen on the upright label, and each stamp is turned as it's drawn.
+fn lay_out(design: Design, printer: Printer, turn: Turn = 0) -> Label {
   width = printer.nearest_dots(design.width)
   height = printer.nearest_dots(design.height)
   if width == 0 or height == 0 { fail Rejection.smaller_than_a_dot }
   if width * height > max_dots { fail Rejection.too_many_dots }
 
-  var bitmap = Bitmap.blank(width, height), sizings = List<Sizing>()
+  sheet = Sheet { width, height, turn }
+  var bitmap = if is_sideways(turn) {
+    Bitmap.blank(height, width)
+  } else {
+    Bitmap.blank(width, height)
+  }
+
+  var sizings = List<Sizing>()
   for i, code in design.codes {
     box = code.box.dots(printer)
     stamp = place(code.kind, code.data, box, printer) catch needed {
@@ -72,8 +79,8 @@ fn lay_out(design: Design, printer: Printer) -> Label {
     }
 
     sizings.push(Sizing { module: stamp.cell_width, trim: stamp.trim })
-    stamp.draw(edit bitmap)
+    stamp.turned(sheet).draw(edit bitmap)
   }
 
-  Label { bitmap, sizings }
+  Label { bitmap, sheet, sizings }
 }

@@ -1,7 +1,7 @@
 // Checks the rules in NOTES.md on whole labels, by counting their dots.
 import ./bar_code
 import ./design { Area, Kind }
-import ./pictures { is_black }
+import ./pictures { draw, is_black, picture_of }
 import ./printer { Length }
 
 type DotMicrons = Int where 100 <= it <= 260
@@ -78,7 +78,7 @@ test "every dot's ink is in a box, and clear of that box's margins" (job: Job) {
   }
 }
 
-test "a label is rejected just when a code's bars print half a module off" (job: Job) {
+test "a label is rejected just when a code's bars print half a module off" (job: Job, turn: Turn) {
   sizings = lay_out(job.design(), job.printer()).sizings
   first_bad = sizings.find_where(sizing => {
     error = 2 * job.spread - sizing.trim * job.dot
@@ -86,16 +86,30 @@ test "a label is rejected just when a code's bars print half a module off" (job:
   })
 
   if first_bad is some(i) {
-    expect render(job.design(), job.printer()) fails :unreadable(number, _) and number == i + 1
+    expect render(job.design(), job.printer(), turn) fails :unreadable(number, _)
+      and number == i + 1
   } else {
-    expect render(job.design(), job.printer()).sizings == sizings
+    expect render(job.design(), job.printer(), turn).sizings == sizings
   }
 }
 
 test "a code that holds other data doesn't count as reading back" {
   printer = Printer { dot: 0.125 }
   code = Code { kind: each(Kind.all), data: "1234", box: area(0, 0, 20_000, 5000) }
-  bitmap = render(Design { width: 20, height: 5, codes: [code] }, printer).bitmap
-  expect reads_back(bitmap, code, printer)
-  expect not reads_back(bitmap, Code { ..code, data: "1235" }, printer)
+  label = render(Design { width: 20, height: 5, codes: [code] }, printer)
+  expect reads_back(label, code, printer)
+  expect not reads_back(label, Code { ..code, data: "1235" }, printer)
+}
+
+test "a turned label has the upright one's dots" (job: Job, turn: Turn) {
+  upright = lay_out(job.design(), job.printer()).bitmap
+  (width, height) = (upright.width, upright.height)
+  expected = match turn {
+    0 => picture_of(upright)
+    90 => draw(height, width, (x, y) => is_black(upright, y, height - 1 - x))
+    180 => draw(width, height, (x, y) => is_black(upright, width - 1 - x, height - 1 - y))
+    else => draw(height, width, (x, y) => is_black(upright, width - 1 - y, x))
+  }
+
+  expect picture_of(lay_out(job.design(), job.printer(), turn).bitmap) == expected
 }

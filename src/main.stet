@@ -4,6 +4,7 @@ import io
 import system
 import ./bitmap { Bitmap }
 import ./design { Design }
+import ./geometry { Turn }
 import ./label { Label, render }
 import ./printer { DotSize, Length, Printer }
 
@@ -14,6 +15,7 @@ data Options {
   design: cli.File,       // the label's design, in JSON
   dot: DotSize,           // the width of one of the printer's dots
   spread: Length,         // how far ink creeps past each edge of a dot
+  turn: Turn = 0,         // turn the label clockwise by 0, 90, 180 or 270
   format: Format = :pbm,  // raw is the rows alone, and pbm puts their size in front
   out: cli.File?,         // where to write the label, if not to standard output
 }
@@ -22,6 +24,7 @@ Options is cli.Cli {
   design as "DESIGN"
   dot as "--dot MM"
   spread as "--spread MM"
+  turn as "--turn DEGREES"
   format as "--format"
   out as "-o --out FILE"
 }
@@ -58,7 +61,8 @@ fn write_rows(bitmap: Bitmap, format: Format, out: Path?) {
 
 fn report_sizes(label: Label) {
   bitmap = label.bitmap
-  io.print_error("{bitmap.width} x {bitmap.height} dots, {bitmap.bytes_per_row()} bytes a row")
+  row_size = bitmap.bytes_per_row().with_noun("byte", "bytes")
+  io.print_error("{bitmap.width} x {bitmap.height} dots, {row_size} a row")
   for i, sizing in label.sizings { io.print_error("code {i + 1} reads back at {sizing}") }
 }
 
@@ -66,7 +70,7 @@ fn run(options: Options) {
   design = read_design(options.design)
   refuse_to_overwrite(options.design.path(), options.out?.path())
   printer = Printer { dot: options.dot, spread: options.spread }
-  label = render(design, printer) catch e {
+  label = render(design, printer, options.turn) catch e {
     fail Failure { fault: :rejected, message: "rejected: {e}" }
   }
 

@@ -83,3 +83,14 @@ test "a label that doesn't read back isn't written" with scenarios {
     expect run_command("design --dot 0.5 --spread 0.124 -o rows").exit_code == 0
   })
 }
+
+test "a label can be turned by quarters" with scenarios {
+  with_design(blank, () => {
+    expect run_command("design --dot 1 --spread 0 --turn 270") == CommandResult {
+      stdout: "P4\n2 9\n" + "\0".repeat(9),
+      stderr: "2 x 9 dots, 1 byte a row\n",
+    }
+
+    expect run_command("design --dot 1 --spread 0 --turn 45").exit_code == 2
+  })
+}

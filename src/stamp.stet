@@ -1,7 +1,7 @@
 // Cells with a place and a size on the dot grid. Bars, squares and text are all drawn this way.
 import ./bitmap { Bitmap, Strip }
 import ./cells { Cells }
-import ./geometry { Rect, Span }
+import ./geometry { Rect, Sheet, Span, is_sideways }
 
 // Every dark area is drawn `trim` dots narrower and shorter than its cells, and every light gap
 // that much larger, so that spreading ink brings both back to size. `left` and `top` are those of
@@ -11,6 +11,21 @@ pub data Stamp { cells: Cells, left: Int, top: Int, cell_width: Int, cell_height
 
 pub fn Stamp.bounds(self) -> Rect {
   Rect(@left, @top, @cells.columns * @cell_width - @trim, @cells.rows * @cell_height - @trim)
+}
+
+// Trimming looks the same from every side, so turning the cells gives just the dots that turning
+// the finished picture would, for far less work.
+pub fn Stamp.turned(take self, sheet: Sheet) -> Stamp {
+  bounds = sheet.turned(@bounds())
+  Stamp { cells, cell_width, cell_height, trim, .. } = take self
+  Stamp {
+    cells: cells.turned(sheet.turn),
+    left: bounds.x.start,
+    top: bounds.y.start,
+    cell_width: if is_sideways(sheet.turn) { cell_height } else { cell_width },
+    cell_height: if is_sideways(sheet.turn) { cell_width } else { cell_height },
+    trim,
+  }
 }
 
 // Returns the columns of dots for a run of `count` dark cells that starts at cell `first`.
