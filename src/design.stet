@@ -2,6 +2,7 @@
 import json { Json }
 import ./geometry { Rect }
 import ./printer { Length, Printer }
+import ./template { Values, fill }
 
 // x and y are measured from the label's top left corner.
 pub data Area { x: Length, y: Length, width: Length, height: Length }
@@ -28,9 +29,17 @@ pub fn Area.dots(self, printer: Printer) -> Rect {
   Rect { x: printer.dots_within(@x, @width), y: printer.dots_within(@y, @height) }
 }
 
-pub fn Design.parse(source: [u8]) -> Design {
-  design = json.decode_strict<Design>(source)
+// Reads a design, and puts the label's data into it.
+pub fn Design.parse(source: [u8], values: Values = Map()) -> Design {
+  var design = json.decode_strict<Design>(source)
   design.check_boxes("code", design.codes.map(code => code.box.nanometers()))
+  for i, edit code in design.codes {
+    code.data = fill(code.data, values) catch e { fail Mistake { message: "code {i + 1} {e}" } }
+
+    // An empty code would scan, but it nearly always means that a value was left blank.
+    if code.data.is_empty() { fail Mistake { message: "code {i + 1} has no data" } }
+  }
+
   design
 }
 

@@ -1,18 +1,21 @@
 // The command. This is the only module that reads or writes anything.
 import cli
 import io
+import json
 import system
 import ./bitmap { Bitmap }
 import ./design { Design }
 import ./geometry { Turn }
 import ./label { Label, render }
 import ./printer { DotSize, Length, Printer }
+import ./template { Values }
 
 type Format = pbm | raw
 
 // Lays out a label on a printer's dot grid, and writes it as packed one-bit rows.
 data Options {
   design: cli.File,       // the label's design, in JSON
+  data: cli.FileOrDash?,  // a JSON object of strings, for the design's {names}
   dot: DotSize,           // the width of one of the printer's dots
   spread: Length,         // how far ink creeps past each edge of a dot
   turn: Turn = 0,         // turn the label clockwise by 0, 90, 180 or 270
@@ -22,6 +25,7 @@ data Options {
 
 Options is cli.Cli {
   design as "DESIGN"
+  data as "DATA"
   dot as "--dot MM"
   spread as "--spread MM"
   turn as "--turn DEGREES"
@@ -39,9 +43,19 @@ data Failure { fault: Fault, message: Text }
 
 fn bad_input(message: Str) -> Failure { Failure { fault: :bad_input, message } }
 
-fn read_design(file: cli.File) -> Design {
+fn read_values(data: cli.FileOrDash?) -> Values {
+  file = data else return Map()
+  source = io.reader_or_stdin(file.path()).read_all() catch e { fail bad_input(e.unquoted()) }
+  json.decode_strict<Values>(source) catch e {
+    // The error's own text hides the names in a map, in case it goes to a log.
+    problem = if e.path.is_empty() { "{e}" } else { "\"{e.path}\": {e.reason}" }
+    fail bad_input("{file.text()}: {problem}")
+  }
+}
+
+fn read_design(file: cli.File, values: Values) -> Design {
   source = io.read(file.path()) catch e { fail bad_input(e.unquoted()) }
-  Design.parse(source) catch e { fail bad_input("{file.text()}: {e}") }
+  Design.parse(source, values) catch e { fail bad_input("{file.text()}: {e}") }
 }
 
 fn refuse_to_overwrite(input: Path?, out: Path?) {
@@ -67,8 +81,9 @@ fn report_sizes(label: Label) {
 }
 
 fn run(options: Options) {
-  design = read_design(options.design)
+  design = read_design(options.design, read_values(options.data))
   refuse_to_overwrite(options.design.path(), options.out?.path())
+  if options.data is some(file) { refuse_to_overwrite(file.path(), options.out?.path()) }
   printer = Printer { dot: options.dot, spread: options.spread }
   label = render(design, printer, options.turn) catch e {
     fail Failure { fault: :rejected, message: "rejected: {e}" }

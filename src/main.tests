@@ -1,5 +1,7 @@
 // These tests run the real main on a simulated machine.
-import server/scenarios { CommandResult, check_all_or_nothing, read_file, run_command, write_file }
+import server/scenarios {
+  CommandResult, check_all_or_nothing, read_file, read_file_bytes, run_command, write_file,
+}
 
 fn with_design(design: Str, scene: fn()) {
   scenarios.run(main, autostart: false, files: [("design", design)], scene)
@@ -92,5 +94,35 @@ test "a label can be turned by quarters" with scenarios {
     }
 
     expect run_command("design --dot 1 --spread 0 --turn 45").exit_code == 2
+  })
+}
+
+test "the data comes from a file or from standard input" with scenarios {
+  with_design(one_bar_code, () => {
+    options = "--dot 0.125 --spread 0 -o rows"
+    expect run_command("design {options}").exit_code == 0
+    fixed = read_file_bytes("rows")
+
+    write_file("template", one_bar_code.replace("42", `4{n}`))
+    write_file("values", `{"n": "2", "unused": ""}`)
+    for source in ["values", "-"] {
+      write_file("rows", "")
+      expect run_command("template {source} {options}", input: `{"n": "2"}`).exit_code == 0
+      expect read_file_bytes("rows") == fixed
+    }
+  })
+}
+
+test "missing, empty or malformed data is refused" with scenarios {
+  with_design(one_bar_code.replace("42", `{n}`), () => {
+    command = "design - --dot 0.125 --spread 0"
+    expect run_command(command, input: `{}`)
+      == failed(2, `design: code 1 needs {n}, which isn't in the data`)
+    expect run_command(command, input: `{"n": ""}`) == failed(2, "design: code 1 has no data")
+    expect run_command(command, input: `{"n": 7}`) == failed(2, `-: "n": must be a string`)
+
+    write_file("values", `{"n": "7"}`)
+    expect run_command("design values --dot 0.125 --spread 0 -o values")
+      == failed(2, "--out names one of the inputs")
   })
 }
