@@ -1,8 +1,10 @@
 // A label's design, as its JSON file gives it. It's in millimeters, and knows of no printer.
 import json { Json }
+import ./font
 import ./geometry { Rect }
 import ./printer { Length, Printer }
 import ./template { Values, fill }
+import ./text_flow { Align }
 
 // x and y are measured from the label's top left corner.
 pub data Area { x: Length, y: Length, width: Length, height: Length }
@@ -12,7 +14,15 @@ pub type Kind = bar | square
 // The box is for the code and its margins, and nothing else is printed there.
 pub data Code { kind: Kind, box: Area, data: Text }
 
-pub data Design { width: Length, height: Length, codes: List<Code> = [] }
+// The box may overlap those of codes. `size` is the greatest height for a capital letter.
+pub data TextBlock { box: Area, text: Text, size: Length? = none, align: Align = :left }
+
+pub data Design {
+  width: Length,
+  height: Length,
+  codes: List<Code> = [],
+  texts: List<TextBlock> = [],
+}
 
 pub Design is Json
 
@@ -33,6 +43,7 @@ pub fn Area.dots(self, printer: Printer) -> Rect {
 pub fn Design.parse(source: [u8], values: Values = Map()) -> Design {
   var design = json.decode_strict<Design>(source)
   design.check_boxes("code", design.codes.map(code => code.box.nanometers()))
+  design.check_boxes("text", design.texts.map(block => block.box.nanometers()))
   for i, edit code in design.codes {
     code.data = fill(code.data, values) catch e { fail Mistake { message: "code {i + 1} {e}" } }
 
@@ -40,7 +51,25 @@ pub fn Design.parse(source: [u8], values: Values = Map()) -> Design {
     if code.data.is_empty() { fail Mistake { message: "code {i + 1} has no data" } }
   }
 
+  for i, edit block in design.texts {
+    block.text = fill(block.text, values) catch e { fail Mistake { message: "text {i + 1} {e}" } }
+    if first_missing_from_font(block.text) is some(character) {
+      code_point = Int(character).hex(4).upper_ascii()
+      fail Mistake { message: "text {i + 1} has U+{code_point}, which isn't in the font" }
+    }
+  }
+
   design
+}
+
+fn first_missing_from_font(text: Str) -> Char? {
+  for line in text.lines() {
+    for character in line.chars {
+      if not font.has(character) { return character }
+    }
+  }
+
+  none
 }
 
 fn Design.check_boxes(self, noun: Str, boxes: [Rect]) {

@@ -21,3 +21,15 @@ test "boxes may touch each other and the label's edge, but not cross them" {
 test "a misspelled field isn't skipped" {
   expect Design.parse(`{"width": 1, "height": 1, "code": []}`) fails json.Error { .. }
 }
+
+test "text that the font can't show is refused" {
+  source = `
+    {"width": 9, "height": 9, "texts": [
+      {"text": "{name}", "box": {"x": 0, "y": 0, "width": 9, "height": 9}}]}
+    `
+  expect Design.parse(source, Map.of_pairs([("name", "a\r\nb")])).texts[0].text == "a\r\nb"
+  for (name, code_point) in [("Zoë", "00EB"), ("a\tb", "0009"), ("a\rb", "000D")] {
+    expect Design.parse(source, Map.of_pairs([("name", name)])) fails Mistake { message }
+      and message == "text 1 has U+{code_point}, which isn't in the font"
+  }
+}

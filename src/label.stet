@@ -1,11 +1,13 @@
 // Turns a design into the dots for one printer.
 import ./bitmap { Bitmap }
-import ./design { Code, Design }
+import ./design { Code, Design, TextBlock }
+import ./font
 import ./geometry { Rect, Sheet, Turn, is_sideways }
 import ./ink { Page }
 import ./placement { NoRoom, place }
 import ./printer { Printer }
 import ./scanner { scan_code }
+import ./text_flow { Flow }
 
 // The whole label is held in memory, where this many dots take 512 MiB.
 const max_dots = 1 << 32
@@ -21,11 +23,12 @@ pub Sizing is Shown {
 
 pub data Label { bitmap: Bitmap, sheet: Sheet, sizings: List<Sizing> }
 
-// Why a label can't be printed on this printer. Codes are numbered from 1.
+// Why a label can't be printed on this printer. Codes and texts are numbered from 1.
 pub type Rejection =
   | smaller_than_a_dot
   | too_many_dots
   | no_room_for_code(number: Int, needed: NoRoom, box: Rect)
+  | no_room_for_text(number: Int)
   | unreadable(number: Int, sizing: Sizing)
 
 pub Rejection is Shown {
@@ -36,6 +39,7 @@ pub Rejection is Shown {
       :no_room_for_code(number, needed, box) =>
         "code {number} needs {needed.width} x {needed.height} dots with its margins, "
           + "and its box has {box.x.size()} x {box.y.size()}"
+      :no_room_for_text(number) => "text {number} doesn't fit its box, even at the smallest size"
       :unreadable(number, sizing) =>
         "code {number} doesn't read back once the ink has spread, at {sizing}"
     }
@@ -82,5 +86,22 @@ fn lay_out(design: Design, printer: Printer, turn: Turn = 0) -> Label {
     stamp.turned(sheet).draw(edit bitmap)
   }
 
+  // Text stays far enough from a code's box that its ink can't spread in.
+  obstacles = design.codes.map(code => code.box.dots(printer).grown(printer.reach()))
+  for i, block in design.texts {
+    flow = fit_text(block, obstacles, printer) else fail Rejection.no_room_for_text(i + 1)
+    for piece in flow.pieces {
+      piece.stamp(flow.scale, block.align, printer).turned(sheet).draw(edit bitmap)
+    }
+  }
+
   Label { bitmap, sheet, sizings }
+}
+
+fn fit_text(block: TextBlock, obstacles: [Rect], printer: Printer) -> Flow? {
+  capital = printer.nearest_dots(block.size else block.box.height)
+
+  // If the printer can't make letters as small as were asked for, it uses its smallest.
+  max_scale = max(capital / font.capital_height, 1)
+  text_flow.fit(block.text, block.box.dots(printer), obstacles, max_scale)
 }

@@ -85,11 +85,11 @@ test "a label is rejected just when a code's bars print half a module off" (job:
     2 * error.abs() >= sizing.module * job.dot
   })
 
+  design = job.design_with_text()
   if first_bad is some(i) {
-    expect render(job.design(), job.printer(), turn) fails :unreadable(number, _)
-      and number == i + 1
+    expect render(design, job.printer(), turn) fails :unreadable(number, _) and number == i + 1
   } else {
-    expect render(job.design(), job.printer(), turn).sizings == sizings
+    expect render(design, job.printer(), turn).sizings == sizings
   }
 }
 
@@ -102,7 +102,7 @@ test "a code that holds other data doesn't count as reading back" {
 }
 
 test "a turned label has the upright one's dots" (job: Job, turn: Turn) {
-  upright = lay_out(job.design(), job.printer()).bitmap
+  upright = lay_out(job.design_with_text(), job.printer()).bitmap
   (width, height) = (upright.width, upright.height)
   expected = match turn {
     0 => picture_of(upright)
@@ -111,5 +111,45 @@ test "a turned label has the upright one's dots" (job: Job, turn: Turn) {
     else => draw(height, width, (x, y) => is_black(upright, width - 1 - y, x))
   }
 
-  expect picture_of(lay_out(job.design(), job.printer(), turn).bitmap) == expected
+  expect picture_of(lay_out(job.design_with_text(), job.printer(), turn).bitmap) == expected
+}
+
+// The text's box is the whole label, which is made large enough for it at the smallest size.
+fn Job.design_with_text(self) -> Design {
+  var design = @design()
+  design.width += 8
+  design.height += 14
+  box = Area { x: 0, y: 0, width: design.width, height: design.height }
+  design.texts.push(TextBlock { box, text: "MM_M ".repeat(12), size: 3, align: :right })
+  design
+}
+
+test "text adds no ink to a code's box" (job: Job) {
+  design = job.design_with_text()
+  with_text = lay_out(design, job.printer()).bitmap
+  without = lay_out(Design { ..design, texts: [] }, job.printer()).bitmap
+  expect with_text != without
+  for code in design.codes {
+    window = Page { bitmap: without, printer: job.printer() }.window(code.box.dots(job.printer()))
+    for y in 0..without.height {
+      for x in 0..without.width {
+        if is_black(with_text, x, y) == is_black(without, x, y) { continue }
+        ink = Rect(x * job.dot * 1000, y * job.dot * 1000, job.dot * 1000, job.dot * 1000)
+        expect not ink.grown(job.spread * 1000).overlaps(window)
+      }
+    }
+  }
+}
+
+fn text_label(text: Str, size: Length?) -> List<Text> {
+  block = TextBlock { box: area(0, 0, 10_000, 18_000), text, size }
+  picture_of(render(Design { width: 10, height: 18, texts: [block] }, Printer { dot: 1 }).bitmap)
+}
+
+test "text is as large as its size and its box allow, or else is rejected" {
+  expect text_label("T", none)[0] == "##########"
+  expect text_label("T", 14)[0] == "##########"
+  expect text_label("T", 13)[0] == "#####....."
+  expect text_label("T", 1)[0] == "#####....."
+  expect text_label("TT", none) fails :no_room_for_text(1)
 }
