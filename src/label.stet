@@ -47,6 +47,10 @@ pub Rejection is Shown {
 }
 
 pub fn render(design: Design, printer: Printer, turn: Turn = 0) -> Label {
+  claim if succeeds {
+    every code in design.codes { reads_back(result, code, printer) }
+  }
+
   label = lay_out(design, printer, turn)
   for i, code in design.codes {
     if not reads_back(label, code, printer) { fail Rejection.unreadable(i + 1, label.sizings[i]) }

@@ -81,6 +81,11 @@ fn report_sizes(label: Label) {
 }
 
 fn run(options: Options) {
+  // Nothing is written for a label that's rejected.
+  claim before io.save_or_print(_, _) { render returned _ }
+  claim never uses files except [files.read, io.save_or_print]
+  claim never uses Stdout except [io.save_or_print]
+
   design = read_design(options.design, read_values(options.data))
   refuse_to_overwrite(options.design.path(), options.out?.path())
   if options.data is some(file) { refuse_to_overwrite(file.path(), options.out?.path()) }

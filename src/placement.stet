@@ -2,13 +2,20 @@
 import ./bar_code
 import ./cells { Cells }
 import ./design { Kind }
-import ./geometry { Rect }
+import ./geometry { Rect, Span }
 import ./printer { Printer }
 import ./square_code
 import ./stamp { Stamp }
 
 // The smallest box that would do, in dots.
 pub data NoRoom { width: Int, height: Int }
+
+// Whether this many blank dots are left at both ends of `room`, once the ink of `black` has spread.
+spec fn leaves_blank(black: Span, blank: Int, room: Span, printer: Printer) -> Bool {
+  (dot, spread) = (printer.dot.units, printer.spread.units)
+  (black.start - room.start - blank) * dot >= spread
+    and (room.end - black.end - blank) * dot >= spread
+}
 
 pub fn place(kind: Kind, data: [u8], box: Rect, printer: Printer) -> Stamp {
   match kind {
@@ -20,6 +27,24 @@ pub fn place(kind: Kind, data: [u8], box: Rect, printer: Printer) -> Stamp {
 // The bars are as tall as they can be without their ink leaving the box.
 fn place_bars(take cells: Cells, box: Rect, printer: Printer) -> Stamp {
   require cells.rows == 1
+
+  // The margins are ten modules, and they survive the ink.
+  claim if succeeds {
+    leaves_blank(result.bounds().x, 10 * result.cell_width, box.x, printer)
+      and leaves_blank(result.bounds().y, 0, box.y, printer)
+  }
+
+  // No larger size would fit, and the code is only refused if no size would.
+  claim every module: Int {
+    if printer.fits((old cells).columns + 20, module, box.x.size())
+        and box.y.size() > 2 * printer.reach() {
+      succeeds and module <= result.cell_width
+    }
+  }
+
+  claim if succeeds {
+    result.cells == old cells and result.trim == printer.trim(result.cell_width)
+  }
 
   modules = cells.columns + 2 * bar_code.margin
   clearance = 2 * printer.reach()
@@ -36,6 +61,25 @@ fn place_bars(take cells: Cells, box: Rect, printer: Printer) -> Stamp {
 
 fn place_square(take cells: Cells, box: Rect, printer: Printer) -> Stamp {
   require cells.rows == cells.columns
+
+  // The margins are two modules, and they survive the ink.
+  claim if succeeds {
+    leaves_blank(result.bounds().x, 2 * result.cell_width, box.x, printer)
+      and leaves_blank(result.bounds().y, 2 * result.cell_width, box.y, printer)
+  }
+
+  // No larger size would fit, and the code is only refused if no size would.
+  claim every module: Int {
+    if printer.fits((old cells).columns + 4, module, min(box.x.size(), box.y.size())) {
+      succeeds and module <= result.cell_width
+    }
+  }
+
+  claim if succeeds {
+    result.cells == old cells
+      and result.cell_height == result.cell_width
+      and result.trim == printer.trim(result.cell_width)
+  }
 
   modules = cells.columns + 2 * square_code.margin
   least = modules + 2 * printer.reach()

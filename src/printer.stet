@@ -20,28 +20,56 @@ pub fn Printer.nearest_dots(self, length: Length) -> Dots {
 
 // Returns the dots that lie wholly within a stretch of the label. There may be none.
 pub fn Printer.dots_within(self, from: Length, size: Length) -> Span {
+  claim every x: Int {
+    (result.start <= x < result.end)
+      == (from.units <= x * @dot.units and (x + 1) * @dot.units <= from.units + size.units)
+  }
+
   start = from.units.ceil_div(@dot.units)
   Span { start, end: max(start, (from.units + size.units) / @dot.units) }
 }
 
 // Returns how many dots away a dot's ink can land.
-pub fn Printer.reach(self) -> Dots { @spread.units.ceil_div(@dot.units) }
+pub fn Printer.reach(self) -> Dots {
+  claim (result - 1) * @dot.units < @spread.units <= result * @dot.units
+
+  @spread.units.ceil_div(@dot.units)
+}
 
 // Returns the whole number of dots that's nearest to what a bar gains, which is the spread on both
 // of its sides. A tie goes to the smaller.
-pub fn Printer.full_trim(self) -> Int { (4 * @spread.units + @dot.units - 1) / (2 * @dot.units) }
+fn Printer.full_trim(self) -> Int { (4 * @spread.units + @dot.units - 1) / (2 * @dot.units) }
+
+// How far a printed bar is from its nominal width, in nanometers.
+spec fn Printer.width_error(self, trim: Int) -> Int {
+  (2 * @spread.units - trim * @dot.units).abs()
+}
 
 // Returns the dots to take off every bar, if the narrowest is `module` dots wide.
 pub fn Printer.trim(self, module: Int) -> Int {
   require module >= 1
 
+  // The narrowest bar keeps a dot, and no other trim that leaves it one would do better.
+  claim 0 <= result < module
+  claim every other in 0..module { @width_error(result) <= @width_error(other) }
+
   min(@full_trim(), module - 1)
 }
 
-// Returns the most dots per module at which a code of `modules`, counting its margins, fits in
-// `room` dots along with its spread ink. Returns none if even one dot is too many.
+// Whether a code of `modules`, counting its margins, fits in `room` dots along with its spread ink.
+pub spec fn Printer.fits(self, modules: Int, module: Int, room: Int) -> Bool {
+  module >= 1 and modules * module - min(@full_trim(), module - 1) + 2 * @reach() <= room
+}
+
+// Returns the most dots per module at which a code fits, or none if even one dot is too many.
 pub fn Printer.largest_module(self, modules: Size, room: Int) -> Int? {
   require modules >= 2
+
+  claim every module: Int {
+    @fits(modules, module, room) == (result is some(largest) and 1 <= module <= largest)
+  }
+
+  claim if result is some(largest) { largest >= 1 }
 
   // We need `modules * module - trim <= free`, and the trim is the smaller of two amounts. So the
   // module has to be within the limit that each of them sets.
