@@ -1,7 +1,27 @@
 #!/bin/sh
-# Tests the built program, $PROGRAM. It runs in an empty folder.
+# Runs the built program, $PROGRAM, on the example label. It starts in an empty folder.
 set -eu
 
-echo '{"width": 101.6, "height": 152.4}' > design.json
-"$PROGRAM" design.json --dot 0.084667 --spread 0 --format raw > rows
-test "$(wc -c < rows)" -eq $((150 * 1800))
+examples=$(dirname "$0")/../examples
+parcel() { "$PROGRAM" "$examples/parcel.json" "$examples/parcel-data.json" "$@"; }
+
+# These are 203, 300 and 600 dpi.
+for dot in 0.125 0.084667 0.042333; do
+  for turn in 0 90 180 270; do
+    parcel --dot $dot --spread 0.03 --turn $turn -o label.pbm 2> report
+    test "$(grep -c 'reads back' report)" -eq 2
+  done
+done
+
+# A PBM file is the raw rows behind a header.
+parcel --dot 0.125 --spread 0.03 -o label.pbm
+parcel --dot 0.125 --spread 0.03 --format raw > rows
+test "$(wc -c < rows)" -eq $((100 * 480))
+{ printf 'P4\n800 480\n'; cat rows; } | cmp - label.pbm
+
+# The bar code gets two dots a module here, so only one of the two that it gains can be trimmed.
+code=0
+parcel --dot 0.25 --spread 0.25 -o rejected.pbm 2> report || code=$?
+test $code -eq 1
+test ! -e rejected.pbm
+grep -q "code 2 doesn't read back" report

@@ -1,0 +1,22 @@
+#!/bin/sh
+# Runs the built program, $PROGRAM, on a label with as many dots as are allowed.
+set -eu
+
+repeat() { yes "$1" | head -n "$2" | tr -d '\n'; }
+
+cat > design.json <<END
+{"width": 8192, "height": 8192,
+ "codes": [
+  {"kind": "bar", "data": "$(repeat ab12 300)",
+   "box": {"x": 0, "y": 0, "width": 8192, "height": 3000}},
+  {"kind": "square", "data": "$(repeat x 100000)",
+   "box": {"x": 0, "y": 3000, "width": 4000, "height": 4000}}],
+ "texts": [
+  {"text": "$(repeat 'keep this side up ' 20000)",
+   "box": {"x": 0, "y": 0, "width": 8192, "height": 8192}}]}
+END
+
+size=$("$PROGRAM" design.json --dot 0.125 --spread 0.05 --turn 90 --format raw 2> report | wc -c)
+cat report
+test "$size" -eq $((65536 * 65536 / 8))
+test "$(grep -c 'reads back' report)" -eq 2
