@@ -13,3 +13,16 @@
 5. If a code doesn't read back as its data, no label is written.
 6. Text is printed in full, inside its box and clear of the codes, or the label is rejected.
 7. Turning a label changes nothing but its orientation.
+
+## Other rules
+- A label's width and height are rounded to the nearest dot. A box keeps only the dots that are wholly inside it.
+- A length is at most 10,000 mm, a dot is at least 0.001 mm, and a label has at most 2^32 dots, since it's held in memory.
+- Every box has to be on the label. Two codes' boxes can't overlap, and nor can two texts'.
+- A design with an unknown field, a name that isn't in the data, a code with empty data, or text that the font lacks is refused. Data that the design doesn't use is ignored.
+- If two trims are equally good, the smaller is used. Square codes and text are trimmed as bars are, in both directions.
+- A bar code is as tall as its box, less room for the ink to spread. A square code has the fewest cells that hold its data.
+- If a code doesn't read back at its largest size, no smaller size is tried.
+- Text is drawn at a whole number of dots for each cell of its font, so capitals are a multiple of 7 dots tall. If `size` is less than 7 dots, they're 7.
+- Lines break at newlines and spaces, and never inside a word. Blanks at the ends of a line, and blank lines at the ends of a text, are dropped. A line goes on past a code's box if there's room on the far side.
+- Text isn't checked for legibility.
+- The output can't be the design's or the data's file. A file is written whole or left as it was.
