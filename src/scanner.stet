@@ -81,7 +81,8 @@ fn scan_square(page: Page, window: Rect, ink: Rect) -> List<u8>? {
   if not window.contains(ink.grown(square_code.margin * module)) { return none }
 
   // These are the ends of the first cell's middle half, measured from the corner of the ink.
-  near = (2 * ticks[0].size() - module) / 4
+  // They're rounded inward, so that ink which stops just short of the middle doesn't count.
+  near = (2 * ticks[0].size() - module).ceil_div(4)
   far = (2 * ticks[0].size() + module) / 4
   first_middle = Span { start: ink.x.start + near, end: ink.x.start + far }
 

@@ -1,21 +1,23 @@
 import ./bitmap { Bitmap }
 import ./geometry { Turn, turns }
-import ./pictures { cells_of }
+import ./pictures { bitmap_of, cells_of }
 import ./printer { Length, Printer }
 import ./stamp { Stamp }
 
 const module = 4
 const message = "Lot 1207"
 
-// Draws a code with no trim, at 4 dots a module, with this many blank dots around it.
-fn printed(kind: Kind, border: Int, turn: Turn = 0) -> Bitmap {
-  cells = match kind {
+fn encoded(kind: Kind) -> Cells {
+  match kind {
     :bar => bar_code.to_cells(bar_code.encode(message))
     :square => square_code.encode(message)
   }
+}
 
+// Draws a code with no trim, at 4 dots a module, with this many blank dots around it.
+fn printed(kind: Kind, border: Int, turn: Turn = 0) -> Bitmap {
   stamp = Stamp {
-    cells: cells.turned(turn),
+    cells: encoded(kind).turned(turn),
     left: border,
     top: border,
     cell_width: module,
@@ -97,4 +99,14 @@ test "a blotted code reads as its own data or not at all" (
   var bitmap = printed(kind, 78)
   for (left, top, width, height) in blots { blot(edit bitmap, left, top, width, height) }
   if scanned(bitmap, kind, 0.02) is some(data) { expect data == message.bytes }
+}
+
+test "the limit is exact even if a quarter of a module isn't a whole nanometer" {
+  kind = each(Kind.all)
+  bitmap = bitmap_of(encoded(kind))
+  box = bitmap.bounds().grown(11)
+  printer = Printer { dot: 0.084667, spread: 0.021166 }
+  expect scan_code(Page { bitmap, printer }, kind, box) == message.bytes
+  expect scan_code(Page { bitmap, printer: Printer { ..printer, spread: 0.021167 } }, kind, box)
+    is none
 }
