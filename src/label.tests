@@ -2,7 +2,9 @@
 import ./bar_code
 import ./design { Area, Kind }
 import ./pictures { draw, is_black, picture_of }
+import ./plain_label { PlainLabel, plain_label }
 import ./printer { Length }
+import ./samples { Sample, sample }
 
 type DotMicrons = Int where 100 <= it <= 260
 type SpreadMicrons = Int where 0 <= it <= 150
@@ -152,4 +154,39 @@ test "text is as large as its size and its box allow, or else is rejected" {
   expect text_label("T", 13)[0] == "#####....."
   expect text_label("T", 1)[0] == "#####....."
   expect text_label("TT", none) fails :no_room_for_text(1)
+}
+
+type Outcome = printed(PlainLabel) | rejected(Rejection)
+
+fn Sample.outcome(self) -> Outcome {
+  label = render(@design, @printer, @turn) catch e { return :rejected(e) }
+  :printed(PlainLabel { picture: picture_of(label.bitmap), sizings: label.sizings })
+}
+
+fn Sample.plain_outcome(self) -> Outcome {
+  :printed(plain_label(@design, @printer, @turn) catch e { return :rejected(e) })
+}
+
+test "a label has the plain version's dots, or is rejected for its reason" (seed: u64) {
+  expect sample(seed).outcome() == sample(seed).plain_outcome()
+}
+
+test "the plain version agrees on a fixed set of labels, which has every outcome" {
+  set_time_limit(120s)
+  var counts = Map<Text, Int>()
+  for seed in 0..300 {
+    chosen = sample(u64(seed))
+    outcome = chosen.outcome()
+    expect outcome == chosen.plain_outcome()
+    counts.increment(match outcome {
+      :printed(label) if label.sizings.is_empty() or chosen.design.texts.is_empty() => "simple"
+      :printed(_) => "codes and text"
+      :rejected(:no_room_for_code(_, _, _)) => "no room for a code"
+      :rejected(:no_room_for_text(_)) => "no room for a text"
+      :rejected(:unreadable(_, _)) => "unreadable"
+      :rejected(other) => "{other}"
+    })
+  }
+
+  expect counts.size == 5 and counts.all((_, count) => count >= 10)
 }

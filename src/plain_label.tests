@@ -1,0 +1,218 @@
+// A slow, plain version of the layout, written from README.md and NOTES.md. It finds each size by
+// trying them all, and decides one dot at a time. It borrows the two encodings and font.txt, and
+// has to share no other code with the real layout, or one slip would change both.
+import ./bar_code
+import ./design { Area, Code, Design, TextBlock }
+import ./geometry { Rect, Span, Turn }
+import ./label { Rejection, Sizing }
+import ./pictures { draw }
+import ./placement { NoRoom }
+import ./printer { Length, Printer }
+import ./square_code
+
+pub data PlainLabel { picture: List<Text>, sizings: List<Sizing> }
+
+type Canvas = List<List<Bool>>
+
+pub fn plain_label(design: Design, printer: Printer, turn: Turn = 0) -> PlainLabel {
+  (width, height) = (nearest_dots(design.width, printer), nearest_dots(design.height, printer))
+  var canvas = List.filled(height, List.filled(width, false)), sizings = List<Sizing>()
+  for i, code in design.codes { sizings.push(print_code(edit canvas, code, i + 1, printer)) }
+  for i, block in design.texts { print_text(edit canvas, block, i + 1, design.codes, printer) }
+
+  // The scanner lets a bar be off by anything less than half a module.
+  for i, sizing in sizings {
+    if 2 * width_error(sizing.trim, printer) >= sizing.module * printer.dot.units {
+      fail Rejection.unreadable(i + 1, sizing)
+    }
+  }
+
+  picture = match turn {
+    0 => draw(width, height, (x, y) => canvas[y][x])
+    90 => draw(height, width, (x, y) => canvas[height - 1 - x][y])
+    180 => draw(width, height, (x, y) => canvas[height - 1 - y][width - 1 - x])
+    else => draw(height, width, (x, y) => canvas[x][width - 1 - y])
+  }
+
+  PlainLabel { picture, sizings }
+}
+
+fn nearest_dots(length: Length, printer: Printer) -> Int {
+  var dots = 0
+  while (2 * dots + 1) * printer.dot.units <= 2 * length.units { dots += 1 }
+  dots
+}
+
+fn whole_dots(from: Length, size: Length, printer: Printer) -> Span {
+  var start = 0
+  while start * printer.dot.units < from.units { start += 1 }
+  var end = start
+  while (end + 1) * printer.dot.units <= from.units + size.units { end += 1 }
+  Span { start, end }
+}
+
+fn box_of(area: Area, printer: Printer) -> Rect {
+  Rect { x: whole_dots(area.x, area.width, printer), y: whole_dots(area.y, area.height, printer) }
+}
+
+// Returns the blank dots that it takes to hold the ink which spreads past one edge.
+fn dots_for_ink(printer: Printer) -> Int {
+  var dots = 0
+  while dots * printer.dot.units < printer.spread.units { dots += 1 }
+  dots
+}
+
+fn width_error(trim: Int, printer: Printer) -> Int {
+  (2 * printer.spread.units - trim * printer.dot.units).abs()
+}
+
+fn best_trim(module: Int, printer: Printer) -> Int {
+  var best = 0
+  for trim in 1..module {
+    if width_error(trim, printer) < width_error(best, printer) { best = trim }
+  }
+
+  best
+}
+
+// Blackens each dot of `place` whose square, `trim` dots to the right and down, is on dark cells.
+fn print_cells(edit canvas: Canvas, cells: [Text], place: Rect, trim: Int) {
+  (width, height) = (place.x.end - place.x.start, place.y.end - place.y.start)
+  (cell_width, cell_height) = ((width + trim) / cells[0].size, (height + trim) / cells.size)
+  for y in 0..height {
+    (upper, lower) = (cells[y / cell_height][..], cells[(y + trim) / cell_height][..])
+    for x in 0..width {
+      (left, right) = (x / cell_width, (x + trim) / cell_width)
+      if upper[left] == '#' and upper[right] == '#' and lower[left] == '#' and lower[right] == '#' {
+        canvas[place.y.start + y][place.x.start + x] = true
+      }
+    }
+  }
+}
+
+fn code_cells(code: Code) -> List<Text> {
+  if code.kind is :square {
+    cells = square_code.encode(code.data)
+    return draw(cells.columns, cells.rows, (x, y) => cells.is_dark(x, y))
+  }
+
+  var row = ""
+  for i, width in bar_code.encode(code.data) { row.add(["#", "."][i % 2].repeat(width)) }
+  [row]
+}
+
+fn print_code(edit canvas: Canvas, code: Code, number: Int, printer: Printer) -> Sizing {
+  (cells, box, ink) = (code_cells(code), box_of(code.box, printer), dots_for_ink(printer))
+  (box_width, box_height) = (box.x.end - box.x.start, box.y.end - box.y.start)
+  (side_margin, top_margin) = if code.kind is :bar { (10, 0) } else { (2, 2) }
+  for module in reverse 1..box_width + 1 {
+    trim = best_trim(module, printer)
+    width = cells[0].size * module - trim
+    height = if code.kind is :bar { max(box_height - 2 * ink, 1) } else { width }
+    if width + 2 * (side_margin * module + ink) > box_width { continue }
+    if height + 2 * (top_margin * module + ink) > box_height { continue }
+
+    (left, top) = (box.x.start + (box_width - width) / 2, box.y.start + (box_height - height) / 2)
+    print_cells(edit canvas, cells, Rect(left, top, width, height), trim)
+    return Sizing { module, trim }
+  }
+
+  needed = NoRoom {
+    width: cells[0].size + 2 * (side_margin + ink),
+    height: cells.size + 2 * (top_margin + ink),
+  }
+
+  fail Rejection.no_room_for_code(number, needed, box)
+}
+
+const font_sheet: [u8] = embed "font.txt"
+
+// A character is 5 cells by 9, and there's a blank column between two of them.
+fn text_cells(words: Str) -> List<Text> {
+  lines = font_sheet.split('\n').list()
+  draw(6 * words.size - 1, 9, (x, y) => {
+    index = Int(words[x / 6]) - 32
+    x % 6 < 5 and lines[index / 16 * 10 + y][index % 16 * 6 + x % 6] == '#'
+  })
+}
+
+data Phrase { words: Text, gap: Span, top: Int }
+
+fn print_text(edit canvas: Canvas, block: TextBlock, number: Int, codes: [Code], printer: Printer) {
+  box = box_of(block.box, printer)
+  code_boxes = codes.map(code => box_of(code.box, printer))
+  for scale in reverse 1..max(box.y.end - box.y.start, 1) + 1 {
+    if block.size is some(size) and scale > 1 and 7 * scale > nearest_dots(size, printer) {
+      continue
+    }
+
+    phrases = set_lines(block.text, box, code_boxes, dots_for_ink(printer), scale) else continue
+    trim = best_trim(scale, printer)
+    for phrase in phrases {
+      width = (6 * phrase.words.size - 1) * scale
+      spare = phrase.gap.end - phrase.gap.start - width
+      indent = match block.align {
+        :left => 0
+        :center => spare / 2
+        :right => spare
+      }
+
+      (left, top) = (phrase.gap.start + indent + trim / 2, phrase.top + trim / 2)
+      place = Rect(left, top, width - trim, 9 * scale - trim)
+      print_cells(edit canvas, text_cells(phrase.words), place, trim)
+    }
+
+    return
+  }
+
+  fail Rejection.no_room_for_text(number)
+}
+
+// Lines are 10 cells apart, and each gap in one takes as many of the next words as fit.
+fn set_lines(text: Str, box: Rect, code_boxes: [Rect], ink: Int, scale: Int) -> List<Phrase>? {
+  var phrases = List<Phrase>(), top = box.y.start
+  if text.is_blank() { return phrases }
+  for paragraph in text.trim().split('\n') {
+    var rest = paragraph.trim()
+    loop {
+      if top + 9 * scale > box.y.end { return none }
+      for gap in free_runs(Span { start: top, end: top + 9 * scale }, box.x, code_boxes, ink) {
+        var count = 0
+        for end in 1..=rest.size {
+          ends_word = rest[end - 1] != ' ' and (end == rest.size or rest[end] == ' ')
+          if ends_word and (6 * end - 1) * scale <= gap.end - gap.start { count = end }
+        }
+
+        if count > 0 { phrases.push(Phrase { words: rest[..count], gap, top }) }
+        rest = rest[count..].trim()
+      }
+
+      top += 10 * scale
+      if rest.is_empty() { break }
+    }
+  }
+
+  phrases
+}
+
+// Returns the runs of columns from which no ink on these rows could reach a code's box.
+fn free_runs(rows: Span, columns: Span, code_boxes: [Rect], ink: Int) -> List<Span> {
+  var runs = List<Span>()
+  for x in columns.start..columns.end {
+    is_near_code = code_boxes.any(box => {
+      box.x.start <= x + ink
+        and x - ink < box.x.end
+        and box.y.start < rows.end + ink
+        and rows.start - ink < box.y.end
+    })
+
+    if is_near_code { continue }
+    if edit runs.last() is some(run) and run.end == x {
+      run.end += 1
+    } else {
+      runs.push(Span { start: x, end: x + 1 })
+    }
+  }
+
+  runs
+}

@@ -1,0 +1,79 @@
+// Makes up valid designs, and printers for them. A seed gives a more even mix than generated fields
+// would, since those lean toward boxes that are too small to hold anything.
+import random { Rng }
+import ./design { Area, Code, Design, Kind, TextBlock }
+import ./geometry { Rect, Span, Turn, turns }
+import ./printer { DotSize, Length, Printer }
+import ./text_flow { Align }
+
+pub data Sample { design: Design, printer: Printer, turn: Turn }
+
+pub fn sample(seed: u64) -> Sample {
+  var rng = random.new(seed)
+  dot = [125_000, 84_667, 1001 + rng.below(400_000)][rng.below(3)]
+
+  // Ties in the trim, and the scanner's limit, are at quarters of a dot.
+  near_quarter = max(rng.below(9) * dot / 4 + rng.below(3) - 1, 0)
+  spread = [0, rng.below(dot), near_quarter, near_quarter][rng.below(4)]
+
+  width = any_length(edit rng, 100, 330, dot)
+  height = any_length(edit rng, 60, 170, dot)
+  var design = Design { width: Length.units(width), height: Length.units(height) }
+  for box in any_boxes(edit rng, width, height, dot) {
+    is_wide = box.width.units > 90 * dot
+    kind: Kind = if is_wide and rng.below(3) > 0 { :bar } else { :square }
+    data = any_text(edit rng, ["a", "42", "7", "é", " "], 1 + rng.below(3))
+    design.codes.push(Code { kind, box, data })
+  }
+
+  for box in any_boxes(edit rng, width, height, dot) {
+    letter = "{Char(u8(33 + rng.below(94)))}"
+    words = ["Mg ", "{letter} ", letter, "_W  ", " ", "\n", "j\r\n"]
+    text = any_text(edit rng, words, rng.below(7))
+    size = if rng.below(2) == 0 {
+      none
+    } else {
+      some(Length.units(any_length(edit rng, 0, 40, dot)))
+    }
+
+    design.texts.push(TextBlock { box, text, size, align: Align.all[rng.below(3)] })
+  }
+
+  printer = Printer { dot: DotSize.units(dot), spread: Length.units(spread) }
+  Sample { design, printer, turn: turns[rng.below(4)] }
+}
+
+// Returns nanometers, which often come to a whole or a half number of dots.
+fn any_length(edit rng: Rng, least_dots: Int, most_dots: Int, dot: Int) -> Int {
+  dots = least_dots + rng.below(most_dots - least_dots + 1)
+  dots * dot + [0, 0, dot / 2, rng.below(dot)][rng.below(4)]
+}
+
+fn any_text(edit rng: Rng, parts: [Str], count: Int) -> Text {
+  var text = ""
+  for _ in 0..count { text.add(parts[rng.below(parts.size)]) }
+  text
+}
+
+// Cuts the label in three, and returns a box in some of the parts, in any order. They may touch.
+fn any_boxes(edit rng: Rng, width: Int, height: Int, dot: Int) -> List<Area> {
+  x = any_length(edit rng, 20, width / dot - 20, dot)
+  y = any_length(edit rng, 20, height / dot - 6, dot)
+  parts = [Rect(0, 0, x, y), Rect(x, 0, width - x, y), Rect(0, y, width, height - y)]
+  var boxes = List<Area>()
+  for part in parts {
+    if rng.below(2) == 0 { continue }
+    (left, box_width) = any_stretch(edit rng, part.x)
+    (top, box_height) = any_stretch(edit rng, part.y)
+    boxes.push(Area { x: left, y: top, width: box_width, height: box_height })
+  }
+
+  rng.shuffle(edit boxes)
+  boxes
+}
+
+fn any_stretch(edit rng: Rng, part: Span) -> (Length, Length) {
+  before = rng.below(2) * rng.below(part.size() / 4)
+  after = rng.below(2) * rng.below(part.size() / 4)
+  (Length.units(part.start + before), Length.units(part.size() - before - after))
+}
