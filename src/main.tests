@@ -2,6 +2,9 @@
 import server/scenarios {
   CommandResult, check_all_or_nothing, read_file, read_file_bytes, run_command, write_file,
 }
+import ./pictures { packed }
+import ./plain_label { plain_label }
+import ./samples { sample }
 
 fn with_design(design: Str, scene: fn()) {
   scenarios.run(main, autostart: false, files: [("design", design)], scene)
@@ -124,5 +127,58 @@ test "missing, empty or malformed data is refused" with scenarios {
     write_file("values", `{"n": "7"}`)
     expect run_command("design values --dot 0.125 --spread 0 -o values")
       == failed(2, "--out names one of the inputs")
+  })
+}
+
+// Runs the command on the file "design", and compares all that it gives with the plain version.
+fn expect_plain_label(
+  arguments: Str,
+  design: Design,
+  printer: Printer,
+  turn: Turn,
+  format: Format,
+) {
+  options = "--dot {printer.dot} --spread {printer.spread} --turn {turn} --format {format.name}"
+  write_file("rows", "the last label")
+  ended = run_command("{arguments} {options} -o rows")
+  plain = plain_label(design, printer, turn) catch rejection {
+    expect ended == failed(1, "rejected: {rejection}")
+    expect read_file("rows") == "the last label"
+    return
+  }
+
+  (width, height) = (plain.picture[0].size, plain.picture.size)
+  var stderr = "{width} x {height} dots, {(width + 7) / 8} bytes a row\n"
+  for i, sizing in plain.sizings { stderr.add("code {i + 1} reads back at {sizing}\n") }
+  expect ended == CommandResult { stderr }
+
+  header = if format is :pbm { "P4\n{width} {height}\n" } else { "" }
+  expect read_file_bytes("rows") == concat([header, packed(plain.picture)])
+}
+
+test "the file has the plain version's bytes, or is left alone" (seed: u64, format: Format)
+    with scenarios {
+  chosen = sample(seed)
+  var template = copy chosen.design
+  for edit block in template.texts {
+    block.text = block.text.replace(`{`, `{{`).replace(`}`, `}}`)
+  }
+
+  with_design(json.encode(template), () => {
+    expect_plain_label("design", chosen.design, chosen.printer, chosen.turn, format)
+  })
+}
+
+const parcel: Str = embed "../examples/parcel.json"
+const parcel_data: Str = embed "../examples/parcel-data.json"
+
+test "the example's file has the plain version's bytes" with scenarios {
+  printer = Printer { dot: 0.125, spread: 0.06 }
+  (turn, format) = each((0, Format.pbm), (90, Format.raw), (180, Format.raw), (270, Format.pbm))
+  design = Design.parse(parcel, json.decode<Values>(parcel_data))
+  expect plain_label(design, printer) succeeds
+  with_design(parcel, () => {
+    write_file("values", parcel_data)
+    expect_plain_label("design values", design, printer, turn, format)
   })
 }

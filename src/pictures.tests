@@ -40,3 +40,16 @@ pub fn draw(width: Int, height: Int, is_dark: fn(Int, Int) -> Bool) -> List<Text
 
   lines
 }
+
+// Returns the rows as README.md says that they're written.
+pub fn packed(picture: [Text]) -> List<u8> {
+  var bytes = List<u8>()
+  for line in picture {
+    for x, mark in line.bytes {
+      if x % 8 == 0 { bytes.push(0) }
+      if mark == '#' { bytes[bytes.size - 1] |= u8(0x80) >> (x % 8) }
+    }
+  }
+
+  bytes
+}

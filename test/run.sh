@@ -19,6 +19,13 @@ parcel --dot 0.125 --spread 0.03 --format raw > rows
 test "$(wc -c < rows)" -eq $((100 * 480))
 { printf 'P4\n800 480\n'; cat rows; } | cmp - label.pbm
 
+# Standard output gets the same bytes as a file, however it's turned, and they aren't blank.
+for turn in 0 90 180 270; do
+  parcel --dot 0.042333 --spread 0.03 --turn $turn --format raw -o rows
+  parcel --dot 0.042333 --spread 0.03 --turn $turn --format raw | cmp - rows
+  test "$(tr -d '\000' < rows | wc -c)" -gt 0
+done
+
 # The bar code gets two dots a module here, so only one of the two that it gains can be trimmed.
 code=0
 parcel --dot 0.25 --spread 0.25 -o rejected.pbm 2> report || code=$?
