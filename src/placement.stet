@@ -3,7 +3,7 @@ import ./bar_code
 import ./cells { Cells }
 import ./design { Kind }
 import ./geometry { Rect, Span }
-import ./printer { Printer }
+import ./printer { Printer, room_in_dots }
 import ./square_code
 import ./stamp { Stamp }
 
@@ -12,9 +12,8 @@ pub data NoRoom { width: Int, height: Int }
 
 // Whether this many blank dots are left at both ends of `room`, once the ink of `black` has spread.
 spec fn leaves_blank(black: Span, blank: Int, room: Span, printer: Printer) -> Bool {
-  (dot, spread) = (printer.dot.units, printer.spread.units)
-  (black.start - room.start - blank) * dot >= spread
-    and (room.end - black.end - blank) * dot >= spread
+  printer.stops_within(black.start - room.start - blank)
+    and printer.stops_within(room.end - black.end - blank)
 }
 
 pub fn place(kind: Kind, data: [u8], box: Rect, printer: Printer) -> Stamp {
@@ -37,13 +36,18 @@ fn place_bars(take cells: Cells, box: Rect, printer: Printer) -> Stamp {
   // No larger size would fit, and the code is only refused if no size would.
   claim every module: Int {
     if printer.fits((old cells).columns + 20, module, box.x.size())
-        and box.y.size() > 2 * printer.reach() {
+        and printer.has_room(1, box.y.size()) {
       succeeds and module <= result.cell_width
     }
   }
 
+  // The bars couldn't be a dot taller.
   claim if succeeds {
-    result.cells == old cells and result.trim == printer.trim(result.cell_width)
+    not printer.has_room(result.bounds().y.size() + 1, box.y.size())
+  }
+
+  claim if succeeds {
+    result.cells == old cells and printer.is_best_trim(result.trim, result.cell_width)
   }
 
   modules = cells.columns + 2 * bar_code.margin
@@ -51,7 +55,9 @@ fn place_bars(take cells: Cells, box: Rect, printer: Printer) -> Stamp {
   no_room = NoRoom { width: modules + clearance, height: 1 + clearance }
   module = printer.largest_module(modules, box.x.size()) else fail no_room
   height = box.y.size() - clearance
+  proof room_in_dots(printer, 1, box.y.size())
   if height < 1 { fail no_room }
+  proof room_in_dots(printer, height + 1, box.y.size())
 
   trim = printer.trim(module)
   left = box.x.centered_start(cells.columns * module - trim)
@@ -78,7 +84,7 @@ fn place_square(take cells: Cells, box: Rect, printer: Printer) -> Stamp {
   claim if succeeds {
     result.cells == old cells
       and result.cell_height == result.cell_width
-      and result.trim == printer.trim(result.cell_width)
+      and printer.is_best_trim(result.trim, result.cell_width)
   }
 
   modules = cells.columns + 2 * square_code.margin

@@ -1,4 +1,6 @@
 // A printer's dot grid, and how lengths in millimeters land on it.
+part proofs/printer
+
 import ./geometry { Span }
 
 // Six places make the unit a nanometer, so all arithmetic on lengths is exact.
@@ -15,6 +17,8 @@ pub data Printer { dot: DotSize, spread: Length = 0 }
 // Rounds to the nearest dot, so that 101.6 mm is 1200 dots at 300 dpi, even though that dot size
 // has no exact decimal form.
 pub fn Printer.nearest_dots(self, length: Length) -> Dots {
+  claim (2 * result - 1) * @dot.units <= 2 * length.units < (2 * result + 1) * @dot.units
+
   (length.units + @dot.units / 2) / @dot.units
 }
 
@@ -45,20 +49,40 @@ spec fn Printer.width_error(self, trim: Int) -> Int {
   (2 * @spread.units - trim * @dot.units).abs()
 }
 
+// Whether this trim leaves the narrowest bar a dot, and cancels the spread as well as any other
+// that does, and better than any smaller one.
+pub spec fn Printer.is_best_trim(self, trim: Int, module: Int) -> Bool {
+  0 <= trim < module
+    and (every other in 0..module { @width_error(trim) <= @width_error(other) })
+    and every smaller in 0..trim { @width_error(trim) < @width_error(smaller) }
+}
+
 // Returns the dots to take off every bar, if the narrowest is `module` dots wide.
 pub fn Printer.trim(self, module: Int) -> Int {
   require module >= 1
 
-  // The narrowest bar keeps a dot, and no other trim that leaves it one would do better.
   claim 0 <= result < module
-  claim every other in 0..module { @width_error(result) <= @width_error(other) }
+  claim @is_best_trim(result, module)
 
   min(@full_trim(), module - 1)
 }
 
-// Whether a code of `modules`, counting its margins, fits in `room` dots along with its spread ink.
+// Whether ink stops within this many dots of the edge that it spreads from.
+pub spec fn Printer.stops_within(self, dots: Int) -> Bool { dots * @dot.units >= @spread.units }
+
+// Whether `size` dots could stand anywhere in `room` dots, with space for the spread at both ends.
+pub spec fn Printer.has_room(self, size: Int, room: Int) -> Bool {
+  any before in 0..room {
+    @stops_within(before) and @stops_within(room - before - size)
+  }
+}
+
+// Whether a code of `modules`, counting its margins, fits in `room` dots once it's trimmed. This
+// judges the code below, so it has to call none of it.
 pub spec fn Printer.fits(self, modules: Int, module: Int, room: Int) -> Bool {
-  module >= 1 and modules * module - min(@full_trim(), module - 1) + 2 * @reach() <= room
+  any trim in 0..module {
+    @is_best_trim(trim, module) and @has_room(modules * module - trim, room)
+  }
 }
 
 // Returns the most dots per module at which a code fits, or none if even one dot is too many.
@@ -74,6 +98,13 @@ pub fn Printer.largest_module(self, modules: Size, room: Int) -> Int? {
   // We need `modules * module - trim <= free`, and the trim is the smaller of two amounts. So the
   // module has to be within the limit that each of them sets.
   free = room - 2 * @reach()
+  prove every module: Int {
+    @fits(modules, module, room)
+      == (module >= 1 and modules * module - min(@full_trim(), module - 1) <= free)
+  } by {
+    fits_in_dots(self, modules, module, room)
+  }
+
   if free < modules { return none }
   min((free + @full_trim()) / modules, (free - 1) / (modules - 1))
 }
