@@ -65,6 +65,12 @@ fn refuse_to_overwrite(input: Path?, out: Path?) {
 }
 
 fn write_rows(bitmap: Bitmap, format: Format, out: Path?) {
+  // A file gets its bytes from the same closure, but a proof can't follow them there.
+  spec header = if format is :pbm { "P4\n{bitmap.width} {bitmap.height}\n".bytes } else { [] }
+  claim if succeeds and out is none { io.printed() == header + bitmap.bytes }
+  claim before io.save_or_print(path, _) { path == out }
+  claim if succeeds { io.save_or_print returned _ }
+
   io.save_or_print(out, add => {
     if format is :pbm { add(bitmap.pbm_header()) }
     add(bitmap.bytes)
@@ -80,11 +86,33 @@ fn report_sizes(label: Label) {
   for i, sizing in label.sizings { io.print_error("code {i + 1} reads back at {sizing}") }
 }
 
+// Apart from the help text, all output goes through `run` and then `write_rows`.
+claim never uses files except [files.read, io.save_or_print]
+claim never uses Stdout except [io.save_or_print, cli.read, cli.report]
+claim never uses io.save_or_print except [write_rows]
+claim never uses write_rows except [run]
+
 fn run(options: Options) {
   // Nothing is written for a label that's rejected.
   claim before io.save_or_print(_, _) { render returned _ }
-  claim never uses files except [files.read, io.save_or_print]
-  claim never uses Stdout except [io.save_or_print]
+
+  // What's written is the bitmap that was scanned, as and where the options say.
+  claim before write_rows(bitmap, format, out) {
+    (last render returned label and bitmap == label.bitmap)
+      and format == options.format
+      and out == options.out?.path()
+  }
+
+  // It was made from the design that was read, for the printer that was described.
+  claim before render(design, printer, turn) {
+    (last read_design returned parsed and design == parsed)
+      and printer.dot == options.dot
+      and printer.spread == options.spread
+      and turn == options.turn
+  }
+
+  claim write_rows.calls.size <= 1
+  claim if succeeds { write_rows returned _ }
 
   design = read_design(options.design, read_values(options.data))
   refuse_to_overwrite(options.design.path(), options.out?.path())
