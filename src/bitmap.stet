@@ -8,8 +8,23 @@ pub type Bitmap {
   pub readonly height: Dots,
   pub readonly bytes: List<u8>,
 }
+  claim @bytes.size == (@width + 7) / 8 * @height
+
+// Whether column x is black, given the byte that holds it.
+spec fn is_set(byte: u8, x: Int) -> Bool { (byte >> (7 - x.floor_mod(8))) & 1 == 1 }
+
+// This covers a row's padding too.
+pub spec fn Bitmap.is_black(self, x: Int, y: Int) -> Bool {
+  stride = (@width + 7) / 8
+  0 <= x < 8 * stride and 0 <= y < @height and is_set(@bytes[y * stride + x / 8], x)
+}
 
 pub fn Bitmap.blank(width: Dots, height: Dots) -> Bitmap {
+  claim result.width == width and result.height == height
+  claim every x: Int {
+    every y: Int { not result.is_black(x, y) }
+  }
+
   Bitmap { width, height, bytes: List.filled(width.ceil_div(8) * height, u8(0)) }
 }
 
@@ -24,16 +39,37 @@ pub fn Bitmap.bounds(self) -> Rect { Rect(0, 0, @width, @height) }
 // and then copied to each row a whole byte at a time.
 pub type Strip { first_byte: Int, bytes: List<u8> }
 
+pub spec fn Strip.is_black(self, x: Int) -> Bool {
+  x >= 0 and 0 <= x / 8 - @first_byte < @bytes.size and is_set(@bytes[x / 8 - @first_byte], x)
+}
+
+// Whether the strip lies within a row that's this many dots wide.
+pub spec fn Strip.fits(self, width: Int) -> Bool {
+  0 <= @first_byte and @first_byte + @bytes.size <= (width + 7) / 8
+}
+
 // Returns a blank strip that can hold these columns.
 pub fn Strip.new(columns: Span) -> Strip {
+  claim every width: Int {
+    if columns.start >= 0 and columns.end <= width { result.fits(width) }
+  }
+
   first_byte = columns.start / 8
   Strip { first_byte, bytes: List.filled(columns.end.ceil_div(8) - first_byte, u8(0)) }
 }
 
-pub fn Strip.clear(edit self) { @bytes.fill(0) }
+pub fn Strip.clear(edit self) {
+  claim every x: Int { not @is_black(x) }
+
+  @bytes.fill(0)
+}
 
 pub fn Strip.blacken(edit self, columns: Span) {
   require 0 <= columns.start < columns.end
+
+  claim every x: Int {
+    @is_black(x) == ((old self).is_black(x) or columns.start <= x < columns.end)
+  }
 
   first = columns.start / 8 - @first_byte
   last = (columns.end - 1) / 8 - @first_byte
@@ -50,8 +86,24 @@ pub fn Strip.blacken(edit self, columns: Span) {
 
 // Adds the strip's black dots to each of these rows.
 pub fn Bitmap.paint(edit self, strip: Strip, rows: Span) {
+  proved require strip.fits(@width) and 0 <= rows.start and rows.end <= @height
+
+  claim every x: Int {
+    every y: Int {
+      @is_black(x, y)
+        == ((old self).is_black(x, y) or (rows.start <= y < rows.end and strip.is_black(x)))
+    }
+  }
+
   stride = @bytes_per_row()
   for row in rows.start..rows.end {
+    invariant every x: Int {
+      every y: Int {
+        @is_black(x, y)
+          == ((old self).is_black(x, y) or (rows.start <= y < row and strip.is_black(x)))
+      }
+    }
+
     at = row * stride + strip.first_byte
     merge(edit @bytes[at..at + strip.bytes.size], strip.bytes)
   }
@@ -59,6 +111,8 @@ pub fn Bitmap.paint(edit self, strip: Strip, rows: Span) {
 
 fn merge(edit target: [u8], source: [u8]) {
   require target.size == source.size
+
+  claim every i in 0..source.size { target[i] == (old target)[i] | source[i] }
 
   for i in 0..source.size { target[i] |= source[i] }
 }

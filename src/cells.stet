@@ -2,6 +2,12 @@
 import ./geometry { Turn }
 
 pub type Cells { pub readonly columns: Size, pub readonly rows: Size, dark: List<Bool> }
+  claim @dark.size == @columns * @rows
+
+// Like `is_dark`, but everything outside the grid is light.
+pub spec fn Cells.has_dark(self, column: Int, row: Int) -> Bool {
+  0 <= column < @columns and 0 <= row < @rows and @dark[row * @columns + column]
+}
 
 pub fn Cells.light(columns: Size, rows: Size) -> Cells {
   Cells { columns, rows, dark: List.filled(columns * rows, false) }
