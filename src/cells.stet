@@ -1,5 +1,5 @@
 // A grid of dark and light cells: the shape of a code or a line of text, before it has a size.
-import ./geometry { Turn }
+import ./geometry { Sheet, Turn, is_sideways }
 
 pub type Cells { pub readonly columns: Size, pub readonly rows: Size, dark: List<Bool> }
   claim @dark.size == @columns * @rows
@@ -15,7 +15,11 @@ pub fn Cells.light(columns: Size, rows: Size) -> Cells {
 
 pub fn Cells.row(self, row: Int) -> [Bool] { @dark[row * @columns..(row + 1) * @columns] }
 
-pub fn Cells.is_dark(self, column: Int, row: Int) -> Bool { @row(row)[column] }
+pub fn Cells.is_dark(self, column: Int, row: Int) -> Bool {
+  claim result == @has_dark(column, row)
+
+  @row(row)[column]
+}
 
 pub fn Cells.set(edit self, column: Int, row: Int, is_dark: Bool) {
   require 0 <= column < @columns
@@ -24,6 +28,16 @@ pub fn Cells.set(edit self, column: Int, row: Int, is_dark: Bool) {
 }
 
 pub fn Cells.turned(take self, turn: Turn) -> Cells {
+  spec grid = old self
+  claim (result.columns, result.rows)
+    == if is_sideways(turn) { (grid.rows, grid.columns) } else { (grid.columns, grid.rows) }
+  claim every x: Int {
+    every y: Int {
+      (column, row) = Sheet { width: grid.columns, height: grid.rows, turn }.upright(x, y)
+      result.has_dark(x, y) == grid.has_dark(column, row)
+    }
+  }
+
   if turn == 0 { return self }
   if turn == 180 {
     @dark.reverse()
@@ -33,7 +47,24 @@ pub fn Cells.turned(take self, turn: Turn) -> Cells {
   var dark = List<Bool>()
   dark.reserve(@dark.size)
   for column in 0..@columns {
-    for row in reverse 0..@rows { dark.push(@is_dark(column, row)) }
+    invariant dark.size == column * @rows
+    invariant every y in 0..column {
+      every x in 0..@rows { dark[y * @rows + x] == @has_dark(y, @rows - 1 - x) }
+    }
+
+    for row in reverse 0..@rows {
+      invariant dark.size == column * @rows + @rows - row
+      invariant every y in 0..column {
+        every x in 0..@rows { dark[y * @rows + x] == @has_dark(y, @rows - 1 - x) }
+      }
+
+      invariant every x in 0..@rows - row {
+        dark[column * @rows + x] == @has_dark(column, @rows - 1 - x)
+      }
+
+      dark.push(@is_dark(column, row))
+      prove dark[column * @rows + @rows - 1 - row] == @has_dark(column, row)
+    }
   }
 
   // Reversing the cells adds half a turn.

@@ -47,6 +47,16 @@ pub fn is_sideways(turn: Turn) -> Bool { turn == 90 or turn == 270 }
 // A label's size as it's designed, and how it's turned on its way to the printer.
 pub data Sheet { width: Int, height: Int, turn: Turn }
 
+// Returns the place on the upright label of the dot that's printed at (x, y).
+pub spec fn Sheet.upright(self, x: Int, y: Int) -> (Int, Int) {
+  match @turn {
+    0 => (x, y)
+    90 => (y, @height - 1 - x)
+    180 => (@width - 1 - x, @height - 1 - y)
+    else => (@width - 1 - y, x)
+  }
+}
+
 // Returns where a part of the upright label lands.
 pub fn Sheet.turned(self, rect: Rect) -> Rect {
   from_right = Span { start: @width - rect.x.end, end: @width - rect.x.start }

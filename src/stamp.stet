@@ -1,4 +1,6 @@
 // Cells with a place and a size on the dot grid. Bars, squares and text are all drawn this way.
+part proofs/stamp
+
 import ./bitmap { Bitmap, Strip }
 import ./cells { Cells }
 import ./geometry { Rect, Sheet, Span, is_sideways }
@@ -34,9 +36,17 @@ pub fn Stamp.bounds(self) -> Rect {
 // Trimming looks the same from every side, so turning the cells gives just the dots that turning
 // the finished picture would, for far less work.
 pub fn Stamp.turned(take self, sheet: Sheet) -> Stamp {
+  claim every x: Int {
+    every y: Int {
+      (from_x, from_y) = sheet.upright(x, y)
+      result.covers(x, y) == (old self).covers(from_x, from_y)
+    }
+  }
+
+  spec upright = self
   bounds = sheet.turned(@bounds())
   Stamp { cells, cell_width, cell_height, trim, .. } = take self
-  Stamp {
+  turned = Stamp {
     cells: cells.turned(sheet.turn),
     left: bounds.x.start,
     top: bounds.y.start,
@@ -44,6 +54,20 @@ pub fn Stamp.turned(take self, sheet: Sheet) -> Stamp {
     cell_height: if is_sideways(sheet.turn) { cell_width } else { cell_height },
     trim,
   }
+
+  prove every x: Int {
+    every y: Int {
+      (from_x, from_y) = sheet.upright(x, y)
+      turned.covers(x, y) == upright.covers(from_x, from_y)
+    }
+  } by {
+    (from_x, from_y) = sheet.upright(x, y)
+    cells_count_back(upright, from_x, from_y)
+    cells_count_back(upright, from_x + trim, from_y + trim)
+    cases sheet.turn == 0, sheet.turn == 90, sheet.turn == 180
+  }
+
+  turned
 }
 
 // Returns the columns of dots for a run of `count` dark cells that starts at cell `first`.
