@@ -39,6 +39,8 @@ pub fn characters_in(columns: Int) -> Int { (columns + 1) / pitch }
 
 // The line can't be empty, and the font has to have all of its characters.
 pub fn to_cells(line: Str) -> Cells {
+  claim result.columns == 6 * line.size - 1 and result.rows == 9
+
   var cells = Cells.light(columns_for(line.size), height)
   for i, byte in line.bytes {
     for row, bits in glyphs[byte - ' '] {

@@ -21,6 +21,10 @@ pub fn Rect.new(left: Int, top: Int, width: Int, height: Int) -> Rect {
   Rect { x: Span { start: left, end: left + width }, y: Span { start: top, end: top + height } }
 }
 
+pub spec fn Rect.has(self, x: Int, y: Int) -> Bool {
+  @x.start <= x < @x.end and @y.start <= y < @y.end
+}
+
 pub fn Rect.contains(self, other: Rect) -> Bool { @x.contains(other.x) and @y.contains(other.y) }
 
 pub fn Rect.overlaps(self, other: Rect) -> Bool { @x.overlaps(other.x) and @y.overlaps(other.y) }

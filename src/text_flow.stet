@@ -12,10 +12,41 @@ pub data Piece { words: Str, gap: Span, top: Int }
 
 pub data Flow { scale: Int, pieces: List<Piece> }
 
+// Whether an obstacle takes any of these columns and rows.
+spec fn is_blocked(left: Int, right: Int, top: Int, bottom: Int, obstacles: [Rect]) -> Bool {
+  any other in obstacles {
+    max(other.x.start, left) < min(other.x.end, right)
+      and max(other.y.start, top) < min(other.y.end, bottom)
+  }
+}
+
+// Whether a stretch of a line is free, and couldn't be any longer.
+spec fn is_gap(gap: Span, columns: Span, top: Int, bottom: Int, obstacles: [Rect]) -> Bool {
+  columns.start <= gap.start < gap.end <= columns.end
+    and not is_blocked(gap.start, gap.end, top, bottom, obstacles)
+    and (gap.start == columns.start or is_blocked(gap.start - 1, gap.start, top, bottom, obstacles))
+    and (gap.end == columns.end or is_blocked(gap.end, gap.end + 1, top, bottom, obstacles))
+}
+
+// Whether the piece's words fit a gap in a line of the box. A character is 5 cells by 9, with a
+// cell between two of them.
+pub spec fn Piece.fits(self, scale: Int, box: Rect, obstacles: [Rect]) -> Bool {
+  box.y.start <= @top
+    and @top + 9 * scale <= box.y.end
+    and is_gap(@gap, box.x, @top, @top + 9 * scale, obstacles)
+    and @words.size > 0
+    and (6 * @words.size - 1) * scale <= @gap.end - @gap.start
+}
+
 // Returns the text at the largest scale at which all of it fits, or none if there's no such scale.
 // The text has to be ASCII.
 pub fn fit(text: Str, box: Rect, obstacles: [Rect], max_scale: Int) -> Flow? {
   from text
+
+  claim if result is some(flow) {
+    1 <= flow.scale <= max(max_scale, 1)
+      and every piece in flow.pieces { piece.fits(flow.scale, box, obstacles) }
+  }
 
   paragraphs = text.trim().lines().map(line => line.trim())
   if paragraphs.is_empty() { return Flow { scale: 1, pieces: [] } }
@@ -30,6 +61,12 @@ pub fn fit(text: Str, box: Rect, obstacles: [Rect], max_scale: Int) -> Flow? {
 }
 
 fn wrap(paragraphs: [Str], box: Rect, obstacles: [Rect], scale: Int) -> List<Piece>? {
+  proved require scale >= 1 and are_in_order(obstacles)
+
+  claim if result is some(pieces) {
+    every piece in pieces { piece.fits(scale, box, obstacles) }
+  }
+
   var pieces = List<Piece>(), top = box.y.start
   for paragraph in paragraphs {
     var rest = paragraph
@@ -51,11 +88,30 @@ fn wrap(paragraphs: [Str], box: Rect, obstacles: [Rect], scale: Int) -> List<Pie
   pieces
 }
 
-// Returns the stretches of the line that are free. The obstacles are in order of their left edges,
-// and each starts before the line ends.
+// Whether the obstacles are in order of their left edges.
+spec fn are_in_order(obstacles: [Rect]) -> Bool {
+  every j in 0..obstacles.size {
+    every i in 0..j { obstacles[i].x.start <= obstacles[j].x.start }
+  }
+}
+
+// Returns the stretches of the line that are free.
 fn gaps(line: Rect, obstacles: [Rect]) -> List<Span> {
+  proved require are_in_order(obstacles)
+
+  claim every gap in result { is_gap(gap, line.x, line.y.start, line.y.end, obstacles) }
+
   var found = List<Span>(), start = line.x.start
-  for obstacle in obstacles {
+  for i, obstacle in obstacles {
+    invariant start >= line.x.start
+    invariant start == line.x.start
+      or is_blocked(start - 1, start, line.y.start, line.y.end, obstacles)
+    invariant every j in 0..i {
+      if obstacles[j].overlaps(line) { obstacles[j].x.end <= start }
+    }
+
+    invariant every gap in found { is_gap(gap, line.x, line.y.start, line.y.end, obstacles) }
+
     if not obstacle.overlaps(line) { continue }
     if obstacle.x.start > start { found.push(Span { start, end: obstacle.x.start }) }
     start = max(start, obstacle.x.end)
@@ -72,8 +128,34 @@ fn leading_words(text: Str, room: Int) -> Str {
   text[..last_space].trim_end()
 }
 
+// Whether a stamp is the piece's words, trimmed as bars are, at the left, the middle or the right
+// of its gap. The trim comes off both sides.
+pub spec fn Piece.is_drawn_by(
+  self,
+  stamp: Stamp,
+  scale: Int,
+  align: Align,
+  printer: Printer,
+) -> Bool {
+  before = stamp.left - stamp.trim / 2 - @gap.start
+  after = @gap.end - @gap.start - before - stamp.cells.columns * scale
+  is_aligned = match align {
+    :left => before == 0
+    :center => (after - before).abs() <= 1
+    :right => after == 0
+  }
+
+  is_aligned
+    and stamp.top == @top + stamp.trim / 2
+    and (stamp.cells.columns, stamp.cells.rows) == (6 * @words.size - 1, 9)
+    and (stamp.cell_width, stamp.cell_height) == (scale, scale)
+    and printer.is_best_trim(stamp.trim, scale)
+}
+
 // Text is trimmed just as the codes are, so that spreading ink doesn't clog its letters.
 pub fn Piece.stamp(self, scale: Int, align: Align, printer: Printer) -> Stamp {
+  claim result.cells == font.to_cells(@words) and @is_drawn_by(result, scale, align, printer)
+
   cells = font.to_cells(@words)
   width = cells.columns * scale
   left = match align {
