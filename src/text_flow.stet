@@ -1,5 +1,7 @@
 // Fits text into a box, around whatever is in the way. Its `scale` is the dots in a cell of the
 // font.
+part proofs/text_flow
+
 import ./font
 import ./geometry { Rect, Span }
 import ./printer { Printer }
@@ -38,6 +40,11 @@ pub spec fn Piece.fits(self, scale: Int, box: Rect, obstacles: [Rect]) -> Bool {
     and (6 * @words.size - 1) * scale <= @gap.end - @gap.start
 }
 
+// The characters that take ink, which are all that the font has but the space.
+pub spec fn letters(text: [u8]) -> [u8] { text.filter(byte => 32 < byte < 127) }
+
+pub spec fn letters_of(pieces: [Piece]) -> [u8] { pieces.flat_map(piece => letters(piece.words)) }
+
 // Returns the text at the largest scale at which all of it fits, or none if there's no such scale.
 // The text has to be ASCII.
 pub fn fit(text: Str, box: Rect, obstacles: [Rect], max_scale: Int) -> Flow? {
@@ -48,7 +55,11 @@ pub fn fit(text: Str, box: Rect, obstacles: [Rect], max_scale: Int) -> Flow? {
       and every piece in flow.pieces { piece.fits(flow.scale, box, obstacles) }
   }
 
+  // Every letter is there, once and in order.
+  claim if result is some(flow) { letters_of(flow.pieces) == letters(text) }
+
   paragraphs = text.trim().lines().map(line => line.trim())
+  proof paragraphs_keep_letters(text, paragraphs)
   if paragraphs.is_empty() { return Flow { scale: 1, pieces: [] } }
   in_the_way = obstacles.filter(other => other.overlaps(box)).sorted_by(other => other.x.start)
 
@@ -67,13 +78,25 @@ fn wrap(paragraphs: [Str], box: Rect, obstacles: [Rect], scale: Int) -> List<Pie
     every piece in pieces { piece.fits(scale, box, obstacles) }
   }
 
+  claim if result is some(pieces) { letters_of(pieces) == all_letters(paragraphs) }
+
   var pieces = List<Piece>(), top = box.y.start
-  for paragraph in paragraphs {
+  for i, paragraph in paragraphs {
+    invariant top >= box.y.start and every piece in pieces { piece.fits(scale, box, obstacles) }
+    invariant letters_of(pieces) == all_letters(paragraphs[..i])
+
+    spec before = letters_of(pieces)
     var rest = paragraph
     loop {
+      invariant top >= box.y.start and every piece in pieces { piece.fits(scale, box, obstacles) }
+      invariant letters_of(pieces) + letters(rest) == before + letters(paragraph)
+
       line = Rect(box.x.start, top, box.x.size(), font.height * scale)
       if line.y.end > box.y.end { return none }
       for gap in gaps(line, obstacles) {
+        invariant every piece in pieces { piece.fits(scale, box, obstacles) }
+        invariant letters_of(pieces) + letters(rest) == before + letters(paragraph)
+
         words = leading_words(rest, font.characters_in(gap.size() / scale))
         if words.is_empty() { continue }
         pieces.push(Piece { words, gap, top })
@@ -123,6 +146,8 @@ fn gaps(line: Rect, obstacles: [Rect]) -> List<Span> {
 
 // Returns as many whole words as fit in `room` characters.
 fn leading_words(text: Str, room: Int) -> Str {
+  claim result.size <= min(text.size, max(room, 0)) and result == text[..result.size]
+
   if text.size <= room { return text }
   last_space = text[..room + 1].find_last(' ') else return ""
   text[..last_space].trim_end()
