@@ -36,6 +36,18 @@ pub Mistake is Shown {
 fn Area.nanometers(self) -> Rect { Rect(@x.units, @y.units, @width.units, @height.units) }
 
 pub fn Area.dots(self, printer: Printer) -> Rect {
+  // A box keeps just the dots that are wholly inside it.
+  spec dot = printer.dot.units
+  claim every x: Int {
+    every y: Int {
+      result.has(x, y)
+        == (@x.units <= x * dot
+          and (x + 1) * dot <= @x.units + @width.units
+          and @y.units <= y * dot
+          and (y + 1) * dot <= @y.units + @height.units)
+    }
+  }
+
   Rect { x: printer.dots_within(@x, @width), y: printer.dots_within(@y, @height) }
 }
 

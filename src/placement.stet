@@ -10,16 +10,65 @@ import ./stamp { Stamp }
 // The smallest box that would do, in dots.
 pub data NoRoom { width: Int, height: Int }
 
-// Whether this many blank dots are left at both ends of `room`, once the ink of `black` has spread.
-spec fn leaves_blank(black: Span, blank: Int, room: Span, printer: Printer) -> Bool {
-  printer.stops_within(black.start - room.start - blank)
-    and printer.stops_within(room.end - black.end - blank)
+// Whether the `size` dots from `start` are in the middle of `room`, and leave `blank` dots at both
+// of its ends once their ink has spread.
+spec fn is_centered(start: Int, size: Int, blank: Int, room: Span, printer: Printer) -> Bool {
+  (before, after) = (start - room.start, room.end - start - size)
+  printer.stops_within(before - blank)
+    and printer.stops_within(after - blank)
+    and (after - before).abs() <= 1
+}
+
+// Whether a code that's this many cells across would fit the box at this size, with its margins.
+pub spec fn would_fit(kind: Kind, columns: Int, module: Int, box: Rect, printer: Printer) -> Bool {
+  (width, height) = (box.x.end - box.x.start, box.y.end - box.y.start)
+  match kind {
+    :bar => printer.fits(columns + 20, module, width) and printer.has_room(1, height)
+    :square => printer.fits(columns + 4, module, min(width, height))
+  }
+}
+
+// Whether a code has the best trim and the largest size, and margins that survive the ink.
+pub spec fn is_placed(stamp: Stamp, kind: Kind, box: Rect, printer: Printer) -> Bool {
+  module = stamp.cell_width
+  width = stamp.cells.columns * module - stamp.trim
+  height = stamp.cells.rows * stamp.cell_height - stamp.trim
+  keeps_its_kinds_rules = match kind {
+    :bar => is_centered(stamp.left, width, 10 * module, box.x, printer)
+      and is_centered(stamp.top, height, 0, box.y, printer)
+      and stamp.cells.rows == 1
+      and not printer.has_room(height + 1, box.y.end - box.y.start)
+    :square => is_centered(stamp.left, width, 2 * module, box.x, printer)
+      and is_centered(stamp.top, height, 2 * module, box.y, printer)
+      and stamp.cell_height == module
+  }
+
+  keeps_its_kinds_rules and printer.is_best_trim(stamp.trim, module) and every other: Int {
+    if would_fit(kind, stamp.cells.columns, other, box, printer) { other <= module }
+  }
 }
 
 pub fn place(kind: Kind, data: [u8], box: Rect, printer: Printer) -> Stamp {
+  claim if succeeds {
+    result.cells == encode(kind, data) and is_placed(result, kind, box, printer)
+  }
+
+  // A code is only refused if no size would fit.
+  claim every module: Int {
+    if would_fit(kind, encode(kind, data).columns, module, box, printer) { succeeds }
+  }
+
+  cells = encode(kind, data)
   match kind {
-    :bar => place_bars(bar_code.to_cells(bar_code.encode(data)), box, printer)
-    :square => place_square(square_code.encode(data), box, printer)
+    :bar => place_bars(cells, box, printer)
+    :square => place_square(cells, box, printer)
+  }
+}
+
+pub fn encode(kind: Kind, data: [u8]) -> Cells {
+  match kind {
+    :bar => bar_code.to_cells(bar_code.encode(data))
+    :square => square_code.encode(data)
   }
 }
 
@@ -27,27 +76,12 @@ pub fn place(kind: Kind, data: [u8], box: Rect, printer: Printer) -> Stamp {
 fn place_bars(take cells: Cells, box: Rect, printer: Printer) -> Stamp {
   require cells.rows == 1
 
-  // The margins are ten modules, and they survive the ink.
   claim if succeeds {
-    leaves_blank(result.bounds().x, 10 * result.cell_width, box.x, printer)
-      and leaves_blank(result.bounds().y, 0, box.y, printer)
+    result.cells == old cells and is_placed(result, :bar, box, printer)
   }
 
-  // No larger size would fit, and the code is only refused if no size would.
   claim every module: Int {
-    if printer.fits((old cells).columns + 20, module, box.x.size())
-        and printer.has_room(1, box.y.size()) {
-      succeeds and module <= result.cell_width
-    }
-  }
-
-  // The bars couldn't be a dot taller.
-  claim if succeeds {
-    not printer.has_room(result.bounds().y.size() + 1, box.y.size())
-  }
-
-  claim if succeeds {
-    result.cells == old cells and printer.is_best_trim(result.trim, result.cell_width)
+    if would_fit(:bar, (old cells).columns, module, box, printer) { succeeds }
   }
 
   modules = cells.columns + 2 * bar_code.margin
@@ -68,23 +102,12 @@ fn place_bars(take cells: Cells, box: Rect, printer: Printer) -> Stamp {
 fn place_square(take cells: Cells, box: Rect, printer: Printer) -> Stamp {
   require cells.rows == cells.columns
 
-  // The margins are two modules, and they survive the ink.
   claim if succeeds {
-    leaves_blank(result.bounds().x, 2 * result.cell_width, box.x, printer)
-      and leaves_blank(result.bounds().y, 2 * result.cell_width, box.y, printer)
+    result.cells == old cells and is_placed(result, :square, box, printer)
   }
 
-  // No larger size would fit, and the code is only refused if no size would.
   claim every module: Int {
-    if printer.fits((old cells).columns + 4, module, min(box.x.size(), box.y.size())) {
-      succeeds and module <= result.cell_width
-    }
-  }
-
-  claim if succeeds {
-    result.cells == old cells
-      and result.cell_height == result.cell_width
-      and printer.is_best_trim(result.trim, result.cell_width)
+    if would_fit(:square, (old cells).columns, module, box, printer) { succeeds }
   }
 
   modules = cells.columns + 2 * square_code.margin
