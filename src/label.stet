@@ -1,4 +1,6 @@
 // Turns a design into the dots for one printer.
+part label_rules
+
 import ./bitmap { Bitmap }
 import ./design { Code, Design, TextBlock }
 import ./font
@@ -7,7 +9,7 @@ import ./ink { Page }
 import ./placement { NoRoom, place }
 import ./printer { Printer }
 import ./scanner { scan_code }
-import ./text_flow { Flow }
+import ./text_flow { Align, Flow, Piece }
 
 // The whole label is held in memory, where this many dots take 512 MiB.
 const max_dots = 1 << 32
@@ -51,6 +53,14 @@ pub fn render(design: Design, printer: Printer, turn: Turn = 0) -> Label {
     every code in design.codes { reads_back(result, code, printer) }
   }
 
+  claim if succeeds { result.shows(design, printer, turn) }
+
+  // A label that can be laid out is only rejected if a code doesn't read back.
+  claim if lay_out(design, printer, turn) returns label
+      and every code in design.codes { reads_back(label, code, printer) } {
+    succeeds
+  }
+
   label = lay_out(design, printer, turn)
   for i, code in design.codes {
     if not reads_back(label, code, printer) { fail Rejection.unreadable(i + 1, label.sizings[i]) }
@@ -67,6 +77,14 @@ pub fn reads_back(label: Label, code: Code, printer: Printer) -> Bool {
 
 // Sizes and places are chosen on the upright label, and each stamp is turned as it's drawn.
 fn lay_out(design: Design, printer: Printer, turn: Turn = 0) -> Label {
+  claim if succeeds { result.shows(design, printer, turn) }
+
+  spec dots = printer.nearest_dots(design.width) * printer.nearest_dots(design.height)
+  claim succeeds
+    == (1 <= dots <= 1 << 32
+      and codes_have_room(design.codes, printer)
+      and texts_have_room(design.texts, design.codes, printer))
+
   width = printer.nearest_dots(design.width)
   height = printer.nearest_dots(design.height)
   if width == 0 or height == 0 { fail Rejection.smaller_than_a_dot }
@@ -79,8 +97,21 @@ fn lay_out(design: Design, printer: Printer, turn: Turn = 0) -> Label {
     Bitmap.blank(width, height)
   }
 
+  sizings = draw_codes(design.codes, printer, sheet, edit bitmap)
+  draw_texts(design.texts, design.codes, printer, sheet, edit bitmap)
+  Label { bitmap, sheet, sizings }
+}
+
+fn draw_codes(codes: [Code], printer: Printer, sheet: Sheet, edit bitmap: Bitmap) -> List<Sizing> {
+  claim succeeds == codes_have_room(codes, printer)
+  claim if succeeds {
+    adds_dots(old bitmap, bitmap, sheet, (x, y) => codes_cover(codes, printer, x, y))
+  }
+
   var sizings = List<Sizing>()
-  for i, code in design.codes {
+  for i, code in codes {
+    invariant adds_dots(old bitmap, bitmap, sheet, (x, y) => codes_cover(codes[..i], printer, x, y))
+
     box = code.box.dots(printer)
     stamp = place(code.kind, code.data, box, printer) catch needed {
       fail Rejection.no_room_for_code(i + 1, needed, box)
@@ -90,19 +121,70 @@ fn lay_out(design: Design, printer: Printer, turn: Turn = 0) -> Label {
     stamp.turned(sheet).draw(edit bitmap)
   }
 
-  // Text stays far enough from a code's box that its ink can't spread in.
-  obstacles = design.codes.map(code => code.box.dots(printer).grown(printer.reach()))
-  for i, block in design.texts {
-    flow = fit_text(block, obstacles, printer) else fail Rejection.no_room_for_text(i + 1)
-    for piece in flow.pieces {
-      piece.stamp(flow.scale, block.align, printer).turned(sheet).draw(edit bitmap)
-    }
+  sizings
+}
+
+fn draw_texts(
+  blocks: [TextBlock],
+  codes: [Code],
+  printer: Printer,
+  sheet: Sheet,
+  edit bitmap: Bitmap,
+) {
+  claim succeeds == texts_have_room(blocks, codes, printer)
+  claim if succeeds {
+    adds_dots(old bitmap, bitmap, sheet, (x, y) => texts_cover(blocks, codes, printer, x, y))
   }
 
-  Label { bitmap, sheet, sizings }
+  obstacles = obstacles_of(codes, printer)
+  for i, block in blocks {
+    invariant adds_dots(
+      old bitmap,
+      bitmap,
+      sheet,
+      (x, y) => texts_cover(blocks[..i], codes, printer, x, y),
+    )
+
+    flow = fit_text(block, obstacles, printer) else fail Rejection.no_room_for_text(i + 1)
+    spec before = bitmap
+    for j, piece in flow.pieces {
+      invariant adds_dots(
+        before,
+        bitmap,
+        sheet,
+        (x, y) => pieces_cover(flow.pieces[..j], flow.scale, block.align, printer, x, y),
+      )
+
+      piece.stamp(flow.scale, block.align, printer).turned(sheet).draw(edit bitmap)
+    }
+
+    prove flow.pieces[..flow.pieces.size] == flow.pieces
+    prove every x: Int {
+      every y: Int {
+        texts_cover(blocks[..i + 1], codes, printer, x, y)
+          == (texts_cover(blocks[..i], codes, printer, x, y)
+            or pieces_cover(flow.pieces, flow.scale, block.align, printer, x, y))
+      }
+    }
+  }
+}
+
+// Text stays far enough from a code's box that its ink can't spread in.
+fn obstacles_of(codes: [Code], printer: Printer) -> List<Rect> {
+  codes.map(code => code.box.dots(printer).grown(printer.reach()))
 }
 
 fn fit_text(block: TextBlock, obstacles: [Rect], printer: Printer) -> Flow? {
+  claim if result is some(flow) {
+    text_flow.letters_of(flow.pieces) == text_flow.letters(block.text)
+      and flow.scale >= 1
+      and every piece in flow.pieces { piece.fits(flow.scale, block.box.dots(printer), obstacles) }
+  }
+
+  claim if result is some(flow) and block.size is some(size) {
+    flow.scale == 1 or 7 * flow.scale <= printer.nearest_dots(size)
+  }
+
   capital = printer.nearest_dots(block.size else block.box.height)
 
   // If the printer can't make letters as small as were asked for, it uses its smallest.
