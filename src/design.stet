@@ -51,8 +51,21 @@ pub fn Area.dots(self, printer: Printer) -> Rect {
   Rect { x: printer.dots_within(@x, @width), y: printer.dots_within(@y, @height) }
 }
 
+pub spec fn share_space(a: Area, b: Area) -> Bool {
+  max(a.x.units, b.x.units) < min(a.x.units + a.width.units, b.x.units + b.width.units)
+    and max(a.y.units, b.y.units) < min(a.y.units + a.height.units, b.y.units + b.height.units)
+}
+
+pub spec fn Design.codes_are_apart(self) -> Bool {
+  every i, code in @codes {
+    every j in 0..i { not share_space(@codes[j].box, code.box) }
+  }
+}
+
 // Reads a design, and puts the label's data into it.
 pub fn Design.parse(source: [u8], values: Values = Map()) -> Design {
+  claim if succeeds { result.codes_are_apart() }
+
   var design = json.decode_strict<Design>(source)
   design.check_boxes("code", design.codes.map(code => code.box.nanometers()))
   design.check_boxes("text", design.texts.map(block => block.box.nanometers()))

@@ -1,14 +1,15 @@
 // Turns a design into the dots for one printer.
-part label_rules
+part label_rules, proofs/label
 
 import ./bitmap { Bitmap }
-import ./design { Code, Design, TextBlock }
+import ./design { Area, Code, Design, Kind, TextBlock, share_space }
 import ./font
-import ./geometry { Rect, Sheet, Turn, is_sideways }
+import ./geometry { Rect, Sheet, Span, Turn, is_sideways }
 import ./ink { Page }
-import ./placement { NoRoom, place }
+import ./placement { NoRoom, is_placed, place }
 import ./printer { Printer }
 import ./scanner { scan_code }
+import ./stamp { Stamp, stays_in_bounds }
 import ./text_flow { Align, Flow, Piece }
 
 // The whole label is held in memory, where this many dots take 512 MiB.

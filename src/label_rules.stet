@@ -1,20 +1,29 @@
 // What a finished label is proved to hold, dot by dot.
 part of label
 
-// Whether one of the codes blackens this dot of the upright label, when it's placed in its own box.
-spec fn codes_cover(codes: [Code], printer: Printer, x: Int, y: Int) -> Bool {
-  any code in codes {
-    place(code.kind, code.data, code.box.dots(printer), printer) returns stamp
-      and stamp.covers(x, y)
-  }
+// Returns the code as it's placed in its own box, if it fits. Only claims call this, but it can't
+// be a spec function, since they rely on its being none for a call that doesn't return.
+fn stamp_of(code: Code, printer: Printer) -> Stamp? {
+  place(code.kind, code.data, code.box.dots(printer), printer) catch _ { return none }
 }
 
-// The same for texts, when they're fitted around the codes.
+// Whether the code blackens this dot of the upright label.
+spec fn code_covers(code: Code, printer: Printer, x: Int, y: Int) -> Bool {
+  stamp_of(code, printer) is some(stamp) and stamp.covers(x, y)
+}
+
+spec fn codes_cover(codes: [Code], printer: Printer, x: Int, y: Int) -> Bool {
+  any code in codes { code_covers(code, printer, x, y) }
+}
+
+// The same for a text, when it's fitted around the codes.
+spec fn text_covers(block: TextBlock, codes: [Code], printer: Printer, x: Int, y: Int) -> Bool {
+  fit_text(block, obstacles_of(codes, printer), printer) is some(flow)
+    and pieces_cover(flow.pieces, flow.scale, block.align, printer, x, y)
+}
+
 spec fn texts_cover(blocks: [TextBlock], codes: [Code], printer: Printer, x: Int, y: Int) -> Bool {
-  any block in blocks {
-    fit_text(block, obstacles_of(codes, printer), printer) is some(flow)
-      and pieces_cover(flow.pieces, flow.scale, block.align, printer, x, y)
-  }
+  any block in blocks { text_covers(block, codes, printer, x, y) }
 }
 
 spec fn pieces_cover(
@@ -31,9 +40,7 @@ spec fn pieces_cover(
 }
 
 spec fn codes_have_room(codes: [Code], printer: Printer) -> Bool {
-  every code in codes {
-    place(code.kind, code.data, code.box.dots(printer), printer) succeeds
-  }
+  every code in codes { stamp_of(code, printer) is not none }
 }
 
 spec fn texts_have_room(blocks: [TextBlock], codes: [Code], printer: Printer) -> Bool {
@@ -72,5 +79,75 @@ spec fn adds_dots(
       (from_x, from_y) = sheet.upright(x, y)
       after.is_black(x, y) == (before.is_black(x, y) or is_added(from_x, from_y))
     }
+  }
+}
+
+// The rest are the harms that must never happen, stated of the finished rows.
+
+// Whether the ink of this dot gets into any of these dots.
+spec fn inks(dot: Int, dots: Span, printer: Printer) -> Bool {
+  (size, spread) = (printer.dot.units, printer.spread.units)
+  max(dot * size - spread, dots.start * size) < min((dot + 1) * size + spread, dots.end * size)
+}
+
+// No ink gets into a code's box but its own, from another code or from text. `is_placed` says that
+// its own stays out of its margins.
+pub proof fn a_codes_box_has_no_other_ink(
+  design: Design,
+  printer: Printer,
+  turn: Turn,
+  label: Label,
+  i: Int,
+  x: Int,
+  y: Int,
+) {
+  require label.shows(design, printer, turn) and design.codes_are_apart()
+  require 0 <= i < design.codes.size and label.bitmap.is_black(x, y)
+
+  spec box = design.codes[i].box.dots(printer)
+  spec at = label.sheet.upright(x, y)
+  claim if inks(at.0, box.x, printer) and inks(at.1, box.y, printer) {
+    code_covers(design.codes[i], printer, at.0, at.1)
+  }
+
+  (from_x, from_y) = at
+  if inks(from_x, box.x, printer) and inks(from_y, box.y, printer) {
+    ink_is_within_reach(from_x, box.x, printer)
+    ink_is_within_reach(from_y, box.y, printer)
+    prove every block in design.texts {
+      not text_covers(block, design.codes, printer, from_x, from_y)
+    } by {
+      text_keeps_clear(block, design.codes, printer, from_x, from_y)
+      prove obstacles_of(design.codes, printer)[i].has(from_x, from_y)
+    }
+
+    prove every j in 0..design.codes.size {
+      j == i or not code_covers(design.codes[j], printer, from_x, from_y)
+    } by {
+      if j != i {
+        other_code_keeps_clear(design.codes[i], design.codes[j], printer, from_x, from_y)
+      }
+    }
+  }
+}
+
+pub proof fn text_stays_in_its_box(
+  block: TextBlock,
+  codes: [Code],
+  printer: Printer,
+  x: Int,
+  y: Int,
+) {
+  claim if text_covers(block, codes, printer, x, y) { block.box.dots(printer).has(x, y) }
+
+  if text_covers(block, codes, printer, x, y) { text_keeps_clear(block, codes, printer, x, y) }
+}
+
+pub proof fn turning_only_moves_dots(design: Design, printer: Printer, turn: Turn, x: Int, y: Int) {
+  claim if render(design, printer, 0) returns upright
+      and render(design, printer, turn) returns turned {
+    (from_x, from_y) =
+      Sheet { width: upright.bitmap.width, height: upright.bitmap.height, turn }.upright(x, y)
+    turned.bitmap.is_black(x, y) == upright.bitmap.is_black(from_x, from_y)
   }
 }

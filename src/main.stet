@@ -106,6 +106,7 @@ fn run(options: Options) {
   // It was made from the design that was read, for the printer that was described.
   claim before render(design, printer, turn) {
     (last read_design returned parsed and design == parsed)
+      and design.codes_are_apart()
       and printer.dot == options.dot
       and printer.spread == options.spread
       and turn == options.turn

@@ -73,7 +73,7 @@ pub fn Stamp.turned(take self, sheet: Sheet) -> Stamp {
 // Returns the columns of dots for a run of `count` dark cells that starts at cell `first`.
 fn Stamp.run_columns(self, first: Int, count: Int) -> Span {
   // Wherever a bar stands, its dots depend only on its nominal width.
-  claim result.size() == count * @cell_width - @trim
+  claim result.end - result.start == count * @cell_width - @trim
 
   start = @left + first * @cell_width
   Span { start, end: start + count * @cell_width - @trim }

@@ -5,7 +5,7 @@ part proofs/text_flow
 import ./font
 import ./geometry { Rect, Span }
 import ./printer { Printer }
-import ./stamp { Stamp }
+import ./stamp { Stamp, stays_in_bounds }
 
 pub type Align = left | center | right
 

@@ -68,3 +68,23 @@ proof fn paragraphs_keep_letters(text: Str, paragraphs: [Str]) {
 
   same_letters(paragraphs, lines)
 }
+
+pub proof fn piece_stays_in_its_gap(
+  piece: Piece,
+  scale: Int,
+  align: Align,
+  printer: Printer,
+  box: Rect,
+  obstacles: [Rect],
+  stamp: Stamp,
+  x: Int,
+  y: Int,
+) {
+  require piece.fits(scale, box, obstacles) and piece.is_drawn_by(stamp, scale, align, printer)
+  require stamp.covers(x, y)
+  claim box.has(x, y) and every other in obstacles { not other.has(x, y) }
+
+  stays_in_bounds(stamp, x, y)
+  prove stamp.cells.columns * scale == (6 * piece.words.size - 1) * scale
+  prove piece.gap.start <= x < piece.gap.end and piece.top <= y < piece.top + 9 * scale
+}

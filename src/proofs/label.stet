@@ -1,0 +1,71 @@
+// Steps toward the claims in label_rules.stet.
+part of label
+
+proof fn text_keeps_clear(block: TextBlock, codes: [Code], printer: Printer, x: Int, y: Int) {
+  require text_covers(block, codes, printer, x, y)
+  claim block.box.dots(printer).has(x, y)
+  claim every other in obstacles_of(codes, printer) { not other.has(x, y) }
+
+  (box, obstacles) = (block.box.dots(printer), obstacles_of(codes, printer))
+  if fit_text(block, obstacles, printer) is some(flow) {
+    prove every piece in flow.pieces {
+      if piece.stamp(flow.scale, block.align, printer) returns _
+          and piece.stamp(flow.scale, block.align, printer).covers(x, y) {
+        box.has(x, y) and every other in obstacles { not other.has(x, y) }
+      }
+    } by {
+      stamp = piece.stamp(flow.scale, block.align, printer)
+      text_flow.piece_stays_in_its_gap(
+        piece, flow.scale, block.align, printer, box, obstacles, stamp, x, y,
+      )
+    }
+  }
+}
+
+spec fn is_near(dot: Int, dots: Span, reach: Int) -> Bool {
+  dots.start < dots.end and dots.start - reach <= dot < dots.end + reach
+}
+
+proof fn ink_is_within_reach(dot: Int, dots: Span, printer: Printer) {
+  claim if inks(dot, dots, printer) { is_near(dot, dots, printer.reach()) }
+}
+
+proof fn code_keeps_its_ink(stamp: Stamp, kind: Kind, box: Rect, printer: Printer, x: Int, y: Int) {
+  require is_placed(stamp, kind, box, printer) and stamp.covers(x, y)
+  claim box.x.start + printer.reach() <= x < box.x.end - printer.reach()
+  claim box.y.start + printer.reach() <= y < box.y.end - printer.reach()
+
+  stays_in_bounds(stamp, x, y)
+}
+
+proof fn whole_dots_are_apart(a: Area, b: Area, printer: Printer) {
+  require not share_space(a, b)
+
+  spec one = a.dots(printer)
+  spec other = b.dots(printer)
+  claim max(one.x.start, other.x.start) >= min(one.x.end, other.x.end)
+    or max(one.y.start, other.y.start) >= min(one.y.end, other.y.end)
+
+  (x, y) = (max(one.x.start, other.x.start), max(one.y.start, other.y.start))
+  prove not (one.has(x, y) and other.has(x, y))
+}
+
+proof fn other_code_keeps_clear(code: Code, other: Code, printer: Printer, x: Int, y: Int) {
+  require not share_space(code.box, other.box)
+  require code_covers(other, printer, x, y)
+
+  spec box = code.box.dots(printer)
+  claim not (inks(x, box.x, printer) and inks(y, box.y, printer))
+
+  (own, reach) = (other.box.dots(printer), printer.reach())
+  if stamp_of(other, printer) is some(stamp) {
+    code_keeps_its_ink(stamp, other.kind, own, printer, x, y)
+  }
+
+  prove own.x.start + reach <= x < own.x.end - reach
+    and own.y.start + reach <= y < own.y.end - reach
+  whole_dots_are_apart(code.box, other.box, printer)
+  prove not (is_near(x, box.x, reach) and is_near(y, box.y, reach))
+  ink_is_within_reach(x, box.x, printer)
+  ink_is_within_reach(y, box.y, printer)
+}
