@@ -63,6 +63,13 @@ pub spec fn Sheet.upright(self, x: Int, y: Int) -> (Int, Int) {
 
 // Returns where a part of the upright label lands.
 pub fn Sheet.turned(self, rect: Rect) -> Rect {
+  claim every x: Int {
+    every y: Int {
+      (from_x, from_y) = @upright(x, y)
+      result.has(x, y) == rect.has(from_x, from_y)
+    }
+  }
+
   from_right = Span { start: @width - rect.x.end, end: @width - rect.x.start }
   from_bottom = Span { start: @height - rect.y.end, end: @height - rect.y.start }
   match @turn {

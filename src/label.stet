@@ -72,6 +72,11 @@ pub fn render(design: Design, printer: Printer, turn: Turn = 0) -> Label {
 
 // This reads the very bytes that will be written, with everything else on the label in place.
 pub fn reads_back(label: Label, code: Code, printer: Printer) -> Bool {
+  // The claims of `render` rest on this, so it can't be allowed a shortcut around the scan.
+  spec page = Page { bitmap: label.bitmap, printer }
+  spec scanned = scan_code(page, code.kind, label.sheet.turned(code.box.dots(printer)))
+  claim result == (scanned == code.data.bytes)
+
   box = label.sheet.turned(code.box.dots(printer))
   scan_code(Page { bitmap: label.bitmap, printer }, code.kind, box) == code.data.bytes
 }

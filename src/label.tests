@@ -1,7 +1,8 @@
 // Checks the rules in NOTES.md on whole labels, by counting their dots.
 import ./bar_code
 import ./design { Area, Kind }
-import ./pictures { draw, is_black, picture_of }
+import ./geometry { turns }
+import ./pictures { cells_of, draw, is_black, picture_of }
 import ./plain_label { PlainLabel, plain_label }
 import ./printer { Length }
 import ./samples { Sample, sample }
@@ -101,6 +102,26 @@ test "a code that holds other data doesn't count as reading back" {
   label = render(Design { width: 20, height: 5, codes: [code] }, printer)
   expect reads_back(label, code, printer)
   expect not reads_back(label, Code { ..code, data: "1235" }, printer)
+}
+
+test "a speck in any corner of a finished code's box stops just that code reading back" {
+  printer = Printer { dot: each(0.125, 0.02), spread: 0.01 }
+  codes: List<Code> = [
+    Code { kind: :bar, data: "1234", box: area(0, 0, 60_000, 5000) },
+    Code { kind: :square, data: "1234", box: area(1000, 6000, 20_000, 20_000) },
+  ]
+  label = render(Design { width: 60, height: 30, codes }, printer, each(turns))
+  for i, code in codes {
+    box = label.sheet.turned(code.box.dots(printer)).grown(-1)
+    for left in [box.x.start, box.x.end - 1] {
+      for top in [box.y.start, box.y.end - 1] {
+        var spoiled = copy label
+        speck = Stamp { cells: cells_of(["#"]), left, top, cell_width: 1, cell_height: 1, trim: 0 }
+        speck.draw(edit spoiled.bitmap)
+        expect not reads_back(spoiled, code, printer) and reads_back(spoiled, codes[1 - i], printer)
+      }
+    }
+  }
 }
 
 test "a turned label has the upright one's dots" (job: Job, turn: Turn) {

@@ -1,5 +1,5 @@
 import ./bitmap { Bitmap }
-import ./geometry { Turn, turns }
+import ./geometry { Turn, is_sideways, turns }
 import ./pictures { bitmap_of, cells_of }
 import ./printer { Length, Printer }
 import ./stamp { Stamp }
@@ -64,6 +64,16 @@ test "a margin has to be whole, after the ink has spread" {
   expect scanned(printed(kind, modules * module, turn), kind, 0.000001) is none
 }
 
+test "a bar code's ink can't leave its box at the ends of the bars" {
+  turn = each(turns)
+  bitmap = printed(:bar, 50, turn)
+  (across, down) = if is_sideways(turn) { (50, 0) } else { (0, 50) }
+  box = Rect(across, down, bitmap.width - 2 * across, bitmap.height - 2 * down)
+  expect scan_code(Page { bitmap, printer: Printer { dot: 0.1 } }, :bar, box) == message.bytes
+  spreading = Printer { dot: 0.1, spread: 0.000001 }
+  expect scan_code(Page { bitmap, printer: spreading }, :bar, box) is none
+}
+
 test "a speck in the margin spoils a code" {
   kind = each(Kind.all)
   var bitmap = printed(kind, 50)
@@ -75,6 +85,37 @@ test "a blot on only some scan lines spoils a bar code" {
   var bitmap = printed(:bar, 50)
   blot(edit bitmap, 62, 53, 4, 1)
   expect scanned(bitmap, :bar) is none
+}
+
+test "a bar code is scanned through the middle of each tenth of its height" {
+  cells = encoded(:bar)
+  var bitmap = Bitmap.blank(cells.columns * module + 100, 100)
+  Stamp { cells, left: 50, top: 0, cell_width: module, cell_height: 100, trim: 0 }.draw(edit bitmap)
+  expect scanned(bitmap, :bar) == message.bytes
+
+  blot(edit bitmap, 62, 10 * each(0..10) + 5, 4, 1)
+  expect scanned(bitmap, :bar) is none
+}
+
+test "a width is read if it's less than half a module off, either way" {
+  for size in 1..12 {
+    for measured in 0..6 * size {
+      expected = [1, 2, 3, 4].first_where(width => 2 * (measured - width * size).abs() < size)
+      expect nominal_width(measured, size) == expected
+    }
+  }
+}
+
+test "a cell is read if ink covers its middle or misses it, and doesn't end on it" {
+  // The middles of the two cells are from 2 to 6, and from 10 to 14.
+  for start in -1..17 {
+    for end in start + 1..18 {
+      is_unclear = [start, end].any(edge => 2 <= edge <= 6 or 10 <= edge <= 14)
+      dark: List<Bool> = [start < 4 < end, start < 12 < end]
+      expect read_cells([Span { start, end }], Span { start: 2, end: 6 }, 8, 2)
+        == if is_unclear { none } else { some(dark) }
+    }
+  }
 }
 
 test "a blot on half of a cell spoils a square code" {
