@@ -43,9 +43,27 @@ data Failure { fault: Fault, message: Text }
 
 fn bad_input(message: Str) -> Failure { Failure { fault: :bad_input, message } }
 
-fn read_values(data: cli.FileOrDash?) -> Values {
+const overwrites_input = "--out names one of the inputs"
+
+// Standard input has no path to compare with the output's, but it may still come from that file.
+fn read_stdin(out: Path?) -> List<u8> {
+  written_path = out else return io.read_stdin()
+  input = io.open_stdin() else return io.read_stdin()
+  if io.stat(written_path) is some(written) and written.is_same_file(input.stat()) {
+    fail bad_input(overwrites_input)
+  }
+
+  input.read_all()
+}
+
+fn read_values(data: cli.FileOrDash?, out: Path?) -> Values {
   file = data else return Map()
-  source = io.reader_or_stdin(file.path()).read_all() catch e { fail bad_input(e.unquoted()) }
+  source = {
+    if file.path() is some(path) { io.reader(path).read_all() } else { read_stdin(out) }
+  } catch io.Error(e) {
+    fail bad_input(e.unquoted())
+  }
+
   json.decode_strict<Values>(source) catch e {
     // The error's own text hides the names in a map, in case it goes to a log.
     problem = if e.path.is_empty() { "{e}" } else { "\"{e.path}\": {e.reason}" }
@@ -61,7 +79,7 @@ fn read_design(file: cli.File, values: Values) -> Design {
 fn refuse_to_overwrite(input: Path?, out: Path?) {
   (some(read_path), some(written_path)) = (input, out) else return
   is_same = io.is_same_file(read_path, written_path) catch e { fail bad_input(e.unquoted()) }
-  if is_same { fail bad_input("--out names one of the inputs") }
+  if is_same { fail bad_input(overwrites_input) }
 }
 
 fn write_rows(bitmap: Bitmap, format: Format, out: Path?) {
@@ -115,7 +133,7 @@ fn run(options: Options) {
   claim write_rows.calls.size <= 1
   claim if succeeds { write_rows returned _ }
 
-  design = read_design(options.design, read_values(options.data))
+  design = read_design(options.design, read_values(options.data, options.out?.path()))
   refuse_to_overwrite(options.design.path(), options.out?.path())
   if options.data is some(file) { refuse_to_overwrite(file.path(), options.out?.path()) }
   printer = Printer { dot: options.dot, spread: options.spread }

@@ -32,3 +32,20 @@ parcel --dot 0.25 --spread 0.25 -o rejected.pbm 2> report || code=$?
 test $code -eq 1
 test ! -e rejected.pbm
 grep -q "code 2 doesn't read back" report
+
+# The data's file isn't overwritten, even if it comes in as standard input.
+from_stdin() { "$PROGRAM" "$examples/parcel.json" - --dot 0.125 --spread 0.03 "$@"; }
+cp "$examples/parcel-data.json" data.json
+code=0
+from_stdin -o data.json < data.json 2> report || code=$?
+test $code -eq 2
+grep -q 'names one of the inputs' report
+cmp data.json "$examples/parcel-data.json"
+
+# Any other output is fine, whether it's new, old or a stream.
+from_stdin -o other.pbm < data.json
+cmp other.pbm label.pbm
+from_stdin -o other.pbm < data.json
+from_stdin -o /dev/stdout < data.json | cmp - label.pbm
+cat data.json | from_stdin -o other.pbm
+cmp other.pbm label.pbm
