@@ -7,6 +7,14 @@ test "the format, worked by hand" {
   expect to_cells([3, 1, 1, 2, 2]) == cells_of(["###.#..##"])
 }
 
+// These were worked out by a separate program. Encoding and decoding share the symbols and the
+// check, so a round trip wouldn't notice a change in them.
+test "the format, for digits, other bytes and a check that wraps" {
+  data = ["11232211", "23221111", "41112211", "21231112", "11211322", "13321111", "13111132"]
+  expect encode("P4899007é").map(width => "{width}").join("")
+    == "3111" + data.join("") + "22113121" + "112"
+}
+
 test "a pair of digits takes one symbol" {
   expect encode("1234").size == encode("ab").size
   expect encode("123a4").size == encode("abcd").size
@@ -55,4 +63,13 @@ test "any one edge that's moved by a module is noticed" {
 test "a code that's cut short doesn't read" {
   good = encode("A42z")
   for size in 0..good.size { expect decode(good[..size]) is none }
+}
+
+test "a symbol that stands for no data doesn't read, even with the right check" {
+  value = each(356..364)
+  expect decode(
+    [start_guard[..], symbols[value][..], symbols[check_value([value])][..], stop_guard[..]].join(
+      []
+    )
+  ) is none
 }

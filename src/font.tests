@@ -14,6 +14,20 @@ test "characters stand side by side, with a blank column between them" {
   ])
 }
 
+test "the font has just printable ASCII, and each character is drawn as font.txt has it" {
+  for code in 0..300 {
+    expect has(Char.of(u32(code)) else continue) == (32 <= code <= 126)
+  }
+
+  lines = drawing.utf8_lossy()
+  for band in 0..6 {
+    var characters = ""
+    for code in 32 + 16 * band..min(48 + 16 * band, 127) { characters.push(u8(code)) }
+    rows = lines.lines()[10 * band..10 * band + 9].map(line => line[..6 * characters.size - 1])
+    expect to_cells(characters) == cells_of(rows)
+  }
+}
+
 test "no two characters look alike" {
   for i, glyph in glyphs { expect not glyphs[..i].has(glyph) }
 }

@@ -32,6 +32,13 @@ test "data that looks like padding reads back, at every size" {
 
 test "the code is the smallest that holds the data" {
   expect [0, 1, 4, 5, 9, 10].map(size => side_for(size)) == [9, 11, 11, 13, 13, 15]
+
+  // Inside the frame, each byte takes eight cells, and the corners take four.
+  for size in 1..400 {
+    side = encode(List.filled(size, u8(0))).columns
+    needed = 8 * (size + 5) + 4
+    expect side % 2 == 1 and (side - 4) * (side - 4) < needed <= (side - 2) * (side - 2)
+  }
 }
 
 test "any one wrong cell is noticed" {
@@ -49,4 +56,17 @@ test "a grid of the wrong shape doesn't read" {
   for (columns, rows) in [(0, 0), (1, 1), (9, 9), (10, 10), (9, 11)] {
     expect decode(Cells.light(columns, rows)) is none
   }
+}
+
+test "a code with the right CRC and no end mark doesn't read" {
+  // The exclusive or of three codes has the right frame and CRC. Here its bytes are 1 and 0x83.
+  codes = [encode([1, 1]), encode([1, 2]), encode([1])]
+  var cells = Cells.light(11, 11)
+  for row in 0..11 {
+    for column in 0..11 {
+      cells.set(column, row, codes.count(code => code.is_dark(column, row)) % 2 == 1)
+    }
+  }
+
+  expect decode(cells) is none
 }
