@@ -62,9 +62,23 @@ pub spec fn Design.codes_are_apart(self) -> Bool {
   }
 }
 
+spec fn Design.has_on_it(self, box: Area) -> Bool {
+  box.x.units + box.width.units <= @width.units and box.y.units + box.height.units <= @height.units
+}
+
 // Reads a design, and puts the label's data into it.
 pub fn Design.parse(source: [u8], values: Values = Map()) -> Design {
   claim if succeeds { result.codes_are_apart() }
+  claim if succeeds {
+    every code in result.codes { result.has_on_it(code.box) and code.data.size > 0 }
+  }
+
+  claim if succeeds {
+    every i, block in result.texts {
+      result.has_on_it(block.box)
+        and every j in 0..i { not share_space(result.texts[j].box, block.box) }
+    }
+  }
 
   var design = json.decode_strict<Design>(source)
   design.check_boxes("code", design.codes.map(code => code.box.nanometers()))

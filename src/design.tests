@@ -22,6 +22,15 @@ test "a misspelled field isn't skipped" {
   expect Design.parse(`{"width": 1, "height": 1, "code": []}`) fails json.Error { .. }
 }
 
+test "a text is aligned to the left and has no size, unless it says otherwise" {
+  design = Design.parse(`
+    {"width": 9, "height": 9, "texts": [
+      {"text": "a", "box": {"x": 1, "y": 2, "width": 3, "height": 4}}]}
+    `)
+  box = Area { x: 1, y: 2, width: 3, height: 4 }
+  expect design.texts == [TextBlock { box, text: "a", size: none, align: :left }]
+}
+
 test "text that the font can't show is refused" {
   source = `
     {"width": 9, "height": 9, "texts": [
@@ -32,4 +41,82 @@ test "text that the font can't show is refused" {
     expect Design.parse(source, Map.of_pairs([("name", name)])) fails Mistake { message }
       and message == "text 1 has U+{code_point}, which isn't in the font"
   }
+}
+
+type Place = Int where 0 <= it <= 3
+
+fn area(x: Int, y: Int, width: Int, height: Int) -> Area {
+  Area {
+    x: Length.units(x),
+    y: Length.units(y),
+    width: Length.units(width),
+    height: Length.units(height),
+  }
+}
+
+// The plain version marks each square nanometer of a label that's 5 by 4.
+fn are_on_label_and_apart(boxes: [Area]) -> Bool {
+  var taken = Set<(Int, Int)>()
+  for box in boxes {
+    (right, bottom) = ((box.x + box.width).units, (box.y + box.height).units)
+    if right > 5 or bottom > 4 { return false }
+    for x in box.x.units..right {
+      for y in box.y.units..bottom {
+        if taken.has((x, y)) { return false }
+        taken.add((x, y))
+      }
+    }
+  }
+
+  true
+}
+
+type Boxes = List<(Place, Place, Place, Place)> where it.size <= 3
+
+test "a design is taken just when its boxes are on the label, and apart from their own kind" (
+  code_boxes: Boxes,
+  text_boxes: Boxes,
+) {
+  for_codes = code_boxes.map(((x, y, width, height)) => area(x, y, width, height))
+  for_texts = text_boxes.map(((x, y, width, height)) => area(x, y, width, height))
+  design = Design {
+    width: Length.units(5),
+    height: Length.units(4),
+    codes: for_codes.map(box => Code { kind: :bar, box, data: " a" }),
+    texts: for_texts.map(box => TextBlock { box, text: "" }),
+  }
+
+  if are_on_label_and_apart(for_codes) and are_on_label_and_apart(for_texts) {
+    expect Design.parse(json.encode(design)) == design
+  } else {
+    expect Design.parse(json.encode(design)) fails Mistake { .. }
+  }
+}
+
+test "every code and text is filled in and checked, and not just the first" {
+  box = area(0, 0, 0, 0)
+  source = json.encode(Design {
+    width: 1,
+    height: 1,
+    codes: [Code { kind: :bar, box, data: `{a}` }, Code { kind: :square, box, data: `{b}` }],
+    texts: [TextBlock { box, text: `{a}` }, TextBlock { box, text: "one\n" + `{c}` }],
+  })
+
+  var values: Values = Map.of_pairs([("a", "1"), ("b", " é\n")])
+  expect Design.parse(source, values) fails Mistake {
+    message: `text 2 needs {c}, which isn't in the data`,
+  }
+
+  values["c"] = "~"
+  design = Design.parse(source, values)
+  expect design.codes.map(code => code.data) == ["1", " é\n"]
+  expect design.texts.map(block => block.text) == ["1", "one\n~"]
+
+  values["c"] = "\u{7f}"
+  expect Design.parse(source, values) fails Mistake {
+    message: "text 2 has U+007F, which isn't in the font",
+  }
+
+  values["b"] = ""
+  expect Design.parse(source, values) fails Mistake { message: "code 2 has no data" }
 }

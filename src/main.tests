@@ -48,6 +48,23 @@ test "bad input is refused" with scenarios {
   })
 }
 
+test "the dot and the spread are taken right up to their limits" with scenarios {
+  with_design(`{"width": 10000, "height": 0.001}`, () => {
+    expect run_command("design --dot 0.001 --spread 10000 -o rows").exit_code == 0
+    expect run_command("design --dot 0.000999 --spread 0").exit_code == 2
+    expect run_command("design --dot 0.001 --spread 10000.000001").exit_code == 2
+    expect run_command("design --dot 0.001 --spread -0.000001").exit_code == 2
+    write_file("design", `{"width": 10000, "height": 10000}`)
+    expect run_command("design --dot 10000 --spread 0").stdout == "P4\n1 1\n\0"
+    expect run_command("design --dot 10000.000001 --spread 0").exit_code == 2
+
+    // This is one row more than the largest label, which test/largest.sh prints.
+    write_file("design", `{"width": 8192, "height": 8192.125}`)
+    expect run_command("design --dot 0.125 --spread 0")
+      == failed(1, "rejected: the label has more than 4,294,967,296 dots")
+  })
+}
+
 test "output that can't be written is reported" with scenarios {
   with_design(blank, () => {
     expect run_command("design --dot 1 --spread 0 -o no/rows")

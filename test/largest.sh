@@ -16,7 +16,12 @@ cat > design.json <<END
    "box": {"x": 0, "y": 0, "width": 8192, "height": 8192}}]}
 END
 
-size=$("$PROGRAM" design.json --dot 0.125 --spread 0.05 --turn 90 --format raw 2> report | wc -c)
+rows() { "$PROGRAM" design.json --dot 0.125 --spread 0.05 --turn 90 --format raw 2> report; }
+
+size=$(rows | wc -c)
 cat report
 test "$size" -eq $((65536 * 65536 / 8))
 test "$(grep -c 'reads back' report)" -eq 2
+
+# The codes alone take over half of the label, and about half of each is black.
+test "$(rows | tr -d '\000' | wc -c)" -gt $((size / 5))
