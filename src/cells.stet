@@ -48,12 +48,13 @@ pub fn Cells.turned(take self, turn: Turn) -> Cells {
   dark.reserve(@dark.size)
   for column in 0..@columns {
     invariant dark.size == column * @rows
+
+    // Each column that's done has become a row, read from the bottom up.
     invariant every y in 0..column {
       every x in 0..@rows { dark[y * @rows + x] == @has_dark(y, @rows - 1 - x) }
     }
 
     for row in reverse 0..@rows {
-      invariant dark.size == column * @rows + @rows - row
       invariant every y in 0..column {
         every x in 0..@rows { dark[y * @rows + x] == @has_dark(y, @rows - 1 - x) }
       }
@@ -63,7 +64,6 @@ pub fn Cells.turned(take self, turn: Turn) -> Cells {
       }
 
       dark.push(@is_dark(column, row))
-      prove dark[column * @rows + @rows - 1 - row] == @has_dark(column, row)
     }
   }
 

@@ -164,7 +164,6 @@ fn draw_texts(
       piece.stamp(flow.scale, block.align, printer).turned(sheet).draw(edit bitmap)
     }
 
-    prove flow.pieces[..flow.pieces.size] == flow.pieces
     prove every x: Int {
       every y: Int {
         texts_cover(blocks[..i + 1], codes, printer, x, y)

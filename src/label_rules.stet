@@ -118,7 +118,6 @@ pub proof fn a_codes_box_has_no_other_ink(
       not text_covers(block, design.codes, printer, from_x, from_y)
     } by {
       text_keeps_clear(block, design.codes, printer, from_x, from_y)
-      prove obstacles_of(design.codes, printer)[i].has(from_x, from_y)
     }
 
     prove every j in 0..design.codes.size {
@@ -131,6 +130,7 @@ pub proof fn a_codes_box_has_no_other_ink(
   }
 }
 
+// This is about the black dots. Their ink may spread past the box.
 pub proof fn text_stays_in_its_box(
   block: TextBlock,
   codes: [Code],

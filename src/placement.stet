@@ -3,7 +3,7 @@ import ./bar_code
 import ./cells { Cells }
 import ./design { Kind }
 import ./geometry { Rect, Span }
-import ./printer { Printer, room_in_dots }
+import ./printer { Printer }
 import ./square_code
 import ./stamp { Stamp }
 
@@ -89,9 +89,7 @@ fn place_bars(take cells: Cells, box: Rect, printer: Printer) -> Stamp {
   no_room = NoRoom { width: modules + clearance, height: 1 + clearance }
   module = printer.largest_module(modules, box.x.size()) else fail no_room
   height = box.y.size() - clearance
-  proof room_in_dots(printer, 1, box.y.size())
   if height < 1 { fail no_room }
-  proof room_in_dots(printer, height + 1, box.y.size())
 
   trim = printer.trim(module)
   left = box.x.centered_start(cells.columns * module - trim)

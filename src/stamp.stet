@@ -64,7 +64,6 @@ pub fn Stamp.turned(take self, sheet: Sheet) -> Stamp {
     (from_x, from_y) = sheet.upright(x, y)
     cells_count_back(upright, from_x, from_y)
     cells_count_back(upright, from_x + trim, from_y + trim)
-    cases sheet.turn == 0, sheet.turn == 90, sheet.turn == 180
   }
 
   turned

@@ -82,7 +82,6 @@ fn wrap(paragraphs: [Str], box: Rect, obstacles: [Rect], scale: Int) -> List<Pie
 
   var pieces = List<Piece>(), top = box.y.start
   for i, paragraph in paragraphs {
-    invariant top >= box.y.start and every piece in pieces { piece.fits(scale, box, obstacles) }
     invariant letters_of(pieces) == all_letters(paragraphs[..i])
 
     spec before = letters_of(pieces)
@@ -132,8 +131,6 @@ fn gaps(line: Rect, obstacles: [Rect]) -> List<Span> {
     invariant every j in 0..i {
       if obstacles[j].overlaps(line) { obstacles[j].x.end <= start }
     }
-
-    invariant every gap in found { is_gap(gap, line.x, line.y.start, line.y.end, obstacles) }
 
     if not obstacle.overlaps(line) { continue }
     if obstacle.x.start > start { found.push(Span { start, end: obstacle.x.start }) }

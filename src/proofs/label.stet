@@ -66,6 +66,4 @@ proof fn other_code_keeps_clear(code: Code, other: Code, printer: Printer, x: In
     and own.y.start + reach <= y < own.y.end - reach
   whole_dots_are_apart(code.box, other.box, printer)
   prove not (is_near(x, box.x, reach) and is_near(y, box.y, reach))
-  ink_is_within_reach(x, box.x, printer)
-  ink_is_within_reach(y, box.y, printer)
 }

@@ -1,13 +1,12 @@
 // Lemmas that turn the rules about ink into arithmetic on whole dots.
 part of printer
 
-pub proof fn room_in_dots(printer: Printer, size: Int, room: Int) {
+proof fn room_in_dots(printer: Printer, size: Int, room: Int) {
   require size >= 1
   claim printer.has_room(size, room) == (size + 2 * printer.reach() <= room)
 
   before = printer.reach()
   prove printer.stops_within(before)
-  if size + 2 * before <= room { prove printer.stops_within(room - before - size) }
 }
 
 proof fn one_best_trim(printer: Printer, trim: Int, module: Int) {
@@ -16,9 +15,6 @@ proof fn one_best_trim(printer: Printer, trim: Int, module: Int) {
 
   best = min(printer.full_trim(), module - 1)
   if module >= 1 { prove printer.is_best_trim(best, module) }
-  if printer.is_best_trim(trim, module) {
-    prove printer.width_error(trim) == printer.width_error(best)
-  }
 }
 
 proof fn fits_in_dots(printer: Printer, modules: Int, module: Int, room: Int) {
@@ -33,7 +29,6 @@ proof fn fits_in_dots(printer: Printer, modules: Int, module: Int, room: Int) {
       one_best_trim(printer, trim, module)
     }
 
-    one_best_trim(printer, best, module)
     room_in_dots(printer, modules * module - best, room)
   }
 }

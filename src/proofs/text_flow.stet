@@ -1,4 +1,4 @@
-// Lemmas that show that splitting a text into paragraphs loses none of its letters.
+// Lemmas that show that no letter of a text is lost, and that no dot of it strays.
 part of text_flow
 
 spec fn all_letters(lines: [[u8]]) -> [u8] { lines.flat_map(line => letters(line)) }
@@ -10,12 +10,7 @@ proof fn line_list_keeps_letters(text: [u8]) {
   claim all_letters(text.line_list()) == letters(text)
 
   end = text.find_or_end('\n')
-  if end < text.size {
-    line_list_keeps_letters(text[end + 1..])
-    content_end = if end > 0 and text[end - 1] == '\r' { end - 1 } else { end }
-    prove text == text[..content_end] + text[content_end..end + 1] + text[end + 1..]
-    prove letters(text[content_end..end + 1]).size == 0
-  }
+  if end < text.size { line_list_keeps_letters(text[end + 1..]) }
 }
 
 proof fn lines_keep_letters(text: Str) {
@@ -24,22 +19,14 @@ proof fn lines_keep_letters(text: Str) {
   line_list_keeps_letters(text)
   all = text.line_list()
   if all.size > 0 and all[0].starts_with("\u{feff}") {
-    prove all[0] == all[0][..3] + all[0][3..]
     prove letters(all[0][..3]).size == 0
-    prove letters(all[0]) == letters(all[0][3..])
     all_letters_split(all)
-    if text.size > 3 {
-      all_letters_split(text.lines())
-      prove text.lines()[0] == all[0][3..] and text.lines()[1..] == all[1..]
-    }
   }
 }
 
 proof fn all_letters_split(lines: [[u8]]) {
   require lines.size > 0
   claim all_letters(lines) == letters(lines[0]) + all_letters(lines[1..])
-
-  prove lines == [lines[0]] + lines[1..]
 }
 
 proof fn same_letters(lines: [[u8]], others: [[u8]]) {
@@ -48,11 +35,7 @@ proof fn same_letters(lines: [[u8]], others: [[u8]]) {
   decreases lines.size
   claim all_letters(lines) == all_letters(others)
 
-  if lines.size > 0 {
-    all_letters_split(lines)
-    all_letters_split(others)
-    same_letters(lines[1..], others[1..])
-  }
+  if lines.size > 0 { same_letters(lines[1..], others[1..]) }
 }
 
 proof fn paragraphs_keep_letters(text: Str, paragraphs: [Str]) {
@@ -62,9 +45,6 @@ proof fn paragraphs_keep_letters(text: Str, paragraphs: [Str]) {
   trim_keeps_letters(text)
   lines_keep_letters(text.trim())
   lines = text.trim().lines()
-  prove every i in 0..lines.size { letters(paragraphs[i]) == letters(lines[i]) } by {
-    trim_keeps_letters(lines[i])
-  }
 
   same_letters(paragraphs, lines)
 }
@@ -85,6 +65,4 @@ pub proof fn piece_stays_in_its_gap(
   claim box.has(x, y) and every other in obstacles { not other.has(x, y) }
 
   stays_in_bounds(stamp, x, y)
-  prove stamp.cells.columns * scale == (6 * piece.words.size - 1) * scale
-  prove piece.gap.start <= x < piece.gap.end and piece.top <= y < piece.top + 9 * scale
 }
