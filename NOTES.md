@@ -4,6 +4,7 @@
 - **What does "the same nominal width" span?** Each code takes the largest size that fits its own box, so two codes on a label can differ. We take the rule to be about the bars of one code.
 - **What does the ink spread measure?** We take it as the distance that ink creeps past each edge of a dot, so a bar gains twice the spread. It is the same in all directions, and dots are square.
 - **How forgiving is the scanner that reads the codes back?** We let a bar, a space or a cell be off by anything less than half a module. A real scanner may be stricter.
+- **May a text's ink spread past its own box?** We keep its dots inside, and its ink out of the codes' boxes. Ink from two texts whose boxes touch can meet.
 
 ## Rules that must always hold
 1. Bars of the same nominal width get the same number of dots.
@@ -22,7 +23,7 @@
 - If two trims are equally good, the smaller is used. Square codes and text are trimmed as bars are, in both directions.
 - A bar code is as tall as its box, less room for the ink to spread. A square code has the fewest cells that hold its data.
 - If a code doesn't read back at its largest size, no smaller size is tried.
-- Text is drawn at a whole number of dots for each cell of its font, so capitals are a multiple of 7 dots tall. If `size` is less than 7 dots, they're 7.
+- Text is drawn at a whole number of dots for each cell of its font, so capitals are a multiple of 7 dots tall. `size` is rounded to the nearest dot, and if that's less than 7, they're 7.
 - Lines break at newlines and spaces, and never inside a word. Blanks at the ends of a line, and blank lines at the ends of a text, are dropped. A line goes on past a code's box if there's room on the far side.
 - Text isn't checked for legibility.
-- The output can't be the design's or the data's file. A file is written whole or left as it was.
+- The output can't be the design's or the data's file, even if standard input is redirected from it. A file is written whole or left as it was.

@@ -48,14 +48,29 @@ Both codes are invented, so ordinary scanners don't know them. They detect damag
 
 ## What's proved, checked and tested
 
-**Proved,** for every dot size and spread:
-- The dots that are worked out for a bar depend only on its nominal width, and not on where it stands.
-- The trim leaves the narrowest bar at least one dot, and no other trim that does so would cancel the spread better.
-- The rectangle that's chosen for a code leaves its margins inside its box, even when it has grown by the spread.
-- No larger module would do that in the box's whole dots, and a code is refused for lack of room only if no module would.
+**Proved,** for every design, dot size, spread and turn, of any run that doesn't crash. A box here means the dots that are wholly inside it.
+- The finished rows have the design's size, and the dots of its codes and its text, and no other black dot.
+- In those rows, the bars of one code that have the same nominal width have the same number of dots.
+- Codes and text get the trim that cancels the spread best, of those that leave the narrowest bar a dot. A tie goes to the smaller.
+- Each code is centered in the box that the design gives it, and no larger module would fit there. A bar code couldn't be a dot taller. A code is refused for lack of room only if no module would fit.
+- A code's margins are inside its box, even when its ink has spread, and no ink from text or from another code gets into that box.
+- Every letter of a text is put on a line, once and in order, or the label is rejected. Its dots are inside its box, aligned as the design says in the gaps between codes. Its capitals are no taller than `size`, rounded to a dot, unless that's under 7 dots.
+- A turned label has just the upright one's dots, if both are accepted.
+- A design is refused if a box is off the label, if two codes or two texts overlap, or if a code has no data.
+- No label is written unless the scan below has passed, and the rows that are handed over for writing are the rows that were scanned. If the command succeeds without `-o`, it has printed just those rows, after the header for `pbm`.
 
-**Checked on every run:** the finished rows are scanned through the simulated ink, and each code has to give back its data and have blank margins. It's proved that no label is written unless that scan has passed.
+Most of that is stated in src/label_rules.stet, src/placement.stet and src/main.stet.
 
-**Only tested:** that each code is sized for the right box, that the dots are drawn where they were worked out to be, and that the codes are encoded and decoded correctly. So are the ink simulation, the scanner, the text and the four orientations. Drawing, ink and turning are compared with plain versions that go one dot at a time. Nothing has been tried on a real printer.
+**Checked on every run:** the finished rows are scanned through the simulated ink, and each code has to give back its data and have blank margins.
+
+**Only tested,** since the proofs stop there:
+- Which cells are dark: the two encodings, their decoding and the font. The proofs begin with the cells.
+- The ink simulation and the scanner. So it's only tested that a bad code fails the scan, and that a good one passes it however it's turned.
+- That text is as large as fits and is only refused if it doesn't, where its lines break, and that they don't overlap each other.
+- Reading the options and the JSON, filling in `{names}`, and that a valid design is accepted.
+- The bytes that end up in a file, that it's written whole or not at all, and that it's never an input.
+- The report, the messages and the exit codes, and that the program doesn't crash.
+
+Whole labels, and the files that the command writes, are compared on generated designs with a plain version that goes one dot at a time, in src/plain_label.tests. Nothing has been tried on a real printer.
 
 The example takes a few milliseconds at 600 dpi. A label of 65,536 by 65,536 dots, which is as many as are allowed, takes about 2 seconds and 512 MiB, or 20 seconds if it's packed with small text.
