@@ -66,7 +66,7 @@ Most of that is stated in src/label_rules.stet, src/placement.stet and src/main.
 **Only tested,** since the proofs stop there:
 - Which cells are dark: the two encodings, their decoding and the font. The proofs begin with the cells.
 - The ink simulation and the scanner. So it's only tested that a bad code fails the scan, and that a good one passes it however it's turned.
-- That text is as large as fits and is only refused if it doesn't, where its lines break, and that they don't overlap each other.
+- That text is as large as fits and is only refused if it doesn't, where its lines break, that they don't overlap each other, and that they keep no further from a code than they need to.
 - Reading the options and the JSON, filling in `{names}`, and that a valid design is accepted.
 - The bytes that end up in a file, that it's written whole or not at all, and that it's never an input.
 - The report, the messages and the exit codes, and that the program doesn't crash.
