@@ -42,6 +42,12 @@ test $code -eq 2
 grep -q 'names one of the inputs' report
 cmp data.json "$examples/parcel-data.json"
 
+# Nor if that stream is open for writing too, as a caller's temporary file usually is.
+code=0
+from_stdin -o data.json <> data.json 2> report || code=$?
+cmp data.json "$examples/parcel-data.json"
+test $code -eq 2
+
 # Any other output is fine, whether it's new, old or a stream.
 from_stdin -o other.pbm < data.json
 cmp other.pbm label.pbm
