@@ -26,4 +26,4 @@
 - Text is drawn at a whole number of dots for each cell of its font, so capitals are a multiple of 7 dots tall. `size` is rounded to the nearest dot, and if that's less than 7, they're 7.
 - Lines break at newlines and spaces, and never inside a word. Blanks at the ends of a line, and blank lines at the ends of a text, are dropped. A line goes on past a code's box if there's room on the far side.
 - Text isn't checked for legibility.
-- The output can't be the design's or the data's file, even if standard input is redirected from it. A file is written whole or left as it was.
+- The output can't be the design's or the data's file, even by way of standard input or output. (A shell's `>` empties its file before we can object.) A file is written whole or left as it was.

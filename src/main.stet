@@ -43,27 +43,9 @@ data Failure { fault: Fault, message: Text }
 
 fn bad_input(message: Str) -> Failure { Failure { fault: :bad_input, message } }
 
-const overwrites_input = "--out names one of the inputs"
-
-// Standard input has no path to compare with the output's, but it may still come from that file.
-fn read_stdin(out: Path?) -> List<u8> {
-  written_path = out else return io.read_stdin()
-  input = io.open_stdin() else return io.read_stdin()
-  if io.stat(written_path) is some(written) and written.is_same_file(input.stat()) {
-    fail bad_input(overwrites_input)
-  }
-
-  input.read_all()
-}
-
-fn read_values(data: cli.FileOrDash?, out: Path?) -> Values {
+fn read_values(data: cli.FileOrDash?) -> Values {
   file = data else return Map()
-  source = {
-    if file.path() is some(path) { io.reader(path).read_all() } else { read_stdin(out) }
-  } catch io.Error(e) {
-    fail bad_input(e.unquoted())
-  }
-
+  source = io.reader_or_stdin(file.path()).read_all() catch e { fail bad_input(e.unquoted()) }
   json.decode_strict<Values>(source) catch e {
     // The error's own text hides the names in a map, in case it goes to a log.
     problem = if e.path.is_empty() { "{e}" } else { "\"{e.path}\": {e.reason}" }
@@ -76,10 +58,18 @@ fn read_design(file: cli.File, values: Values) -> Design {
   Design.parse(source, values) catch e { fail bad_input("{file.text()}: {e}") }
 }
 
+// Where there's no path, the standard stream is used, and it may be redirected to the same file.
 fn refuse_to_overwrite(input: Path?, out: Path?) {
-  (some(read_path), some(written_path)) = (input, out) else return
-  is_same = io.is_same_file(read_path, written_path) catch e { fail bad_input(e.unquoted()) }
-  if is_same { fail bad_input(overwrites_input) }
+  found_output = io.stat(out else "/dev/stdout") catch e { fail bad_input(e.unquoted()) }
+  found_input = io.stat(input else "/dev/stdin") catch e { fail bad_input(e.unquoted()) }
+  (some(target), some(source)) = (found_output, found_input) else return
+
+  // A terminal or a socket carries data both ways, and loses nothing by it.
+  if target.kind is :char_device | :socket { return }
+  if target.is_same_file(source) {
+    subject = if out is none { "standard output is" } else { "--out names" }
+    fail bad_input("{subject} one of the inputs")
+  }
 }
 
 fn write_rows(bitmap: Bitmap, format: Format, out: Path?) {
@@ -133,7 +123,7 @@ fn run(options: Options) {
   claim write_rows.calls.size <= 1
   claim if succeeds { write_rows returned _ }
 
-  design = read_design(options.design, read_values(options.data, options.out?.path()))
+  design = read_design(options.design, read_values(options.data))
   refuse_to_overwrite(options.design.path(), options.out?.path())
   if options.data is some(file) { refuse_to_overwrite(file.path(), options.out?.path()) }
   printer = Printer { dot: options.dot, spread: options.spread }
