@@ -69,6 +69,7 @@ test "output that can't be written is reported" with scenarios {
   with_design(blank, () => {
     expect run_command("design --dot 1 --spread 0 -o no/rows")
       == failed(3, "no/rows: no such file or folder")
+    expect run_command("design --dot 1 --spread 0 -o {"a".repeat(300)}").exit_code == 3
   })
 }
 
