@@ -1,4 +1,5 @@
 // These tests run the real main on a simulated machine.
+import file_details
 import server/scenarios {
   CommandResult, check_all_or_nothing, read_file, read_file_bytes, run_command, write_file,
 }
@@ -70,6 +71,24 @@ test "output that can't be written is reported" with scenarios {
     expect run_command("design --dot 1 --spread 0 -o no/rows")
       == failed(3, "no/rows: no such file or folder")
     expect run_command("design --dot 1 --spread 0 -o {"a".repeat(300)}").exit_code == 3
+  })
+}
+
+test "a path that can't be used exits with 2 as an input, and 3 as the output" with scenarios {
+  path = each("no/file", "design/file", "folder", "loop", "locked", "a".repeat(300))
+  with_design(blank, () => {
+    io.make_folders("folder")
+    scenarios.main_host().edit_disk(disk => disk.denied.push("locked"))
+    file_details.make_symlink("loop", "loop")
+    write_file("values", `{}`)
+
+    options = "--dot 1 --spread 0"
+    for inputs in ["design", "design values", "design -"] {
+      expect run_command("{inputs} {options} -o {path}", input: `{}`).exit_code == 3
+    }
+
+    expect run_command("{path} {options} -o rows").exit_code == 2
+    expect run_command("design {path} {options} -o rows").exit_code == 2
   })
 }
 
