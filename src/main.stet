@@ -43,6 +43,10 @@ data Failure { fault: Fault, message: Text }
 
 fn bad_input(message: Str) -> Failure { Failure { fault: :bad_input, message } }
 
+fn output_failed(e: io.Error) -> Failure {
+  Failure { fault: :output_failed, message: e.unquoted() }
+}
+
 fn read_values(data: cli.FileOrDash?) -> Values {
   file = data else return Map()
   source = io.reader_or_stdin(file.path()).read_all() catch e { fail bad_input(e.unquoted()) }
@@ -60,7 +64,7 @@ fn read_design(file: cli.File, values: Values) -> Design {
 
 // Where there's no path, the standard stream is used, and it may be redirected to the same file.
 fn refuse_to_overwrite(input: Path?, out: Path?) {
-  found_output = io.stat(out else "/dev/stdout") catch e { fail bad_input(e.unquoted()) }
+  found_output = io.stat(out else "/dev/stdout") catch e { fail output_failed(e) }
   found_input = io.stat(input else "/dev/stdin") catch e { fail bad_input(e.unquoted()) }
   (some(target), some(source)) = (found_output, found_input) else return
 
@@ -83,7 +87,7 @@ fn write_rows(bitmap: Bitmap, format: Format, out: Path?) {
     if format is :pbm { add(bitmap.pbm_header()) }
     add(bitmap.bytes)
   }) catch e {
-    fail Failure { fault: :output_failed, message: e.unquoted() }
+    fail output_failed(e)
   }
 }
 
