@@ -37,7 +37,8 @@ test "text that the font can't show is refused" {
       {"text": "{name}", "box": {"x": 0, "y": 0, "width": 9, "height": 9}}]}
     `
   expect Design.parse(source, Map.of_pairs([("name", "a\r\nb")])).texts[0].text == "a\r\nb"
-  for (name, code_point) in [("Zoë", "00EB"), ("a\tb", "0009"), ("a\rb", "000D")] {
+  names = [("Zoë", "00EB"), ("a\tb", "0009"), ("a\rb", "000D"), ("\u{feff}\na", "FEFF")]
+  for (name, code_point) in names {
     expect Design.parse(source, Map.of_pairs([("name", name)])) fails Mistake { message }
       and message == "text 1 has U+{code_point}, which isn't in the font"
   }
