@@ -4,7 +4,7 @@ import ./font
 import ./geometry { Rect }
 import ./printer { Length, Printer }
 import ./template { Values, fill }
-import ./text_flow { Align }
+import ./text_flow { Align, is_printable }
 
 // x and y are measured from the label's top left corner.
 pub data Area { x: Length, y: Length, width: Length, height: Length }
@@ -80,6 +80,10 @@ pub fn Design.parse(source: [u8], values: Values = Map()) -> Design {
     }
   }
 
+  claim if succeeds {
+    every block in result.texts { is_printable(block.text) }
+  }
+
   var design = json.decode_strict<Design>(source)
   design.check_boxes("code", design.codes.map(code => code.box.nanometers()))
   design.check_boxes("text", design.texts.map(block => block.box.nanometers()))
@@ -102,6 +106,8 @@ pub fn Design.parse(source: [u8], values: Values = Map()) -> Design {
 }
 
 fn first_missing_from_font(text: Str) -> Char? {
+  claim (result is none) == is_printable(text)
+
   for line in text.lines() {
     for character in line.chars {
       if not font.has(character) { return character }

@@ -40,6 +40,13 @@ pub spec fn Piece.fits(self, scale: Int, box: Rect, obstacles: [Rect]) -> Bool {
     and (6 * @words.size - 1) * scale <= @gap.end - @gap.start
 }
 
+// Whether a text has only letters, spaces and line breaks, so that `letters` misses none of it.
+pub spec fn is_printable(text: [u8]) -> Bool {
+  every i, byte in text {
+    32 <= byte < 127 or byte == '\n' or (byte == '\r' and text.get(i + 1) == '\n')
+  }
+}
+
 // The characters that take ink, which are all that the font has but the space.
 pub spec fn letters(text: [u8]) -> [u8] { text.filter(byte => 32 < byte < 127) }
 
