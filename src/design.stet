@@ -108,10 +108,11 @@ pub fn Design.parse(source: [u8], values: Values = Map()) -> Design {
 fn first_missing_from_font(text: Str) -> Char? {
   claim (result is none) == is_printable(text)
 
-  for line in text.lines() {
-    for character in line.chars {
-      if not font.has(character) { return character }
-    }
+  for at, byte in text.bytes {
+    is_line_break = byte == '\n' or (byte == '\r' and text.get(at + 1) == '\n')
+    if is_line_break or font.has(Char(byte)) { continue }
+    (character, _) = text.bytes.decode_char(at) else panic("only ASCII comes before this byte")
+    return character
   }
 
   none
