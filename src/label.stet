@@ -182,6 +182,7 @@ fn obstacles_of(codes: [Code], printer: Printer) -> List<Rect> {
 fn fit_text(block: TextBlock, obstacles: [Rect], printer: Printer) -> Flow? {
   claim if result is some(flow) {
     text_flow.letters_of(flow.pieces) == text_flow.letters(block.text)
+      and text_flow.read_in_order(flow.pieces, flow.scale)
       and flow.scale >= 1
       and every piece in flow.pieces { piece.fits(flow.scale, block.box.dots(printer), obstacles) }
   }

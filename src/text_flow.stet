@@ -40,6 +40,17 @@ pub spec fn Piece.fits(self, scale: Int, box: Rect, obstacles: [Rect]) -> Bool {
     and (6 * @words.size - 1) * scale <= @gap.end - @gap.start
 }
 
+// Whether each piece is to the right of those before it on its line, and below all of the earlier
+// lines, so that they read in order and none is printed over another.
+pub spec fn read_in_order(pieces: [Piece], scale: Int) -> Bool {
+  every j, later in pieces {
+    every i in 0..j {
+      pieces[i].top + 9 * scale < later.top
+        or (pieces[i].top == later.top and pieces[i].gap.end < later.gap.start)
+    }
+  }
+}
+
 // Whether a text has only letters, spaces and line breaks, so that `letters` misses none of it.
 pub spec fn is_printable(text: [u8]) -> Bool {
   every i, byte in text {
@@ -64,6 +75,7 @@ pub fn fit(text: Str, box: Rect, obstacles: [Rect], max_scale: Int) -> Flow? {
 
   // Every letter is there, once and in order.
   claim if result is some(flow) { letters_of(flow.pieces) == letters(text) }
+  claim if result is some(flow) { read_in_order(flow.pieces, flow.scale) }
 
   paragraphs = text.trim().lines().map(line => line.trim())
   proof paragraphs_keep_letters(text, paragraphs)
@@ -86,22 +98,32 @@ fn wrap(paragraphs: [Str], box: Rect, obstacles: [Rect], scale: Int) -> List<Pie
   }
 
   claim if result is some(pieces) { letters_of(pieces) == all_letters(paragraphs) }
+  claim if result is some(pieces) { read_in_order(pieces, scale) }
 
   var pieces = List<Piece>(), top = box.y.start
   for i, paragraph in paragraphs {
     invariant letters_of(pieces) == all_letters(paragraphs[..i])
+    invariant read_in_order(pieces, scale) and every piece in pieces { piece.top + 9 * scale < top }
 
     spec before = letters_of(pieces)
     var rest = paragraph
     loop {
       invariant top >= box.y.start and every piece in pieces { piece.fits(scale, box, obstacles) }
       invariant letters_of(pieces) + letters(rest) == before + letters(paragraph)
+      invariant read_in_order(pieces, scale)
+      invariant every piece in pieces { piece.top + 9 * scale < top }
 
       line = Rect(box.x.start, top, box.x.size(), font.height * scale)
       if line.y.end > box.y.end { return none }
-      for gap in gaps(line, obstacles) {
+      free = gaps(line, obstacles)
+      for k, gap in free {
         invariant every piece in pieces { piece.fits(scale, box, obstacles) }
         invariant letters_of(pieces) + letters(rest) == before + letters(paragraph)
+        invariant read_in_order(pieces, scale)
+        invariant every piece in pieces {
+          piece.top + 9 * scale < top
+            or (piece.top == top and k > 0 and piece.gap.end <= free[k - 1].end)
+        }
 
         words = leading_words(rest, font.characters_in(gap.size() / scale))
         if words.is_empty() { continue }
@@ -129,10 +151,12 @@ fn gaps(line: Rect, obstacles: [Rect]) -> List<Span> {
   proved require are_in_order(obstacles)
 
   claim every gap in result { is_gap(gap, line.x, line.y.start, line.y.end, obstacles) }
+  claim every k in 1..result.size { result[k - 1].end < result[k].start }
 
   var found = List<Span>(), start = line.x.start
   for i, obstacle in obstacles {
     invariant start >= line.x.start
+    invariant every gap in found { gap.end < start }
     invariant start == line.x.start
       or is_blocked(start - 1, start, line.y.start, line.y.end, obstacles)
     invariant every j in 0..i {
