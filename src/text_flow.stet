@@ -127,7 +127,10 @@ fn wrap(paragraphs: [Str], box: Rect, obstacles: [Rect], scale: Int) -> List<Pie
 
         words = leading_words(rest, font.characters_in(gap.size() / scale))
         if words.is_empty() { continue }
+        proof break_keeps_letters(rest, words)
+        spec placed = letters_of(pieces)
         pieces.push(Piece { words, gap, top })
+        prove letters_of(pieces) == placed + letters(words)
         rest = rest[words.size..].trim_start()
       }
 

@@ -5,6 +5,16 @@ spec fn all_letters(lines: [[u8]]) -> [u8] { lines.flat_map(line => letters(line
 
 proof fn trim_keeps_letters(text: [u8]) { claim letters(text.trim()) == letters(text) }
 
+proof fn break_keeps_letters(text: [u8], words: [u8]) {
+  require words.size <= text.size and words == text[..words.size]
+  claim letters(text) == letters(words) + letters(text[words.size..].trim_start())
+
+  rest = text[words.size..]
+  prove text == words + rest
+  prove letters(words + rest) == letters(words) + letters(rest)
+  prove letters(rest.trim_start()) == letters(rest)
+}
+
 proof fn line_list_keeps_letters(text: [u8]) {
   decreases text.size
   claim all_letters(text.line_list()) == letters(text)
