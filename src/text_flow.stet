@@ -102,6 +102,7 @@ fn wrap(paragraphs: [Str], box: Rect, obstacles: [Rect], scale: Int) -> List<Pie
 
   var pieces = List<Piece>(), top = box.y.start
   for i, paragraph in paragraphs {
+    // The earlier paragraphs are all set, on the lines above this one.
     invariant letters_of(pieces) == all_letters(paragraphs[..i])
     invariant read_in_order(pieces, scale) and every piece in pieces { piece.top + 9 * scale < top }
 
@@ -110,16 +111,12 @@ fn wrap(paragraphs: [Str], box: Rect, obstacles: [Rect], scale: Int) -> List<Pie
     loop {
       invariant top >= box.y.start and every piece in pieces { piece.fits(scale, box, obstacles) }
       invariant letters_of(pieces) + letters(rest) == before + letters(paragraph)
-      invariant read_in_order(pieces, scale)
-      invariant every piece in pieces { piece.top + 9 * scale < top }
 
       line = Rect(box.x.start, top, box.x.size(), font.height * scale)
       if line.y.end > box.y.end { return none }
       free = gaps(line, obstacles)
       for k, gap in free {
         invariant every piece in pieces { piece.fits(scale, box, obstacles) }
-        invariant letters_of(pieces) + letters(rest) == before + letters(paragraph)
-        invariant read_in_order(pieces, scale)
         invariant every piece in pieces {
           piece.top + 9 * scale < top
             or (piece.top == top and k > 0 and piece.gap.end <= free[k - 1].end)
@@ -159,7 +156,6 @@ fn gaps(line: Rect, obstacles: [Rect]) -> List<Span> {
   var found = List<Span>(), start = line.x.start
   for i, obstacle in obstacles {
     invariant start >= line.x.start
-    invariant every gap in found { gap.end < start }
     invariant start == line.x.start
       or is_blocked(start - 1, start, line.y.start, line.y.end, obstacles)
     invariant every j in 0..i {

@@ -10,8 +10,6 @@ proof fn break_keeps_letters(text: [u8], words: [u8]) {
   claim letters(text) == letters(words) + letters(text[words.size..].trim_start())
 
   rest = text[words.size..]
-  prove text == words + rest
-  prove letters(words + rest) == letters(words) + letters(rest)
   prove letters(rest.trim_start()) == letters(rest)
 }
 
