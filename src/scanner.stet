@@ -11,7 +11,8 @@ import ./square_code
 // A bar code is read along this many lines, spread over its height, and they all have to agree.
 const bar_scan_lines = 10
 
-// Returns none unless the box holds a readable code, its blank margins and no other ink.
+// Returns none unless the box holds a readable code and its margins, with no ink around it. A speck
+// inside the code is only seen if a scan line crosses it.
 pub fn scan_code(page: Page, kind: Kind, box: Rect) -> List<u8>? {
   window = page.window(box)
   ink = try page.ink_bounds(window)
@@ -71,7 +72,8 @@ fn nominal_width(measured: Int, module: Int) -> Width? {
   if is_halfway { none } else { Width.of(nearest) }
 }
 
-// A cell is read by its middle half, which has to be all ink or all paper.
+// A cell is read along the top and the bottom of its middle half, which have to be all ink or all
+// paper.
 fn scan_square(page: Page, window: Rect, ink: Rect) -> List<u8>? {
   // The top edge of the ink passes through every second cell of the frame.
   ticks = page.scan(:across, ink.y.start, ink.x)
