@@ -1,13 +1,7 @@
 # Notes
 
 ## Open questions
-- **May a code's margins use the parts of dots at the edges of its box?** We count only whole dots, and round the spread up to whole dots too, so a code can be a size smaller than its box in millimeters would allow. With 0.125 mm dots and a spread of 0.02, a square "42" in a 3.8 mm box at (1.1, 1.1) gets 1 dot a module, where 2 would fit. The alternative is to measure the margins against the box itself.
-- **Should the printer be given by its dpi?** We take `--dot` as exact, and 300 dpi has no exact size in six places. At 0.084667, a one-inch box has 299 dots and not 300, and a square "42" in it gets 19 dots a module and not 20.
 - **Should a label be rejected if its text can't be read?** We check only the codes. At the smallest size, a spread of half a dot joins the letters, and a whole dot makes "8B06" one blot. The alternative is to hold text to the codes' limit of half a module.
-- **What does "the same nominal width" span?** Each code takes the largest size that fits its own box, so two codes on a label can differ. We take the rule to be about the bars of one code. The alternative is to give all of a label's bar codes the smallest of their sizes.
-- **What does the ink spread measure?** We take it as the distance that ink creeps past each edge of a dot, so a bar gains twice the spread. It is the same in all directions, and dots are square.
-- **How forgiving is the scanner that reads the codes back?** We let a bar, a space or a cell be off by anything less than half a module. So a narrow bar can print almost three times as wide as a narrow space, and a bar code can be one dot tall. A real scanner may be stricter.
-- **May a text's ink spread past its own box?** We keep its dots inside, and its ink out of the codes' boxes. Ink from two texts whose boxes touch can meet.
 
 ## Rules that must always hold
 1. Bars of the same nominal width get the same number of dots.
@@ -17,9 +11,17 @@
 5. If a code doesn't read back as its data, no label is written.
 6. Text is printed in full, inside its box and clear of the codes, or the label is rejected.
 7. Turning a label changes nothing but its orientation.
+8. With `--dpi N`, the dot is exactly 25.4/N mm, and every rule holds for that size, at its edges and ties too.
+9. Where 25.4/N can be written as a `--dot`, the two options give the same bytes, report and exit code.
 
 ## Other rules
-- A label's width and height are rounded to the nearest dot. A box keeps only the dots that are wholly inside it.
+- Just one of `--dot` and `--dpi` has to be given, and a dpi is a whole number from 1 to 25400. Both, neither or a bad dpi exits with 2, and the message names `--dpi`.
+- Dots are square. The spread is how far ink creeps past each edge of one, and is the same in all directions, so a bar gains twice the spread.
+- A label's width and height are rounded to the nearest dot.
+- A box is the dots that are wholly inside it, for margins too, and the room for the spread is rounded up to whole dots. So a code can be a size smaller than its millimeters alone would allow.
+- "The same nominal width" is within one code. Two codes on a label can have different modules.
+- The scanner forgives anything under half a module, and sets no least height for bars. A real one may be stricter.
+- A text's dots stay in its box. Its ink may leave that box, though never enter a code's.
 - A length is at most 10,000 mm, a dot is at least 0.001 mm, and a label has at most 2^32 dots, since it's held in memory.
 - Every box has to be on the label. Two codes' boxes can't overlap, and nor can two texts'.
 - A design with an unknown field, a name that isn't in the data, a code with empty data, or text that the font lacks is refused. Data that the design doesn't use is ignored, though it has to be strings too.

@@ -46,6 +46,11 @@ It exits with 1 if the label is rejected for this printer, 2 for bad input, and 
 
 Both codes are invented, so ordinary scanners don't know them. They detect damage but don't repair it. Their formats are at the top of src/bar_code.stet and src/square_code.stet.
 
+## Limits
+
+- A box is its whole dots, for margins too, and the room for the spread is rounded up to whole dots. So a code can be a size smaller than its millimeters alone would allow.
+- The simulated scanner forgives anything under half a module, and sets no least height for bars. A real one may be stricter.
+
 ## What's proved, checked and tested
 
 **Proved,** for every design, dot size, spread and turn, of any run that doesn't crash. A box here means the dots that are wholly inside it.
