@@ -37,14 +37,14 @@ fn Area.nanometers(self) -> Rect { Rect(@x.units, @y.units, @width.units, @heigh
 
 pub fn Area.dots(self, printer: Printer) -> Rect {
   // A box keeps just the dots that are wholly inside it.
-  spec dot = printer.dot.units
+  spec dot = printer.dot.ticks
   claim every x: Int {
     every y: Int {
       result.has(x, y)
-        == (@x.units <= x * dot
-          and (x + 1) * dot <= @x.units + @width.units
-          and @y.units <= y * dot
-          and (y + 1) * dot <= @y.units + @height.units)
+        == (printer.ticks_in(@x) <= x * dot
+          and (x + 1) * dot <= printer.ticks_in(@x) + printer.ticks_in(@width)
+          and printer.ticks_in(@y) <= y * dot
+          and (y + 1) * dot <= printer.ticks_in(@y) + printer.ticks_in(@height))
     }
   }
 

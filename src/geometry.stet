@@ -1,4 +1,4 @@
-// Spans and rectangles. They count dots, except where a name or a comment says nanometers.
+// Spans and rectangles. They count dots, except where a name or a comment gives another unit.
 
 // Runs from `start` up to, but not including, `end`.
 pub data Span { start: Int, end: Int }

@@ -1,5 +1,5 @@
 // Simulates the printed page. Each black dot is a square of ink that has grown by the spread on
-// every side. Places on the page are in nanometers, so the simulation is exact.
+// every side. Places on the page are in the printer's ticks, so the simulation is exact.
 import ./bitmap { Bitmap }
 import ./geometry { Axis, Rect, Span }
 import ./printer { Printer }
@@ -8,7 +8,7 @@ pub data Page { bitmap: read Bitmap, printer: Printer }
 
 // Returns the part of the page that a box of dots covers.
 pub fn Page.window(self, box: Rect) -> Rect {
-  dot = @printer.dot.units
+  dot = @printer.dot.ticks
   Rect(box.x.start * dot, box.y.start * dot, box.x.size() * dot, box.y.size() * dot)
 }
 
@@ -40,7 +40,7 @@ fn Page.shadow(self, window: Rect, axis: Axis) -> List<Span> {
   if region.x.size() <= 0 or region.y.size() <= 0 { return inked }
 
   runs = if axis is :across { @bitmap.black_columns(region) } else { @bitmap.black_rows(region) }
-  (dot, spread) = (@printer.dot.units, @printer.spread.units)
+  (dot, spread) = (@printer.dot.ticks, @printer.spread_ticks())
   for run in runs {
     ink = Span { start: run.start * dot - spread, end: run.end * dot + spread }
     if edit inked.last() is some(last) and last.end >= ink.start {
@@ -55,7 +55,7 @@ fn Page.shadow(self, window: Rect, axis: Axis) -> List<Span> {
 
 // Returns the dots, out of `count`, whose ink would fall in this stretch.
 fn Page.dots_marking(self, stretch: Span, count: Int) -> Span {
-  (dot, spread) = (@printer.dot.units, @printer.spread.units)
+  (dot, spread) = (@printer.dot.ticks, @printer.spread_ticks())
   Span {
     start: max((stretch.start - spread).floor_div(dot), 0),
     end: min((stretch.end + spread).ceil_div(dot), count),

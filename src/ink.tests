@@ -1,9 +1,11 @@
 import ./cells { Cells }
 import ./pictures { bitmap_of, cells_of, is_black }
-import ./printer { Length }
+import ./printer { Dot, Length }
 
 // A dot is 1000 nanometers.
-fn printer_with(spread: Int) -> Printer { Printer { dot: 0.001, spread: Length.units(spread) } }
+fn printer_with(spread: Int) -> Printer {
+  Printer { dot: Dot(0.001), spread: Length.units(spread) }
+}
 
 fn span(start: Int, end: Int) -> Span { Span { start, end } }
 

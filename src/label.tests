@@ -4,7 +4,7 @@ import ./design { Area, Kind }
 import ./geometry { turns }
 import ./pictures { cells_of, draw, is_black, picture_of }
 import ./plain_label { PlainLabel, plain_label }
-import ./printer { Length }
+import ./printer { Dot, Length }
 import ./samples { Sample, sample }
 
 type DotMicrons = Int where 100 <= it <= 260
@@ -27,7 +27,9 @@ fn area(x: Int, y: Int, width: Int, height: Int) -> Area {
   Area { x: microns(x), y: microns(y), width: microns(width), height: microns(height) }
 }
 
-fn Job.printer(self) -> Printer { Printer { dot: microns(@dot), spread: microns(@spread) } }
+fn Job.printer(self) -> Printer {
+  Printer { dot: Dot(microns(@dot)), spread: microns(@spread) }
+}
 
 // The two boxes touch, and each has room for its code at one dot a module, or more.
 fn Job.design(self) -> Design {
@@ -97,7 +99,7 @@ test "a label is rejected just when a code's bars print half a module off" (job:
 }
 
 test "a code that holds other data doesn't count as reading back" {
-  printer = Printer { dot: 0.125 }
+  printer = Printer { dot: Dot(0.125) }
   code = Code { kind: each(Kind.all), data: "1234", box: area(0, 0, 20_000, 5000) }
   label = render(Design { width: 20, height: 5, codes: [code] }, printer)
   expect reads_back(label, code, printer)
@@ -105,7 +107,7 @@ test "a code that holds other data doesn't count as reading back" {
 }
 
 test "a speck in any corner of a finished code's box stops just that code reading back" {
-  printer = Printer { dot: each(0.125, 0.02), spread: 0.01 }
+  printer = Printer { dot: Dot(each(0.125, 0.02)), spread: 0.01 }
   codes: List<Code> = [
     Code { kind: :bar, data: "1234", box: area(0, 0, 60_000, 5000) },
     Code { kind: :square, data: "1234", box: area(1000, 6000, 20_000, 20_000) },
@@ -166,7 +168,9 @@ test "text adds no ink to a code's box" (job: Job) {
 
 fn text_label(text: Str, size: Length?) -> List<Text> {
   block = TextBlock { box: area(0, 0, 10_000, 18_000), text, size }
-  picture_of(render(Design { width: 10, height: 18, texts: [block] }, Printer { dot: 1 }).bitmap)
+  picture_of(
+    render(Design { width: 10, height: 18, texts: [block] }, Printer { dot: Dot(1) }).bitmap
+  )
 }
 
 test "text is as large as its size and its box allow, or else is rejected" {

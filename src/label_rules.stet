@@ -86,7 +86,7 @@ spec fn adds_dots(
 
 // Whether the ink of this dot gets into any of these dots.
 spec fn inks(dot: Int, dots: Span, printer: Printer) -> Bool {
-  (size, spread) = (printer.dot.units, printer.spread.units)
+  (size, spread) = (printer.dot.ticks, printer.spread_ticks())
   max(dot * size - spread, dots.start * size) < min((dot + 1) * size + spread, dots.end * size)
 }
 

@@ -7,7 +7,7 @@ import ./bitmap { Bitmap }
 import ./design { Design }
 import ./geometry { Turn }
 import ./label { Label, render }
-import ./printer { DotSize, Length, Printer }
+import ./printer { Dot, DotSize, Length, Printer }
 import ./template { Values }
 
 type Format = pbm | raw
@@ -119,7 +119,7 @@ fn run(options: Options) {
   claim before render(design, printer, turn) {
     (last read_design returned parsed and design == parsed)
       and design.codes_are_apart()
-      and printer.dot == options.dot
+      and printer.dot == Dot(options.dot)
       and printer.spread == options.spread
       and turn == options.turn
   }
@@ -130,7 +130,7 @@ fn run(options: Options) {
   design = read_design(options.design, read_values(options.data))
   refuse_to_overwrite(options.design.path(), options.out?.path())
   if options.data is some(file) { refuse_to_overwrite(file.path(), options.out?.path()) }
-  printer = Printer { dot: options.dot, spread: options.spread }
+  printer = Printer { dot: Dot(options.dot), spread: options.spread }
   label = render(design, printer, options.turn) catch e {
     fail Failure { fault: :rejected, message: "rejected: {e}" }
   }

@@ -175,7 +175,8 @@ fn expect_plain_label(
   turn: Turn,
   format: Format,
 ) {
-  options = "--dot {printer.dot} --spread {printer.spread} --turn {turn} --format {format.name}"
+  dot = Length.units(printer.dot.ticks)
+  options = "--dot {dot} --spread {printer.spread} --turn {turn} --format {format.name}"
   write_file("rows", "the last label")
   ended = run_command("{arguments} {options} -o rows")
   plain = plain_label(design, printer, turn) catch rejection {
@@ -210,7 +211,7 @@ const parcel: Str = embed "../examples/parcel.json"
 const parcel_data: Str = embed "../examples/parcel-data.json"
 
 test "the example's file has the plain version's bytes" with scenarios {
-  printer = Printer { dot: 0.125, spread: 0.06 }
+  printer = Printer { dot: Dot(0.125), spread: 0.06 }
   (turn, format) = each((0, Format.pbm), (90, Format.raw), (180, Format.raw), (270, Format.pbm))
   design = Design.parse(parcel, json.decode<Values>(parcel_data))
   expect plain_label(design, printer) succeeds

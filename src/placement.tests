@@ -1,4 +1,6 @@
-const spreading = Printer { dot: 0.1, spread: 0.05 }
+import ./printer { Dot }
+
+const spreading = Printer { dot: Dot(0.1), spread: 0.05 }
 
 // "42" is 36 modules, or 56 with its margins. At 3 dots each, less 1 of trim and with 1 at each end
 // for the ink to spread into, that's 169 dots.

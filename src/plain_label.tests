@@ -22,7 +22,7 @@ pub fn plain_label(design: Design, printer: Printer, turn: Turn = 0) -> PlainLab
 
   // The scanner lets a bar be off by anything less than half a module.
   for i, sizing in sizings {
-    if 2 * width_error(sizing.trim, printer) >= sizing.module * printer.dot.units {
+    if 2 * width_error(sizing.trim, printer) >= sizing.module * printer.dot.ticks {
       fail Rejection.unreadable(i + 1, sizing)
     }
   }
@@ -37,17 +37,20 @@ pub fn plain_label(design: Design, printer: Printer, turn: Turn = 0) -> PlainLab
   PlainLabel { picture, sizings }
 }
 
+// The dot is a fraction, so a length is multiplied by its denominator to be compared with it.
+fn ticks(length: Length, printer: Printer) -> Int { length.units * printer.dot.ticks_per_nanometer }
+
 fn nearest_dots(length: Length, printer: Printer) -> Int {
   var dots = 0
-  while (2 * dots + 1) * printer.dot.units <= 2 * length.units { dots += 1 }
+  while (2 * dots + 1) * printer.dot.ticks <= 2 * ticks(length, printer) { dots += 1 }
   dots
 }
 
 fn whole_dots(from: Length, size: Length, printer: Printer) -> Span {
   var start = 0
-  while start * printer.dot.units < from.units { start += 1 }
+  while start * printer.dot.ticks < ticks(from, printer) { start += 1 }
   var end = start
-  while (end + 1) * printer.dot.units <= from.units + size.units { end += 1 }
+  while (end + 1) * printer.dot.ticks <= ticks(from, printer) + ticks(size, printer) { end += 1 }
   Span { start, end }
 }
 
@@ -58,12 +61,12 @@ fn box_of(area: Area, printer: Printer) -> Rect {
 // Returns the blank dots that it takes to hold the ink which spreads past one edge.
 fn dots_for_ink(printer: Printer) -> Int {
   var dots = 0
-  while dots * printer.dot.units < printer.spread.units { dots += 1 }
+  while dots * printer.dot.ticks < ticks(printer.spread, printer) { dots += 1 }
   dots
 }
 
 fn width_error(trim: Int, printer: Printer) -> Int {
-  (2 * printer.spread.units - trim * printer.dot.units).abs()
+  (2 * ticks(printer.spread, printer) - trim * printer.dot.ticks).abs()
 }
 
 fn best_trim(module: Int, printer: Printer) -> Int {

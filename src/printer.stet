@@ -11,42 +11,62 @@ pub type DotSize = Millimeters where 0.001 <= it <= 10_000, "has to be from 0.00
 // The longest length, on the finest grid.
 pub type Dots = Int where 0 <= it <= 10_000_000
 
+// A dot's width needn't be a whole number of nanometers, so it's measured in ticks. A tick is a
+// part of a nanometer, chosen so that the dot is a whole number of them, as every length is.
+pub data Dot { ticks: Int, ticks_per_nanometer: Int }
+  where 1 <= ticks_per_nanometer <= 25_400 and 1000 * ticks_per_nanometer <= ticks <= 10_000_000_000
+
+pub fn Dot.new(size: DotSize) -> Dot { Dot { ticks: size.units, ticks_per_nanometer: 1 } }
+
 // Ink creeps `spread` past each edge of a dot.
-pub data Printer { dot: DotSize, spread: Length = 0 }
+pub data Printer { dot: Dot, spread: Length = 0 }
 
-// Rounds to the nearest dot, so that 101.6 mm is 1200 dots at 300 dpi, even though that dot size
-// has no exact decimal form.
+pub fn Printer.ticks_in(self, length: Length) -> Int {
+  // The other claims measure by this, so they couldn't see a slip in it.
+  claim result == length.units * @dot.ticks_per_nanometer
+
+  length.units * @dot.ticks_per_nanometer
+}
+
+pub fn Printer.spread_ticks(self) -> Int {
+  claim result == @ticks_in(@spread)
+
+  @ticks_in(@spread)
+}
+
+// A tie goes to the larger.
 pub fn Printer.nearest_dots(self, length: Length) -> Dots {
-  claim (2 * result - 1) * @dot.units <= 2 * length.units < (2 * result + 1) * @dot.units
+  claim (2 * result - 1) * @dot.ticks <= 2 * @ticks_in(length) < (2 * result + 1) * @dot.ticks
 
-  (length.units + @dot.units / 2) / @dot.units
+  (@ticks_in(length) + @dot.ticks / 2) / @dot.ticks
 }
 
 // Returns the dots that lie wholly within a stretch of the label. There may be none.
 pub fn Printer.dots_within(self, from: Length, size: Length) -> Span {
   claim every x: Int {
     (result.start <= x < result.end)
-      == (from.units <= x * @dot.units and (x + 1) * @dot.units <= from.units + size.units)
+      == (@ticks_in(from) <= x * @dot.ticks
+        and (x + 1) * @dot.ticks <= @ticks_in(from) + @ticks_in(size))
   }
 
-  start = from.units.ceil_div(@dot.units)
-  Span { start, end: max(start, (from.units + size.units) / @dot.units) }
+  start = @ticks_in(from).ceil_div(@dot.ticks)
+  Span { start, end: max(start, (@ticks_in(from) + @ticks_in(size)) / @dot.ticks) }
 }
 
 // Returns how many dots away a dot's ink can land.
 pub fn Printer.reach(self) -> Dots {
-  claim (result - 1) * @dot.units < @spread.units <= result * @dot.units
+  claim (result - 1) * @dot.ticks < @spread_ticks() <= result * @dot.ticks
 
-  @spread.units.ceil_div(@dot.units)
+  @spread_ticks().ceil_div(@dot.ticks)
 }
 
 // Returns the whole number of dots that's nearest to what a bar gains, which is the spread on both
 // of its sides. A tie goes to the smaller.
-fn Printer.full_trim(self) -> Int { (4 * @spread.units + @dot.units - 1) / (2 * @dot.units) }
+fn Printer.full_trim(self) -> Int { (4 * @spread_ticks() + @dot.ticks - 1) / (2 * @dot.ticks) }
 
-// How far a printed bar is from its nominal width, in nanometers.
+// How far a printed bar is from its nominal width, in ticks.
 spec fn Printer.width_error(self, trim: Int) -> Int {
-  (2 * @spread.units - trim * @dot.units).abs()
+  (2 * @spread_ticks() - trim * @dot.ticks).abs()
 }
 
 // Whether this trim leaves the narrowest bar a dot, and cancels the spread as well as any other
@@ -68,7 +88,7 @@ pub fn Printer.trim(self, module: Int) -> Int {
 }
 
 // Whether ink stops within this many dots of the edge that it spreads from.
-pub spec fn Printer.stops_within(self, dots: Int) -> Bool { dots * @dot.units >= @spread.units }
+pub spec fn Printer.stops_within(self, dots: Int) -> Bool { dots * @dot.ticks >= @spread_ticks() }
 
 // Whether `size` dots could stand anywhere in `room` dots, with space for the spread at both ends.
 pub spec fn Printer.has_room(self, size: Int, room: Int) -> Bool {

@@ -3,7 +3,7 @@
 import random { Rng }
 import ./design { Area, Code, Design, Kind, TextBlock }
 import ./geometry { Rect, Span, Turn, turns }
-import ./printer { DotSize, Length, Printer }
+import ./printer { Dot, DotSize, Length, Printer }
 import ./text_flow { Align }
 
 pub data Sample { design: Design, printer: Printer, turn: Turn }
@@ -39,7 +39,7 @@ pub fn sample(seed: u64) -> Sample {
     design.texts.push(TextBlock { box, text, size, align: Align.all[rng.below(3)] })
   }
 
-  printer = Printer { dot: DotSize.units(dot), spread: Length.units(spread) }
+  printer = Printer { dot: Dot(DotSize.units(dot)), spread: Length.units(spread) }
   Sample { design, printer, turn: turns[rng.below(4)] }
 }
 

@@ -1,6 +1,6 @@
 // Reads codes off the simulated page. It's told only which box to look in, and finds a code's
 // place, size and orientation from the ink, so that it can't share a mistake with the layout. All
-// distances here are in nanometers.
+// distances here are in the printer's ticks.
 import ./bar_code { Width }
 import ./cells { Cells }
 import ./design { Kind }

@@ -1,7 +1,7 @@
 import ./bitmap { Bitmap }
 import ./geometry { Turn, is_sideways, turns }
 import ./pictures { bitmap_of, cells_of }
-import ./printer { Length, Printer }
+import ./printer { Dot, Length, Printer }
 import ./stamp { Stamp }
 
 const module = 4
@@ -44,7 +44,7 @@ fn blot(edit bitmap: Bitmap, left: Int, top: Int, width: Int, height: Int) {
 }
 
 fn scanned(bitmap: Bitmap, kind: Kind, spread: Length = 0) -> List<u8>? {
-  scan_code(Page { bitmap, printer: Printer { dot: 0.1, spread } }, kind, bitmap.bounds())
+  scan_code(Page { bitmap, printer: Printer { dot: Dot(0.1), spread } }, kind, bitmap.bounds())
 }
 
 test "a code reads until its bars have gained half a module, however it's turned" {
@@ -69,8 +69,8 @@ test "a bar code's ink can't leave its box at the ends of the bars" {
   bitmap = printed(:bar, 50, turn)
   (across, down) = if is_sideways(turn) { (50, 0) } else { (0, 50) }
   box = Rect(across, down, bitmap.width - 2 * across, bitmap.height - 2 * down)
-  expect scan_code(Page { bitmap, printer: Printer { dot: 0.1 } }, :bar, box) == message.bytes
-  spreading = Printer { dot: 0.1, spread: 0.000001 }
+  expect scan_code(Page { bitmap, printer: Printer { dot: Dot(0.1) } }, :bar, box) == message.bytes
+  spreading = Printer { dot: Dot(0.1), spread: 0.000001 }
   expect scan_code(Page { bitmap, printer: spreading }, :bar, box) is none
 }
 
@@ -146,7 +146,7 @@ test "the limit is exact even if a quarter of a module isn't a whole nanometer" 
   kind = each(Kind.all)
   bitmap = bitmap_of(encoded(kind))
   box = bitmap.bounds().grown(11)
-  printer = Printer { dot: 0.084667, spread: 0.021166 }
+  printer = Printer { dot: Dot(0.084667), spread: 0.021166 }
   expect scan_code(Page { bitmap, printer }, kind, box) == message.bytes
   expect scan_code(Page { bitmap, printer: Printer { ..printer, spread: 0.021167 } }, kind, box)
     is none

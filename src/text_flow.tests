@@ -1,4 +1,4 @@
-import ./printer { Length }
+import ./printer { Dot, Length }
 
 // Lists each piece as "words@left,top".
 fn flowed(text: Str, box: Rect, obstacles: [Rect] = [], max_scale: Int = 1) -> Text? {
@@ -33,7 +33,7 @@ test "the scale is the largest that fits, up to the limit" {
 
 test "a piece is aligned in its gap" {
   piece = Piece { words: "a", gap: Span { start: 10, end: 30 }, top: 0 }
-  lefts = Align.all.map(align => piece.stamp(2, align, Printer { dot: 1 }).left)
+  lefts = Align.all.map(align => piece.stamp(2, align, Printer { dot: Dot(1) }).left)
   expect lefts == [10, 15, 20]
 }
 
@@ -55,7 +55,7 @@ test "all the words are there, in order, inside the box and clear of everything 
   spread: Spread,
 ) {
   text = words.map(word => word.text).join("")
-  printer = Printer { dot: 1, spread: Length.units(spread * 600_000) }
+  printer = Printer { dot: Dot(1), spread: Length.units(spread * 600_000) }
   var taken = blocks.map(((x, y, width, height)) => Rect(x, y, width, height))
 
   // There's always room below the obstacles.
