@@ -3,9 +3,9 @@
 Lays out a label on a printer's own dot grid, so that its codes aren't spoiled by scaling. It sizes a bar code and a square code in whole dots, trims them for spreading ink, fits text around them and writes packed one-bit rows. First it simulates the printed page and scans it, and it rejects the label unless every code reads back.
 
     stet build -o dotlabel
-    ./dotlabel examples/parcel.json examples/parcel-data.json --dot 0.084667 --spread 0.03 -o label.pbm
+    ./dotlabel examples/parcel.json examples/parcel-data.json --dpi 300 --spread 0.03 -o label.pbm
 
-That's for a 300 dpi printer, and reports this on standard error:
+That reports this on standard error:
 
     1181 x 709 dots, 148 bytes a row
     code 1 reads back at 13 dots a module, trimmed by 1
@@ -17,11 +17,14 @@ A *module* is a code's unit: its narrowest bar, or one cell.
 |-|-|
 | `DESIGN` | The design, as below |
 | `DATA` | A JSON object of strings, or `-` for standard input. Optional |
-| `--dot MM` | The width of a dot, which is 25.4 divided by the dpi |
+| `--dot MM` | The width of a dot |
+| `--dpi N` | The dots in an inch, a whole number from 1 to 25400. A dot is then exactly 25.4/N mm |
 | `--spread MM` | How far ink creeps past each edge of a dot |
 | `--turn DEGREES` | 0 (the default), 90, 180 or 270, clockwise |
 | `--format NAME` | `raw` is the rows alone. `pbm` (the default) adds a header, for image viewers |
 | `-o FILE` | Where to write, if not to standard output |
+
+Give just one of `--dot` and `--dpi`. A printer that's sold as 203 dpi often has 8 dots a millimeter, which is `--dot 0.125`.
 
 Rows run from the top, each padded with zeros to a whole byte. The leftmost dot is the highest bit, and 1 is black.
 

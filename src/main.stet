@@ -7,7 +7,7 @@ import ./bitmap { Bitmap }
 import ./design { Design }
 import ./geometry { Turn }
 import ./label { Label, render }
-import ./printer { Dot, DotSize, Length, Printer }
+import ./printer { Dot, DotSize, Dpi, Length, Printer }
 import ./template { Values }
 
 type Format = pbm | raw
@@ -16,21 +16,37 @@ type Format = pbm | raw
 data Options {
   design: cli.File,       // the label's design, in JSON
   data: cli.FileOrDash?,  // a JSON object of strings, for the design's {names}
-  dot: DotSize,           // the width of one of the printer's dots
+  dot: DotSize?,          // the width of one of the printer's dots
+  dpi: Dpi?,              // its dots to an inch, in place of --dot
   spread: Length,         // how far ink creeps past each edge of a dot
   turn: Turn = 0,         // turn the label clockwise by 0, 90, 180 or 270
   format: Format = :pbm,  // raw is the rows alone, and pbm puts their size in front
   out: cli.File?,         // where to write the label, if not to standard output
-}
+} where (dot is none) != (dpi is none), "give just one of --dot and --dpi"
 
 Options is cli.Cli {
   design as "DESIGN"
   data as "DATA"
   dot as "--dot MM"
+  dpi as "--dpi N"
   spread as "--spread MM"
   turn as "--turn DEGREES"
   format as "--format"
   out as "-o --out FILE"
+}
+
+fn Options.printer(self) -> Printer {
+  claim result.spread == @spread
+  claim if @dot is some(size) { result.dot.ticks == result.ticks_in(size) }
+  claim if @dpi is some(dpi) { dpi * result.dot.ticks == result.ticks_in(25.4) }
+
+  if @dpi is some(dpi) { return Printer { dot: Dot.at_dpi(dpi), spread: @spread } }
+  Printer { dot: Dot(@dot else panic("there's a dot if there's no dpi")), spread: @spread }
+}
+
+pub proof fn dot_and_dpi_give_the_same_printer(a: Options, b: Options, size: DotSize, dpi: Dpi) {
+  require a.dot == size and b.dpi == dpi and dpi * size.units == 25_400_000 and a.spread == b.spread
+  claim a.printer() == b.printer()
 }
 
 table Fault     | exit_code: u8 {
@@ -119,8 +135,7 @@ fn run(options: Options) {
   claim before render(design, printer, turn) {
     (last read_design returned parsed and design == parsed)
       and design.codes_are_apart()
-      and printer.dot == Dot(options.dot)
-      and printer.spread == options.spread
+      and printer == options.printer()
       and turn == options.turn
   }
 
@@ -130,8 +145,7 @@ fn run(options: Options) {
   design = read_design(options.design, read_values(options.data))
   refuse_to_overwrite(options.design.path(), options.out?.path())
   if options.data is some(file) { refuse_to_overwrite(file.path(), options.out?.path()) }
-  printer = Printer { dot: Dot(options.dot), spread: options.spread }
-  label = render(design, printer, options.turn) catch e {
+  label = render(design, options.printer(), options.turn) catch e {
     fail Failure { fault: :rejected, message: "rejected: {e}" }
   }
 

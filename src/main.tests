@@ -126,6 +126,58 @@ test "a label that doesn't read back isn't written" with scenarios {
   })
 }
 
+const inch_square = `
+  {"width": 25.4, "height": 25.4, "codes": [
+    {"kind": "square", "data": "42", "box": {"x": 0, "y": 0, "width": 25.4, "height": 25.4}}]}
+  `
+
+test "an inch has all of its dots with --dpi, and one fewer with a rounded --dot" with scenarios {
+  with_design(inch_square, () => {
+    (option, module) = each(("--dpi 300", 20), ("--dot 0.084667", 19))
+    expect run_command("design {option} --spread 0 -o rows") == CommandResult {
+      stderr: "300 x 300 dots, 38 bytes a row\n"
+        + "code 1 reads back at {module} dots a module, trimmed by 0\n",
+    }
+  })
+}
+
+test "a tie in the trim is exact with --dpi" with scenarios {
+  design = `
+    {"width": 25.4, "height": 5, "codes": [
+      {"kind": "bar", "data": "42", "box": {"x": 0, "y": 0, "width": 25.4, "height": 5}}]}
+    `
+  with_design(design, () => {
+    (spread, trim) = each(("0.03175", 1), ("0.031751", 2))
+    expect run_command("design --dpi 600 --spread {spread} -o rows") == CommandResult {
+      stderr: "600 x 118 dots, 75 bytes a row\n"
+        + "code 1 reads back at 10 dots a module, trimmed by {trim}\n",
+    }
+  })
+}
+
+test "just one of --dot and --dpi is needed" with scenarios {
+  with_design(inch_square, () => {
+    expect run_command("design {each("", "--dpi 254 --dot 0.1")} --spread 0 -o rows")
+      == failed(2, "give just one of --dot and --dpi (see --help)")
+  })
+}
+
+test "a dpi is a whole number from 1 to 25400" with scenarios {
+  with_design(`{"width": 10000, "height": 0.001}`, () => {
+    for dpi in ["0", "-300", "25401", "203.2", "many", "", "99999999999999999999"] {
+      ended = run_command("design --spread 0 -o rows --dpi {dpi}")
+      expect ended.exit_code == 2 and ended.stderr.contains("--dpi")
+    }
+
+    expect run_command("design --dpi 25400 --spread 10000 -o rows")
+      == CommandResult { stderr: "10000000 x 1 dots, 1,250,000 bytes a row\n" }
+    expect run_command("design --dpi 25399 --spread 10000 -o rows")
+      == CommandResult { stderr: "9999606 x 1 dots, 1,249,951 bytes a row\n" }
+    write_file("design", `{"width": 25.4, "height": 25.4}`)
+    expect run_command("design --dpi 1 --spread 0").stdout == "P4\n1 1\n\0"
+  })
+}
+
 test "a label can be turned by quarters" with scenarios {
   with_design(blank, () => {
     expect run_command("design --dot 1 --spread 0 --turn 270") == CommandResult {
@@ -218,5 +270,16 @@ test "the example's file has the plain version's bytes" with scenarios {
   with_design(parcel, () => {
     write_file("values", parcel_data)
     expect_plain_label("design values", design, printer, turn, format)
+  })
+}
+
+test "a dpi that can be written as a dot gives the same bytes, report and exit code"
+    with scenarios {
+  (dpi, dot) = each((25, "1.016"), (100, "0.254"), (254, "0.1"), (320, "0.079375"))
+  options = "design values --spread {each("0.03", "0.254")}"
+  with_design(parcel, () => {
+    write_file("values", parcel_data)
+    expect run_command("{options} --dpi {dpi} -o a") == run_command("{options} --dot {dot} -o b")
+    expect read_file_bytes("a") == read_file_bytes("b")
   })
 }

@@ -7,6 +7,9 @@ import ./geometry { Span }
 pub type Millimeters = Decimal(6)
 pub type Length = Millimeters where 0 <= it <= 10_000, "has to be from 0 to 10000 mm"
 pub type DotSize = Millimeters where 0.001 <= it <= 10_000, "has to be from 0.001 to 10000 mm"
+pub type Dpi = Int where 1 <= it <= 25_400, "has to be a whole number from 1 to 25400"
+
+const nanometers_per_inch = 25_400_000
 
 // The longest length, on the finest grid.
 pub type Dots = Int where 0 <= it <= 10_000_000
@@ -17,6 +20,19 @@ pub data Dot { ticks: Int, ticks_per_nanometer: Int }
   where 1 <= ticks_per_nanometer <= 25_400 and 1000 * ticks_per_nanometer <= ticks <= 10_000_000_000
 
 pub fn Dot.new(size: DotSize) -> Dot { Dot { ticks: size.units, ticks_per_nanometer: 1 } }
+
+pub fn Dot.at_dpi(dpi: Dpi) -> Dot {
+  // This many dots make exactly 25.4 mm.
+  claim dpi * result.ticks == 25_400_000 * result.ticks_per_nanometer
+
+  // Nothing can tell it from the same dot given in millimeters.
+  claim every size: DotSize {
+    if dpi * size.units == 25_400_000 { result == Dot(size) }
+  }
+
+  if nanometers_per_inch % dpi == 0 { return Dot(DotSize.units(nanometers_per_inch / dpi)) }
+  Dot { ticks: nanometers_per_inch, ticks_per_nanometer: dpi }
+}
 
 // Ink creeps `spread` past each edge of a dot.
 pub data Printer { dot: Dot, spread: Length = 0 }

@@ -5,10 +5,9 @@ set -eu
 examples=$(dirname "$0")/../examples
 parcel() { "$PROGRAM" "$examples/parcel.json" "$examples/parcel-data.json" "$@"; }
 
-# These are 203, 300 and 600 dpi.
-for dot in 0.125 0.084667 0.042333; do
+for grid in --dot=0.125 --dot=0.084667 --dot=0.042333 --dpi=300 --dpi=600; do
   for turn in 0 90 180 270; do
-    parcel --dot $dot --spread 0.03 --turn $turn -o label.pbm 2> report
+    parcel $grid --spread 0.03 --turn $turn -o label.pbm 2> report
     test "$(grep -c 'reads back' report)" -eq 2
   done
 done
