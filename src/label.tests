@@ -5,15 +5,17 @@ import ./geometry { turns }
 import ./pictures { cells_of, draw, is_black, picture_of }
 import ./plain_label { PlainLabel, plain_label }
 import ./printer { Dot, Length }
-import ./samples { Sample, sample }
+import ./samples { Grid, Sample, sample }
 
 type DotMicrons = Int where 100 <= it <= 260
+type CoarseDpi = Int where 98 <= it <= 254
+type Pitch = microns(DotMicrons) | dpi(CoarseDpi)
 type SpreadMicrons = Int where 0 <= it <= 150
 type Slack = Int where 0 <= it <= 12_000
 type Letter = a | b | digit | wide
 
 data Job {
-  dot: DotMicrons,
+  pitch: Pitch,
   spread: SpreadMicrons,
   left: Slack,
   bar_slack: Slack,
@@ -28,8 +30,16 @@ fn area(x: Int, y: Int, width: Int, height: Int) -> Area {
 }
 
 fn Job.printer(self) -> Printer {
-  Printer { dot: Dot(microns(@dot)), spread: microns(@spread) }
+  dot = match @pitch {
+    :microns(count) => Dot(microns(count))
+    :dpi(dpi) => Dot.at_dpi(dpi)
+  }
+
+  Printer { dot, spread: microns(@spread) }
 }
+
+// Returns the ticks in the dot and in the spread.
+fn Job.ticks(self) -> (Int, Int) { (@printer().dot.ticks, @printer().spread_ticks()) }
 
 // The two boxes touch, and each has room for its code at one dot a module, or more.
 fn Job.design(self) -> Design {
@@ -62,32 +72,36 @@ test "bars of one nominal width have the same dots, and so do spaces" (job: Job)
     expected.push(width * module + if i % 2 == 0 { -trim } else { trim })
   }
 
-  expect runs_on_row(label.bitmap, 750 / job.dot) == expected
+  expect runs_on_row(label.bitmap, job.printer().ticks_in(0.75) / job.printer().dot.ticks)
+    == expected
 }
 
 test "every dot's ink is in a box, and clear of that box's margins" (job: Job) {
   design = job.design()
-  label = lay_out(design, job.printer())
+  printer = job.printer()
+  (dot, spread) = job.ticks()
+  label = lay_out(design, printer)
   for y in 0..label.bitmap.height {
-    i = if y * job.dot < 1500 { 0 } else { 1 }
+    i = if y * dot < printer.ticks_in(1.5) { 0 } else { 1 }
     (across, down) = [(10, 0), (2, 2)][i]
     box = design.codes[i].box
-    module = label.sizings[i].module * job.dot
+    module = label.sizings[i].module * dot
     for x in 0..label.bitmap.width {
       if not is_black(label.bitmap, x, y) { continue }
-      expect (x * job.dot - job.spread - across * module) * 1000 >= box.x.units
-      expect (y * job.dot - job.spread - down * module) * 1000 >= box.y.units
-      expect ((x + 1) * job.dot + job.spread + across * module) * 1000 <= (box.x + box.width).units
-      expect ((y + 1) * job.dot + job.spread + down * module) * 1000 <= (box.y + box.height).units
+      expect x * dot - spread - across * module >= printer.ticks_in(box.x)
+      expect y * dot - spread - down * module >= printer.ticks_in(box.y)
+      expect (x + 1) * dot + spread + across * module <= printer.ticks_in(box.x + box.width)
+      expect (y + 1) * dot + spread + down * module <= printer.ticks_in(box.y + box.height)
     }
   }
 }
 
 test "a label is rejected just when a code's bars print half a module off" (job: Job, turn: Turn) {
   sizings = lay_out(job.design(), job.printer()).sizings
+  (dot, spread) = job.ticks()
   first_bad = sizings.find_where(sizing => {
-    error = 2 * job.spread - sizing.trim * job.dot
-    2 * error.abs() >= sizing.module * job.dot
+    error = 2 * spread - sizing.trim * dot
+    2 * error.abs() >= sizing.module * dot
   })
 
   design = job.design_with_text()
@@ -154,13 +168,14 @@ test "text adds no ink to a code's box" (job: Job) {
   with_text = lay_out(design, job.printer()).bitmap
   without = lay_out(Design { ..design, texts: [] }, job.printer()).bitmap
   expect with_text != without
+  (dot, spread) = job.ticks()
   for code in design.codes {
     window = Page { bitmap: without, printer: job.printer() }.window(code.box.dots(job.printer()))
     for y in 0..without.height {
       for x in 0..without.width {
         if is_black(with_text, x, y) == is_black(without, x, y) { continue }
-        ink = Rect(x * job.dot * 1000, y * job.dot * 1000, job.dot * 1000, job.dot * 1000)
-        expect not ink.grown(job.spread * 1000).overlaps(window)
+        ink = Rect(x * dot, y * dot, dot, dot)
+        expect not ink.grown(spread).overlaps(window)
       }
     }
   }
@@ -192,15 +207,16 @@ fn Sample.plain_outcome(self) -> Outcome {
   :printed(plain_label(@design, @printer, @turn) catch e { return :rejected(e) })
 }
 
-test "a label has the plain version's dots, or is rejected for its reason" (seed: u64) {
-  expect sample(seed).outcome() == sample(seed).plain_outcome()
+test "a label has the plain version's dots, or is rejected for its reason" (seed: u64, grid: Grid) {
+  expect sample(seed, grid).outcome() == sample(seed, grid).plain_outcome()
 }
 
 test "the plain version agrees on a fixed set of labels, which has every outcome" {
   set_time_limit(120s)
+  grid = each(Grid.all)
   var counts = Map<Text, Int>()
   for seed in 0..300 {
-    chosen = sample(u64(seed))
+    chosen = sample(u64(seed), grid)
     outcome = chosen.outcome()
     expect outcome == chosen.plain_outcome()
     counts.increment(match outcome {

@@ -5,7 +5,7 @@ import server/scenarios {
 }
 import ./pictures { packed }
 import ./plain_label { plain_label }
-import ./samples { sample }
+import ./samples { Grid, part_of_an_inch, sample }
 
 fn with_design(design: Str, scene: fn()) {
   scenarios.run(main, autostart: false, files: [("design", design)], scene)
@@ -227,8 +227,9 @@ fn expect_plain_label(
   turn: Turn,
   format: Format,
 ) {
-  dot = Length.units(printer.dot.ticks)
-  options = "--dot {dot} --spread {printer.spread} --turn {turn} --format {format.name}"
+  Dot { ticks, ticks_per_nanometer: dpi } = printer.dot
+  grid = if ticks == 25_400_000 { "--dpi {dpi}" } else { "--dot {Length.units(ticks)}" }
+  options = "{grid} --spread {printer.spread} --turn {turn} --format {format.name}"
   write_file("rows", "the last label")
   ended = run_command("{arguments} {options} -o rows")
   plain = plain_label(design, printer, turn) catch rejection {
@@ -246,9 +247,12 @@ fn expect_plain_label(
   expect read_file_bytes("rows") == concat([header, packed(plain.picture)])
 }
 
-test "the file has the plain version's bytes, or is left alone" (seed: u64, format: Format)
-    with scenarios {
-  chosen = sample(seed)
+test "the file has the plain version's bytes, or is left alone" (
+  seed: u64,
+  grid: Grid,
+  format: Format,
+) with scenarios {
+  chosen = sample(seed, grid)
   var template = copy chosen.design
   for edit block in template.texts {
     block.text = block.text.replace(`{`, `{{`).replace(`}`, `}}`)
@@ -263,7 +267,7 @@ const parcel: Str = embed "../examples/parcel.json"
 const parcel_data: Str = embed "../examples/parcel-data.json"
 
 test "the example's file has the plain version's bytes" with scenarios {
-  printer = Printer { dot: Dot(0.125), spread: 0.06 }
+  printer = Printer { dot: each(Dot(0.125), part_of_an_inch(300)), spread: 0.06 }
   (turn, format) = each((0, Format.pbm), (90, Format.raw), (180, Format.raw), (270, Format.pbm))
   design = Design.parse(parcel, json.decode<Values>(parcel_data))
   expect plain_label(design, printer) succeeds

@@ -8,19 +8,26 @@ import ./text_flow { Align }
 
 pub data Sample { design: Design, printer: Printer, turn: Turn }
 
-pub fn sample(seed: u64) -> Sample {
+// The option that describes the printer.
+pub type Grid = dot | dpi
+
+pub fn sample(seed: u64, grid: Grid) -> Sample {
   var rng = random.new(seed)
-  dot = [125_000, 84_667, 1001 + rng.below(400_000)][rng.below(3)]
+  dot = match grid {
+    :dot => Dot(DotSize.units([125_000, 84_667, 1001 + rng.below(400_000)][rng.below(3)]))
+    :dpi => part_of_an_inch([300, 600, 2 + rng.below(600), 2 + rng.below(25_399)][rng.below(4)])
+  }
 
   // Ties in the trim, and the scanner's limit, are at quarters of a dot.
-  near_quarter = max(rng.below(9) * dot / 4 + rng.below(3) - 1, 0)
-  spread = [0, rng.below(dot), near_quarter, near_quarter][rng.below(4)]
+  near_quarter = max(rng.below(9) * dot.ticks / 4 / dot.ticks_per_nanometer + rng.below(3) - 1, 0)
+  spread =
+    [0, rng.below(dot.ticks) / dot.ticks_per_nanometer, near_quarter, near_quarter][rng.below(4)]
 
   width = any_length(edit rng, 100, 330, dot)
   height = any_length(edit rng, 60, 170, dot)
   var design = Design { width: Length.units(width), height: Length.units(height) }
   for box in any_boxes(edit rng, width, height, dot) {
-    is_wide = box.width.units > 90 * dot
+    is_wide = box.width.units * dot.ticks_per_nanometer > 90 * dot.ticks
     kind: Kind = if is_wide and rng.below(3) > 0 { :bar } else { :square }
     data = any_text(edit rng, ["a", "42", "7", "é", " "], 1 + rng.below(3))
     design.codes.push(Code { kind, box, data })
@@ -39,14 +46,20 @@ pub fn sample(seed: u64) -> Sample {
     design.texts.push(TextBlock { box, text, size, align: Align.all[rng.below(3)] })
   }
 
-  printer = Printer { dot: Dot(DotSize.units(dot)), spread: Length.units(spread) }
+  printer = Printer { dot, spread: Length.units(spread) }
   Sample { design, printer, turn: turns[rng.below(4)] }
 }
 
-// Returns nanometers, which often come to a whole or a half number of dots.
-fn any_length(edit rng: Rng, least_dots: Int, most_dots: Int, dot: Int) -> Int {
+// This leaves the fraction as it stands, so that the plain version doesn't rest on `Dot.at_dpi`.
+pub fn part_of_an_inch(dpi: Int) -> Dot { Dot { ticks: 25_400_000, ticks_per_nanometer: dpi } }
+
+// Returns nanometers, which often come to a whole or a half number of dots, or as near as they can
+// on either side.
+fn any_length(edit rng: Rng, least_dots: Int, most_dots: Int, dot: Dot) -> Int {
   dots = least_dots + rng.below(most_dots - least_dots + 1)
-  dots * dot + [0, 0, dot / 2, rng.below(dot)][rng.below(4)]
+  ticks = dots * dot.ticks + [0, 0, dot.ticks / 2, rng.below(dot.ticks)][rng.below(4)]
+  nanometers = ticks / dot.ticks_per_nanometer
+  if ticks % dot.ticks_per_nanometer == 0 { nanometers } else { nanometers + rng.below(2) }
 }
 
 fn any_text(edit rng: Rng, parts: [Str], count: Int) -> Text {
@@ -56,9 +69,9 @@ fn any_text(edit rng: Rng, parts: [Str], count: Int) -> Text {
 }
 
 // Cuts the label in three, and returns a box in some of the parts, in any order. They may touch.
-fn any_boxes(edit rng: Rng, width: Int, height: Int, dot: Int) -> List<Area> {
-  x = any_length(edit rng, 20, width / dot - 20, dot)
-  y = any_length(edit rng, 20, height / dot - 6, dot)
+fn any_boxes(edit rng: Rng, width: Int, height: Int, dot: Dot) -> List<Area> {
+  x = any_length(edit rng, 20, width * dot.ticks_per_nanometer / dot.ticks - 20, dot)
+  y = any_length(edit rng, 20, height * dot.ticks_per_nanometer / dot.ticks - 6, dot)
   parts = [Rect(0, 0, x, y), Rect(x, 0, width - x, y), Rect(0, y, width, height - y)]
   var boxes = List<Area>()
   for part in parts {

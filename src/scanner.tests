@@ -151,3 +151,17 @@ test "the limit is exact even if a quarter of a module isn't a whole nanometer" 
   expect scan_code(Page { bitmap, printer: Printer { ..printer, spread: 0.021167 } }, kind, box)
     is none
 }
+
+test "the limit is exact for a dot that isn't a whole number of nanometers" {
+  // A quarter of three dots is 0.0635 mm at 300 dpi.
+  kind = each(Kind.all)
+  stamp = Stamp { cells: encoded(kind), left: 0, top: 0, cell_width: 3, cell_height: 3, trim: 0 }
+  var bitmap = Bitmap.blank(stamp.bounds().x.end, stamp.bounds().y.end)
+  stamp.draw(edit bitmap)
+
+  box = bitmap.bounds().grown(31)
+  printer = Printer { dot: Dot.at_dpi(300), spread: 0.063499 }
+  expect scan_code(Page { bitmap, printer }, kind, box) == message.bytes
+  expect scan_code(Page { bitmap, printer: Printer { ..printer, spread: 0.0635 } }, kind, box)
+    is none
+}
