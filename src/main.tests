@@ -126,6 +126,36 @@ test "a label that doesn't read back isn't written" with scenarios {
   })
 }
 
+test "text whose strokes would be half a cell off isn't written" with scenarios {
+  design = `
+    {"width": 10, "height": 3, "texts": [
+      {"text": "8B06", "size": 1, "box": {"x": 1, "y": 1, "width": 8, "height": 2}}]}
+    `
+  with_design(design, () => {
+    command = "design --dot 0.125 --spread {each("0.125", "0.03125")}"
+    rejected = failed(1, "rejected: text 1 would blot, with strokes off by half a cell or more")
+    write_file("rows", "the last label")
+    expect run_command("{command} -o rows") == rejected
+    expect read_file("rows") == "the last label"
+    expect run_command(command) == rejected
+    expect run_command("design --dot 0.125 --spread 0.031249 -o rows")
+      == CommandResult { stderr: "80 x 24 dots, 10 bytes a row\n" }
+  })
+}
+
+test "the text that would blot is named, and a blank one never would" with scenarios {
+  design = `
+    {"width": 20, "height": 12, "texts": [
+      {"text": " ", "size": 1, "box": {"x": 1, "y": 0, "width": 18, "height": 2}},
+      {"text": "8B06", "size": 3, "box": {"x": 1, "y": 3, "width": 18, "height": 4}},
+      {"text": "8B06", "size": 2, "box": {"x": 1, "y": 8, "width": 18, "height": 3}}]}
+    `
+  with_design(design, () => {
+    expect run_command("design --dpi 200 --spread 0.127 -o rows")
+      == failed(1, "rejected: text 3 would blot, with strokes off by half a cell or more")
+  })
+}
+
 const inch_square = `
   {"width": 25.4, "height": 25.4, "codes": [
     {"kind": "square", "data": "42", "box": {"x": 0, "y": 0, "width": 25.4, "height": 25.4}}]}
