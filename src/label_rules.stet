@@ -143,6 +143,30 @@ pub proof fn text_stays_in_its_box(
   if text_covers(block, codes, printer, x, y) { text_keeps_clear(block, codes, printer, x, y) }
 }
 
+// Whether a stroke of one cell, with its ink, is over half a cell wide and under one and a half.
+spec fn has_clear_strokes(stamp: Stamp, printer: Printer) -> Bool {
+  cell = stamp.cell_width * printer.dot.ticks
+  inked = (stamp.cell_width - stamp.trim) * printer.dot.ticks + 2 * printer.spread_ticks()
+  cell < 2 * inked < 3 * cell
+}
+
+// `Label.shows` says that these stamps are all the text that's on the label.
+pub proof fn accepted_text_has_clear_strokes(
+  design: Design,
+  printer: Printer,
+  turn: Turn,
+  block: TextBlock,
+  piece: Piece,
+) {
+  require design.texts.has(block)
+
+  claim if render(design, printer, turn) returns _
+      and fit_text(block, obstacles_of(design.codes, printer), printer) is some(flow)
+      and flow.pieces.has(piece) {
+    has_clear_strokes(piece.stamp(flow.scale, block.align, printer), printer)
+  }
+}
+
 pub proof fn turning_only_moves_dots(design: Design, printer: Printer, turn: Turn, x: Int, y: Int) {
   claim if render(design, printer, 0) returns upright
       and render(design, printer, turn) returns turned {
