@@ -1,7 +1,7 @@
 # Notes
 
 ## Open questions
-- **Should a label be rejected if its text can't be read?** We check only the codes. At the smallest size, a spread of half a dot joins the letters, and a whole dot makes "8B06" one blot. The alternative is to hold text to the codes' limit of half a module.
+None.
 
 ## Rules that must always hold
 1. Bars of the same nominal width get the same number of dots.
@@ -13,6 +13,7 @@
 7. Turning a label changes nothing but its orientation.
 8. With `--dpi N`, the dot is exactly 25.4/N mm, and every rule holds for that size, at its edges and ties too.
 9. Where 25.4/N can be written as a `--dot`, the two options give the same bytes, report and exit code.
+10. No label is written with text whose strokes are off by half a cell or more.
 
 ## Other rules
 - Just one of `--dot` and `--dpi` has to be given, and a dpi is a whole number from 1 to 25400. Both, neither or a bad dpi exits with 2, and the message names `--dpi`.
@@ -29,5 +30,6 @@
 - A bar code is as tall as its box, less room for the ink to spread. A square code has the fewest cells that hold its data.
 - If a code doesn't read back at its largest size, no smaller size is tried.
 - Text is drawn at a whole number of dots for each cell of its font, so capitals are a multiple of 7 dots tall. `size` is rounded to the nearest dot, and if that's less than 7, they're 7.
+- After the trim, a text's strokes are off by the difference between twice the spread and the width of the trimmed dots. If that's half a cell or more, the label is rejected with `text N would blot`, for the first such text. No text is enlarged to pass, a text with nothing to print never blots, and any other reason to reject the label comes first.
 - Lines break at newlines and spaces, and never inside a word. Blanks at the ends of a line, and blank lines at the ends of a text, are dropped. A line goes on past a code's box if there's room on the far side.
 - The output can't be the design's or the data's file, even by way of standard input or output. (A shell's `>` empties its file before we can object.) A file is written whole or left as it was.

@@ -1,6 +1,6 @@
 # dotlabel
 
-Lays out a label on a printer's own dot grid, so that its codes aren't spoiled by scaling. It sizes a bar code and a square code in whole dots, trims them for spreading ink, fits text around them and writes packed one-bit rows. First it simulates the printed page and scans it, and it rejects the label unless every code reads back.
+Lays out a label on a printer's own dot grid, so that its codes aren't spoiled by scaling. It sizes a bar code and a square code in whole dots, trims them for spreading ink, fits text around them and writes packed one-bit rows. First it simulates the printed page and scans it, and it rejects the label unless every code reads back. It also rejects text that would blot.
 
     stet build -o dotlabel
     ./dotlabel examples/parcel.json examples/parcel-data.json --dpi 300 --spread 0.03 -o label.pbm
@@ -46,6 +46,7 @@ It exits with 1 if the label is rejected for this printer, 2 for bad input, and 
 - `{name}` stands for a value in the data. Double a brace to print it.
 - A code's `kind` is `bar` or `square`, and its data is any text. It's centered in its box, as large as fits there with its blank margins and its spread ink. The margins are 10 modules at each end of a bar code, and 2 all around a square one.
 - A text's box may overlap those of codes, and its words wrap around them. It's as large as fits, up to a capital height of `size` if that's given. `align` is `left` (the default), `center` or `right`. The font has printable ASCII only.
+- A text *would blot* if its strokes, trimmed and then spread, are off by half a cell of the font or more. A cell is a seventh of a capital's height. No text is enlarged to pass, so give it a larger `size` or box.
 
 Both codes are invented, so ordinary scanners don't know them. They detect damage but don't repair it. Their formats are at the top of src/bar_code.stet and src/square_code.stet.
 

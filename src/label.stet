@@ -24,7 +24,8 @@ pub Sizing is Shown {
   }
 }
 
-pub data Label { bitmap: Bitmap, sheet: Sheet, sizings: List<Sizing> }
+// `first_blot` is the index of the first text that would blot.
+pub data Label { bitmap: Bitmap, sheet: Sheet, sizings: List<Sizing>, first_blot: Int? }
 
 // Why a label can't be printed on this printer. Codes and texts are numbered from 1.
 pub type Rejection =
@@ -33,6 +34,7 @@ pub type Rejection =
   | no_room_for_code(number: Int, needed: NoRoom, box: Rect)
   | no_room_for_text(number: Int)
   | unreadable(number: Int, sizing: Sizing)
+  | would_blot(number: Int)
 
 pub Rejection is Shown {
   fn text(self) -> Text {
@@ -45,6 +47,7 @@ pub Rejection is Shown {
       :no_room_for_text(number) => "text {number} doesn't fit its box, even at the smallest size"
       :unreadable(number, sizing) =>
         "code {number} doesn't read back once the ink has spread, at {sizing}"
+      :would_blot(number) => "text {number} would blot, with strokes off by half a cell or more"
     }
   }
 }
@@ -55,11 +58,19 @@ pub fn render(design: Design, printer: Printer, turn: Turn = 0) -> Label {
   }
 
   claim if succeeds { result.shows(design, printer, turn) }
+  claim if succeeds { none_blots(design.texts, design.codes, printer) }
 
-  // A label that can be laid out is only rejected if a code doesn't read back.
+  // A label that can be laid out, and whose codes read back, is rejected just if a text blots.
   claim if lay_out(design, printer, turn) returns label
       and every code in design.codes { reads_back(label, code, printer) } {
-    succeeds
+    succeeds == none_blots(design.texts, design.codes, printer)
+  }
+
+  // Every other reason comes before a blot.
+  claim if fails Rejection.would_blot(number) {
+    is_first_blot(number - 1, design.texts, design.codes, printer)
+      and lay_out(design, printer, turn) returns label
+      and every code in design.codes { reads_back(label, code, printer) }
   }
 
   label = lay_out(design, printer, turn)
@@ -67,6 +78,7 @@ pub fn render(design: Design, printer: Printer, turn: Turn = 0) -> Label {
     if not reads_back(label, code, printer) { fail Rejection.unreadable(i + 1, label.sizings[i]) }
   }
 
+  if label.first_blot is some(i) { fail Rejection.would_blot(i + 1) }
   label
 }
 
@@ -84,6 +96,9 @@ pub fn reads_back(label: Label, code: Code, printer: Printer) -> Bool {
 // Sizes and places are chosen on the upright label, and each stamp is turned as it's drawn.
 fn lay_out(design: Design, printer: Printer, turn: Turn = 0) -> Label {
   claim if succeeds { result.shows(design, printer, turn) }
+  claim if succeeds {
+    is_first_blot(result.first_blot, design.texts, design.codes, printer)
+  }
 
   spec dots = printer.nearest_dots(design.width) * printer.nearest_dots(design.height)
   claim succeeds
@@ -104,8 +119,8 @@ fn lay_out(design: Design, printer: Printer, turn: Turn = 0) -> Label {
   }
 
   sizings = draw_codes(design.codes, printer, sheet, edit bitmap)
-  draw_texts(design.texts, design.codes, printer, sheet, edit bitmap)
-  Label { bitmap, sheet, sizings }
+  first_blot = draw_texts(design.texts, design.codes, printer, sheet, edit bitmap)
+  Label { bitmap, sheet, sizings, first_blot }
 }
 
 fn draw_codes(codes: [Code], printer: Printer, sheet: Sheet, edit bitmap: Bitmap) -> List<Sizing> {
@@ -130,20 +145,24 @@ fn draw_codes(codes: [Code], printer: Printer, sheet: Sheet, edit bitmap: Bitmap
   sizings
 }
 
+// Returns the index of the first text that would blot.
 fn draw_texts(
   blocks: [TextBlock],
   codes: [Code],
   printer: Printer,
   sheet: Sheet,
   edit bitmap: Bitmap,
-) {
+) -> Int? {
   claim succeeds == texts_have_room(blocks, codes, printer)
+  claim if succeeds { is_first_blot(result, blocks, codes, printer) }
   claim if succeeds {
     adds_dots(old bitmap, bitmap, sheet, (x, y) => texts_cover(blocks, codes, printer, x, y))
   }
 
   obstacles = obstacles_of(codes, printer)
+  var first_blot: Int? = none
   for i, block in blocks {
+    invariant is_first_blot(first_blot, blocks[..i], codes, printer)
     invariant adds_dots(
       old bitmap,
       bitmap,
@@ -152,6 +171,10 @@ fn draw_texts(
     )
 
     flow = fit_text(block, obstacles, printer) else fail Rejection.no_room_for_text(i + 1)
+    if first_blot is none and not flow.pieces.is_empty() and printer.blots(flow.scale) {
+      first_blot = i
+    }
+
     spec before = bitmap
     for j, piece in flow.pieces {
       invariant adds_dots(
@@ -172,6 +195,8 @@ fn draw_texts(
       }
     }
   }
+
+  first_blot
 }
 
 // Text stays far enough from a code's box that its ink can't spread in.

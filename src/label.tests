@@ -96,7 +96,7 @@ test "every dot's ink is in a box, and clear of that box's margins" (job: Job) {
   }
 }
 
-test "a label is rejected just when a code's bars print half a module off" (job: Job, turn: Turn) {
+test "a label is rejected just when bars or strokes print half a unit off" (job: Job, turn: Turn) {
   sizings = lay_out(job.design(), job.printer()).sizings
   (dot, spread) = job.ticks()
   first_bad = sizings.find_where(sizing => {
@@ -105,8 +105,13 @@ test "a label is rejected just when a code's bars print half a module off" (job:
   })
 
   design = job.design_with_text()
+  flow = fit_text(design.texts[0], obstacles_of(design.codes, job.printer()), job.printer())
+    else panic("the label is large enough for its text")
+  errors = List.filled_by(flow.scale, trim => (2 * spread - trim * dot).abs())
   if first_bad is some(i) {
     expect render(design, job.printer(), turn) fails :unreadable(number, _) and number == i + 1
+  } else if errors.all(error => 2 * error >= flow.scale * dot) {
+    expect render(design, job.printer(), turn) fails :would_blot(1)
   } else {
     expect render(design, job.printer(), turn).sizings == sizings
   }
@@ -196,6 +201,39 @@ test "text is as large as its size and its box allow, or else is rejected" {
   expect text_label("TT", none) fails :no_room_for_text(1)
 }
 
+// Each text has a row to itself, with room for up to 4 dots a cell at 300 dpi.
+fn stacked(texts: [(Str, Length)]) -> Design {
+  var design = Design { width: 30, height: 30 }
+  for i, (text, size) in texts {
+    design.texts.push(TextBlock { box: area(0, 4000 * i, 10_000, 4000), text, size })
+  }
+
+  design
+}
+
+test "text blots from exactly half a cell off, and isn't enlarged to pass" {
+  // At 3 dots a cell, 2 are trimmed, so the limit is a spread of 1.75 dots, or 0.14816... mm.
+  // At 2 dots a cell it's 1 dot, and at 4 it's 2.5.
+  (size, last_clear) = each((1200, 84_666), (1800, 148_166), (2400, 211_666))
+  design = stacked([("8B06", microns(size))])
+  printer = Printer { dot: Dot.at_dpi(300), spread: Length.units(last_clear) }
+  expect render(design, printer) succeeds
+  expect render(design, Printer {
+    ..printer,
+    spread: Length.units(last_clear + 1),
+  }) fails :would_blot(1)
+}
+
+test "the first blot is the reason, but only if there's no other" {
+  printer = Printer { dot: Dot(0.125), spread: 0.125 }
+  design = stacked([("", 1), (" \r\n ", 1), ("8", 3), ("8", 2), ("8", 1)])
+  expect render(design, printer) fails :would_blot(4)
+  expect render(stacked([("8", 1), ("88888888888888", 1)]), printer) fails :no_room_for_text(2)
+
+  code = Code { kind: :square, data: "42", box: area(20_000, 0, 3000, 3000) }
+  expect render(Design { ..design, codes: [code] }, printer) fails :unreadable(1, _)
+}
+
 type Outcome = printed(PlainLabel) | rejected(Rejection)
 
 fn Sample.outcome(self) -> Outcome {
@@ -225,9 +263,10 @@ test "the plain version agrees on a fixed set of labels, which has every outcome
       :rejected(:no_room_for_code(_, _, _)) => "no room for a code"
       :rejected(:no_room_for_text(_)) => "no room for a text"
       :rejected(:unreadable(_, _)) => "unreadable"
+      :rejected(:would_blot(_)) => "a blot"
       :rejected(other) => "{other}"
     })
   }
 
-  expect counts.size == 5 and counts.all((_, count) => count >= 10)
+  expect counts.size == 6 and counts.all((_, count) => count >= 10)
 }

@@ -49,6 +49,25 @@ spec fn texts_have_room(blocks: [TextBlock], codes: [Code], printer: Printer) ->
   }
 }
 
+// Whether a text has something to print, at a size at which no trim saves its strokes.
+spec fn text_blots(block: TextBlock, codes: [Code], printer: Printer) -> Bool {
+  fit_text(block, obstacles_of(codes, printer), printer) is some(flow)
+    and flow.pieces.size > 0
+    and printer.is_always_half_off(flow.scale)
+}
+
+spec fn none_blots(blocks: [TextBlock], codes: [Code], printer: Printer) -> Bool {
+  every block in blocks { not text_blots(block, codes, printer) }
+}
+
+// Whether this is the index of the first text that blots, or is none because none does.
+spec fn is_first_blot(index: Int?, blocks: [TextBlock], codes: [Code], printer: Printer) -> Bool {
+  i = index else return none_blots(blocks, codes, printer)
+  0 <= i < blocks.size
+    and text_blots(blocks[i], codes, printer)
+    and none_blots(blocks[..i], codes, printer)
+}
+
 // Whether the label has the design's size, and its codes and text, and no other black dot.
 pub spec fn Label.shows(self, design: Design, printer: Printer, turn: Turn) -> Bool {
   (width, height) = (printer.nearest_dots(design.width), printer.nearest_dots(design.height))

@@ -18,13 +18,22 @@ pub fn plain_label(design: Design, printer: Printer, turn: Turn = 0) -> PlainLab
   (width, height) = (nearest_dots(design.width, printer), nearest_dots(design.height, printer))
   var canvas = List.filled(height, List.filled(width, false)), sizings = List<Sizing>()
   for i, code in design.codes { sizings.push(print_code(edit canvas, code, i + 1, printer)) }
-  for i, block in design.texts { print_text(edit canvas, block, i + 1, design.codes, printer) }
+  var scales = List<Int>()
+  for i, block in design.texts {
+    scales.push(print_text(edit canvas, block, i + 1, design.codes, printer))
+  }
 
   // The scanner lets a bar be off by anything less than half a module.
   for i, sizing in sizings {
     if 2 * width_error(sizing.trim, printer) >= sizing.module * printer.dot.ticks {
       fail Rejection.unreadable(i + 1, sizing)
     }
+  }
+
+  // Text is held to the same limit, at the size that it got.
+  for i, scale in scales {
+    is_off = 2 * width_error(best_trim(scale, printer), printer) >= scale * printer.dot.ticks
+    if is_off and not design.texts[i].text.is_blank() { fail Rejection.would_blot(i + 1) }
   }
 
   picture = match turn {
@@ -141,7 +150,14 @@ fn text_cells(words: Str) -> List<Text> {
 
 data Phrase { words: Text, gap: Span, top: Int }
 
-fn print_text(edit canvas: Canvas, block: TextBlock, number: Int, codes: [Code], printer: Printer) {
+// Returns the dots in a cell of the font.
+fn print_text(
+  edit canvas: Canvas,
+  block: TextBlock,
+  number: Int,
+  codes: [Code],
+  printer: Printer,
+) -> Int {
   box = box_of(block.box, printer)
   code_boxes = codes.map(code => box_of(code.box, printer))
   for scale in reverse 1..max(box.y.end - box.y.start, 1) + 1 {
@@ -165,7 +181,7 @@ fn print_text(edit canvas: Canvas, block: TextBlock, number: Int, codes: [Code],
       print_cells(edit canvas, text_cells(phrase.words), place, trim)
     }
 
-    return
+    return scale
   }
 
   fail Rejection.no_room_for_text(number)

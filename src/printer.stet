@@ -103,6 +103,22 @@ pub fn Printer.trim(self, module: Int) -> Int {
   min(@full_trim(), module - 1)
 }
 
+// Whether a stroke of `cell` dots prints half its width off or more, however it's trimmed.
+pub spec fn Printer.is_always_half_off(self, cell: Int) -> Bool {
+  every trim in 0..cell { 2 * @width_error(trim) >= cell * @dot.ticks }
+}
+
+// Whether text blots at this many dots a cell. Its limit is the one that the scanner sets for
+// codes.
+pub fn Printer.blots(self, cell: Int) -> Bool {
+  require cell >= 1
+
+  claim result == @is_always_half_off(cell)
+
+  error = 2 * @spread_ticks() - @trim(cell) * @dot.ticks
+  2 * error.abs() >= cell * @dot.ticks
+}
+
 // Whether ink stops within this many dots of the edge that it spreads from.
 pub spec fn Printer.stops_within(self, dots: Int) -> Bool { dots * @dot.ticks >= @spread_ticks() }
 
