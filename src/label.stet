@@ -7,7 +7,7 @@ import ./font
 import ./geometry { Rect, Sheet, Span, Turn, is_sideways }
 import ./ink { Page }
 import ./placement { NoRoom, is_placed, place }
-import ./printer { Printer }
+import ./printer { Length, Printer }
 import ./scanner { scan_code }
 import ./stamp { Stamp, stays_in_bounds }
 import ./text_flow { Align, Flow, Piece }
@@ -125,6 +125,7 @@ fn lay_out(design: Design, printer: Printer, turn: Turn = 0) -> Label {
 
 fn draw_codes(codes: [Code], printer: Printer, sheet: Sheet, edit bitmap: Bitmap) -> List<Sizing> {
   claim succeeds == codes_have_room(codes, printer)
+  claim if fails { fails Rejection.no_room_for_code(_, _, _) }
   claim if succeeds {
     adds_dots(old bitmap, bitmap, sheet, (x, y) => codes_cover(codes, printer, x, y))
   }
@@ -154,6 +155,7 @@ fn draw_texts(
   edit bitmap: Bitmap,
 ) -> Int? {
   claim succeeds == texts_have_room(blocks, codes, printer)
+  claim if fails { fails Rejection.no_room_for_text(_) }
   claim if succeeds { is_first_blot(result, blocks, codes, printer) }
   claim if succeeds {
     adds_dots(old bitmap, bitmap, sheet, (x, y) => texts_cover(blocks, codes, printer, x, y))

@@ -108,8 +108,7 @@ pub spec fn Printer.is_always_half_off(self, cell: Int) -> Bool {
   every trim in 0..cell { 2 * @width_error(trim) >= cell * @dot.ticks }
 }
 
-// Whether text blots at this many dots a cell. Its limit is the one that the scanner sets for
-// codes.
+// Whether text blots at this many dots a cell. It has the limit that the scanner sets for codes.
 pub fn Printer.blots(self, cell: Int) -> Bool {
   require cell >= 1
 

@@ -38,6 +38,12 @@ proof fn code_keeps_its_ink(stamp: Stamp, kind: Kind, box: Rect, printer: Printe
   stays_in_bounds(stamp, x, y)
 }
 
+proof fn order_holds_in_ticks(from: Length, size: Length, next: Length, printer: Printer) {
+  claim if from.units + size.units <= next.units {
+    printer.ticks_in(from) + printer.ticks_in(size) <= printer.ticks_in(next)
+  }
+}
+
 proof fn whole_dots_are_apart(a: Area, b: Area, printer: Printer) {
   require not share_space(a, b)
 
@@ -47,6 +53,10 @@ proof fn whole_dots_are_apart(a: Area, b: Area, printer: Printer) {
     or max(one.y.start, other.y.start) >= min(one.y.end, other.y.end)
 
   (x, y) = (max(one.x.start, other.x.start), max(one.y.start, other.y.start))
+  order_holds_in_ticks(a.x, a.width, b.x, printer)
+  order_holds_in_ticks(b.x, b.width, a.x, printer)
+  order_holds_in_ticks(a.y, a.height, b.y, printer)
+  order_holds_in_ticks(b.y, b.height, a.y, printer)
   prove not (one.has(x, y) and other.has(x, y))
 }
 
@@ -66,4 +76,10 @@ proof fn other_code_keeps_clear(code: Code, other: Code, printer: Printer, x: In
     and own.y.start + reach <= y < own.y.end - reach
   whole_dots_are_apart(code.box, other.box, printer)
   prove not (is_near(x, box.x, reach) and is_near(y, box.y, reach))
+}
+
+proof fn best_trim_clears_strokes(stamp: Stamp, printer: Printer) {
+  require printer.is_best_trim(stamp.trim, stamp.cell_width)
+  require not printer.is_always_half_off(stamp.cell_width)
+  claim has_clear_strokes(stamp, printer)
 }
