@@ -164,7 +164,6 @@ fn draw_texts(
   obstacles = obstacles_of(codes, printer)
   var first_blot: Int? = none
   for i, block in blocks {
-    invariant is_first_blot(first_blot, blocks[..i], codes, printer)
     invariant adds_dots(
       old bitmap,
       bitmap,

@@ -186,13 +186,11 @@ pub proof fn accepted_text_has_clear_strokes(
     has_clear_strokes(stamp, printer)
   }
 
-  if render(design, printer, turn) returns _ {
-    prove not text_blots(block, design.codes, printer)
-    if fit_text(block, obstacles_of(design.codes, printer), printer) is some(flow)
-        and flow.pieces.has(piece)
-        and piece.stamp(flow.scale, block.align, printer) returns stamp {
-      best_trim_clears_strokes(stamp, printer)
-    }
+  if render(design, printer, turn) returns _
+      and fit_text(block, obstacles_of(design.codes, printer), printer) is some(flow)
+      and flow.pieces.has(piece)
+      and piece.stamp(flow.scale, block.align, printer) returns stamp {
+    best_trim_clears_strokes(stamp, printer)
   }
 }
 

@@ -72,6 +72,7 @@ proof fn other_code_keeps_clear(code: Code, other: Code, printer: Printer, x: In
     code_keeps_its_ink(stamp, other.kind, own, printer, x, y)
   }
 
+  // The dot is at least `reach` inside its own box, so its ink can't get to any other.
   prove own.x.start + reach <= x < own.x.end - reach
     and own.y.start + reach <= y < own.y.end - reach
   whole_dots_are_apart(code.box, other.box, printer)
