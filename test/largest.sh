@@ -25,3 +25,8 @@ test "$(grep -c 'reads back' report)" -eq 2
 
 # The codes alone take over half of the label, and about half of each is black.
 test "$(rows | tr -d '\000' | wc -c)" -gt $((size / 5))
+
+# A true 203 dpi is a little coarser, and gives 65,471 dots a side.
+size=$("$PROGRAM" design.json --dpi 203 --spread 0.05 --format raw 2> report | wc -c)
+test "$size" -eq $((65471 * 8184))
+test "$(grep -c 'reads back' report)" -eq 2
