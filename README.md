@@ -57,29 +57,31 @@ Both codes are invented, so ordinary scanners don't know them. They detect damag
 
 ## What's proved, checked and tested
 
-**Proved,** for every design, dot size, spread and turn, of any run that doesn't crash. A box here means the dots that are wholly inside it.
+**Proved,** for every design, dot size or dpi, spread and turn, of any run that doesn't crash. A box here means the dots that are wholly inside it.
+- With `--dpi N`, the dot is exactly 25.4/N mm, in all that follows. Where that can be written as a `--dot`, the layout is given the very same printer by either option.
 - The finished rows have the design's size, and the dots of its codes and its text, and no other black dot.
 - In those rows, the bars of one code that have the same nominal width have the same number of dots.
 - Codes and text get the trim that cancels the spread best, of those that leave the narrowest bar a dot. A tie goes to the smaller.
 - Each code is centered in the box that the design gives it, and no larger module would fit there. A bar code couldn't be a dot taller. A code is refused for lack of room only if no module would fit.
 - A code's margins are inside its box, even when its ink has spread, and no ink from text or from another code gets into that box.
 - Every letter of a text is put on a line, once and in reading order, or the label is rejected. Its lines don't overlap each other. Its dots are inside its box, aligned as the design says in the gaps between codes. Its capitals are no taller than `size`, rounded to a dot, unless that's under 7 dots.
+- No label is written with text whose strokes are off by half a cell or more. A text is only said to blot if no trim would save it at the size that it got, if it's the first such text, and if there's no other reason to reject the label.
 - A turned label has just the upright one's dots, if both are accepted.
 - A design is refused if a box is off the label, if two codes or two texts overlap, if a code has no data, or if a text has anything but printable ASCII and line breaks.
 - No label is written unless the scan below has passed, and the rows that are handed over for writing are the rows that were scanned. If the command succeeds without `-o`, it has printed just those rows, after the header for `pbm`.
 
-Most of that is stated in src/label_rules.stet, src/placement.stet and src/main.stet.
+Most of that is stated in src/label.stet, src/label_rules.stet, src/placement.stet and src/main.stet.
 
 **Checked on every run:** the finished rows are scanned through the simulated ink, and each code has to give back its data and have blank margins.
 
 **Only tested,** since the proofs stop there:
 - Which cells are dark: the two encodings, their decoding and the font. The proofs begin with the cells.
 - The ink simulation and the scanner. So it's only tested that a bad code fails the scan, and that a good one passes it however it's turned.
-- That text is as large as fits and is only refused if it doesn't, where its lines break, and that they keep no further from a code than they need to.
+- That text is as large as fits and is only refused if it doesn't, where its lines break, and that they keep no further from a code than they need to. That a blank text has no lines, and so never blots.
 - Reading the options and the JSON, filling in `{names}`, and that a valid design is accepted.
 - The bytes that end up in a file, that it's written whole or not at all, and that it's never an input.
 - The report, the messages and the exit codes, and that the program doesn't crash.
 
-Whole labels, and the files that the command writes, are compared on generated designs with a plain version that goes one dot at a time, in src/plain_label.tests. Nothing has been tried on a real printer.
+Whole labels, and the files that the command writes, are compared on generated designs, for both `--dot` and `--dpi`, with a plain version that goes one dot at a time, in src/plain_label.tests. Nothing has been tried on a real printer.
 
 The example takes a few milliseconds at 600 dpi. A label of 65,536 by 65,536 dots, which is as many as are allowed, takes about 2 seconds and 512 MiB, or 20 seconds if it's packed with small text. A design with very many boxes can take longer, since each is compared with the others: 10,000 codes with a text each take under a second, and 40,000 take 8. So can a text that's tried at thousands of sizes before one fits, which giving it a `size` avoids.
