@@ -1,7 +1,7 @@
 # Notes
 
 ## Open questions
-None.
+- Do two columns with empty names count as a repeated name? A spreadsheet can export such columns after its last one. For now they do, and the table is refused.
 
 ## Rules that must always hold
 1. Bars of the same nominal width get the same number of dots.
@@ -14,6 +14,9 @@ None.
 8. With `--dpi N`, the dot is exactly 25.4/N mm, and every rule holds for that size, at its edges and ties too.
 9. Where 25.4/N can be written as a `--dot`, the two options give the same bytes, report and exit code.
 10. No label is written with text whose strokes are off by half a cell or more.
+11. Each label of a run has the very bytes that its record would get alone, so every rule holds for it as surely.
+12. On exit 0 or 4, every record is either printed once or set aside once, in order. On exit 1 or 2, nothing is written.
+13. No label is written with a code or a text under its least size.
 
 ## Other rules
 - Just one of `--dot` and `--dpi` has to be given, and a dpi is a whole number from 1 to 25400. Both, neither or a bad dpi exits with 2, and the message names `--dpi`.
@@ -30,6 +33,13 @@ None.
 - A bar code is as tall as its box, less room for the ink to spread. A square code has the fewest cells that hold its data.
 - If a code doesn't read back at its largest size, no smaller size is tried.
 - Text is drawn at a whole number of dots for each cell of its font, so capitals are a multiple of 7 dots tall. `size` is rounded to the nearest dot, and if that's less than 7, they're 7.
-- After the trim, a text's strokes are off by the difference between twice the spread and the width of the trimmed dots. If that's half a cell or more, the label is rejected with `text N would blot`, for the first such text. No text is enlarged to pass, a text with nothing to print never blots, and any other reason to reject the label comes first.
+- After the trim, a text's strokes are off by the difference between twice the spread and the width of the trimmed dots. If that's half a cell or more, the label is rejected with `text N would blot`, for the first such text. No text is enlarged to pass, a text with nothing to print never blots, and any other reason to reject the label comes first, except for a least size.
+- A least size is compared exactly with the module or the capitals' height, before the trim, and never changes a size. It's the last reason to reject a label: `code N is too small` for the first such code, or else `text N is too small`. The size in that message is rounded down to six places, so it never looks large enough.
+- A text with nothing to print is never too small, but a `min_size` above its `size` is still bad input.
+- A table that isn't UTF-8, or has a CR without an LF outside quotes, is broken CSV. A line of spaces or of `""` is a row, and so is one of just commas.
+- A design that no data could make valid exits with 2 in a run. One that the printer rejects whatever its data fails each record instead.
+- A run's report has the failed records, then the size line, then `P of N records printed`.
+- The rejects are written with CRLF and no byte-order mark, and a cell is quoted only if it has to be. They stay written if the labels then can't be.
 - Lines break at newlines and spaces, and never inside a word. Blanks at the ends of a line, and blank lines at the ends of a text, are dropped. A line goes on past a code's box if there's room on the far side.
-- The output can't be the design's or the data's file, even by way of standard input or output. (A shell's `>` empties its file before we can object.) A file is written whole or left as it was.
+- Neither output can be the design's, the data's or the table's file, even by way of standard input or output. (A shell's `>` empties its file before we can object.) A file is written whole or left as it was.
+- The labels and the rejects can't go to one place, even if that's a pipe, a device such as /dev/null, or a file that doesn't exist yet and is named through a link.
