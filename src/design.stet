@@ -11,11 +11,19 @@ pub data Area { x: Length, y: Length, width: Length, height: Length }
 
 pub type Kind = bar | square
 
-// The box is for the code and its margins, and nothing else is printed there.
-pub data Code { kind: Kind, box: Area, data: Text }
+// The box is for the code and its margins, and nothing else is printed there. A label is rejected
+// if the code gets a module under `min_module`.
+pub data Code { kind: Kind, box: Area, data: Text, min_module: Length? = none }
 
-// The box may overlap those of codes. `size` is the greatest height for a capital letter.
-pub data TextBlock { box: Area, text: Text, size: Length? = none, align: Align = :left }
+// The box may overlap those of codes. `size` is the greatest height for a capital letter, and a
+// label is rejected if its capitals come out under `min_size`.
+pub data TextBlock {
+  box: Area,
+  text: Text,
+  size: Length? = none,
+  min_size: Length? = none,
+  align: Align = :left,
+}
 
 pub data Design {
   width: Length,
@@ -99,6 +107,12 @@ pub fn Design.parse(source: [u8], values: Values = Map()) -> Design {
     if first_missing_from_font(block.text) is some(character) {
       code_point = Int(character).hex(4).upper_ascii()
       fail Mistake { message: "text {i + 1} has U+{code_point}, which isn't in the font" }
+    }
+  }
+
+  for i, block in design.texts {
+    if block.min_size is some(least) and block.size is some(size) and least > size {
+      fail Mistake { message: "text {i + 1} has a min_size above its size" }
     }
   }
 

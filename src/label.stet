@@ -7,7 +7,7 @@ import ./font
 import ./geometry { Rect, Sheet, Span, Turn, is_sideways }
 import ./ink { Page }
 import ./placement { NoRoom, is_placed, place }
-import ./printer { Length, Printer }
+import ./printer { Length, Millimeters, Printer }
 import ./scanner { scan_code }
 import ./stamp { Stamp, stays_in_bounds }
 import ./text_flow { Align, Flow, Piece }
@@ -24,8 +24,8 @@ pub Sizing is Shown {
   }
 }
 
-// `first_blot` is the index of the first text that would blot.
-pub data Label { bitmap: Bitmap, sheet: Sheet, sizings: List<Sizing>, first_blot: Int? }
+// `scales` has the dots in a cell of each text's font, or none if it has nothing to print.
+pub data Label { bitmap: Bitmap, sheet: Sheet, sizings: List<Sizing>, scales: List<Int?> }
 
 // Why a label can't be printed on this printer. Codes and texts are numbered from 1.
 pub type Rejection =
@@ -35,6 +35,8 @@ pub type Rejection =
   | no_room_for_text(number: Int)
   | unreadable(number: Int, sizing: Sizing)
   | would_blot(number: Int)
+  | code_too_small(number: Int, module: Millimeters)
+  | text_too_small(number: Int, capital: Millimeters)
 
 pub Rejection is Shown {
   fn text(self) -> Text {
@@ -48,6 +50,10 @@ pub Rejection is Shown {
       :unreadable(number, sizing) =>
         "code {number} doesn't read back once the ink has spread, at {sizing}"
       :would_blot(number) => "text {number} would blot, with strokes off by half a cell or more"
+      :code_too_small(number, module) =>
+        "code {number} is too small, at {module.text().without_trailing_zeros()} mm a module"
+      :text_too_small(number, capital) =>
+        "text {number} is too small, with capitals of {capital.text().without_trailing_zeros()} mm"
     }
   }
 }
@@ -59,18 +65,41 @@ pub fn render(design: Design, printer: Printer, turn: Turn = 0) -> Label {
 
   claim if succeeds { result.shows(design, printer, turn) }
   claim if succeeds { none_blots(design.texts, design.codes, printer) }
+  claim if succeeds { has_least_sizes(design, printer) }
 
-  // A label that can be laid out, and whose codes read back, is rejected just if a text blots.
+  // A label that can be laid out, and whose codes read back, is rejected just if a text blots or
+  // something is too small.
   claim if lay_out(design, printer, turn) returns label
       and every code in design.codes { reads_back(label, code, printer) } {
-    succeeds == none_blots(design.texts, design.codes, printer)
+    succeeds
+      == (none_blots(design.texts, design.codes, printer) and has_least_sizes(design, printer))
   }
 
-  // Every other reason comes before a blot.
+  // Every reason but a least size comes before a blot.
   claim if fails Rejection.would_blot(number) {
     is_first_blot(number - 1, design.texts, design.codes, printer)
       and lay_out(design, printer, turn) returns label
       and every code in design.codes { reads_back(label, code, printer) }
+  }
+
+  // The least sizes come last, with the codes before the texts.
+  claim if fails Rejection.code_too_small(_, _) or fails Rejection.text_too_small(_, _) {
+    none_blots(design.texts, design.codes, printer)
+      and lay_out(design, printer, turn) returns label
+      and every code in design.codes { reads_back(label, code, printer) }
+  }
+
+  claim if fails Rejection.code_too_small(number, _) {
+    1 <= number <= design.codes.size
+      and code_is_small(design.codes[number - 1], printer)
+      and no_code_is_small(design.codes[..number - 1], printer)
+  }
+
+  claim if fails Rejection.text_too_small(number, _) {
+    1 <= number <= design.texts.size
+      and text_is_small(design.texts[number - 1], design.codes, printer)
+      and no_text_is_small(design.texts[..number - 1], design.codes, printer)
+      and no_code_is_small(design.codes, printer)
   }
 
   label = lay_out(design, printer, turn)
@@ -78,7 +107,25 @@ pub fn render(design: Design, printer: Printer, turn: Turn = 0) -> Label {
     if not reads_back(label, code, printer) { fail Rejection.unreadable(i + 1, label.sizings[i]) }
   }
 
-  if label.first_blot is some(i) { fail Rejection.would_blot(i + 1) }
+  for i, scale in label.scales {
+    if scale is some(cell) and printer.blots(cell) { fail Rejection.would_blot(i + 1) }
+  }
+
+  for i, code in design.codes {
+    module = label.sizings[i].module
+    if printer.is_under(module, code.min_module) {
+      fail Rejection.code_too_small(i + 1, printer.millimeters_in(module))
+    }
+  }
+
+  for i, block in design.texts {
+    cell = label.scales[i] else continue
+    capital = font.capital_height * cell
+    if printer.is_under(capital, block.min_size) {
+      fail Rejection.text_too_small(i + 1, printer.millimeters_in(capital))
+    }
+  }
+
   label
 }
 
@@ -96,8 +143,9 @@ pub fn reads_back(label: Label, code: Code, printer: Printer) -> Bool {
 // Sizes and places are chosen on the upright label, and each stamp is turned as it's drawn.
 fn lay_out(design: Design, printer: Printer, turn: Turn = 0) -> Label {
   claim if succeeds { result.shows(design, printer, turn) }
+  claim if succeeds { are_modules_of(result.sizings, design.codes, printer) }
   claim if succeeds {
-    is_first_blot(result.first_blot, design.texts, design.codes, printer)
+    are_scales_of(result.scales, design.texts, design.codes, printer)
   }
 
   spec dots = printer.nearest_dots(design.width) * printer.nearest_dots(design.height)
@@ -119,13 +167,14 @@ fn lay_out(design: Design, printer: Printer, turn: Turn = 0) -> Label {
   }
 
   sizings = draw_codes(design.codes, printer, sheet, edit bitmap)
-  first_blot = draw_texts(design.texts, design.codes, printer, sheet, edit bitmap)
-  Label { bitmap, sheet, sizings, first_blot }
+  scales = draw_texts(design.texts, design.codes, printer, sheet, edit bitmap)
+  Label { bitmap, sheet, sizings, scales }
 }
 
 fn draw_codes(codes: [Code], printer: Printer, sheet: Sheet, edit bitmap: Bitmap) -> List<Sizing> {
   claim succeeds == codes_have_room(codes, printer)
   claim if fails { fails Rejection.no_room_for_code(_, _, _) }
+  claim if succeeds { are_modules_of(result, codes, printer) }
   claim if succeeds {
     adds_dots(old bitmap, bitmap, sheet, (x, y) => codes_cover(codes, printer, x, y))
   }
@@ -146,23 +195,23 @@ fn draw_codes(codes: [Code], printer: Printer, sheet: Sheet, edit bitmap: Bitmap
   sizings
 }
 
-// Returns the index of the first text that would blot.
+// Returns each text's scale, as a `Label` has them.
 fn draw_texts(
   blocks: [TextBlock],
   codes: [Code],
   printer: Printer,
   sheet: Sheet,
   edit bitmap: Bitmap,
-) -> Int? {
+) -> List<Int?> {
   claim succeeds == texts_have_room(blocks, codes, printer)
   claim if fails { fails Rejection.no_room_for_text(_) }
-  claim if succeeds { is_first_blot(result, blocks, codes, printer) }
+  claim if succeeds { are_scales_of(result, blocks, codes, printer) }
   claim if succeeds {
     adds_dots(old bitmap, bitmap, sheet, (x, y) => texts_cover(blocks, codes, printer, x, y))
   }
 
   obstacles = obstacles_of(codes, printer)
-  var first_blot: Int? = none
+  var scales = List<Int?>()
   for i, block in blocks {
     invariant adds_dots(
       old bitmap,
@@ -172,9 +221,7 @@ fn draw_texts(
     )
 
     flow = fit_text(block, obstacles, printer) else fail Rejection.no_room_for_text(i + 1)
-    if first_blot is none and not flow.pieces.is_empty() and printer.blots(flow.scale) {
-      first_blot = i
-    }
+    scales.push(if flow.pieces.is_empty() { none } else { flow.scale })
 
     spec before = bitmap
     for j, piece in flow.pieces {
@@ -197,7 +244,7 @@ fn draw_texts(
     }
   }
 
-  first_blot
+  scales
 }
 
 // Text stays far enough from a code's box that its ink can't spread in.

@@ -5,7 +5,7 @@ import ./geometry { turns }
 import ./pictures { cells_of, draw, is_black, picture_of }
 import ./plain_label { PlainLabel, plain_label }
 import ./printer { Dot, Length }
-import ./samples { Grid, Sample, sample }
+import ./samples { Grid, Sample, sample, sample_with_least_sizes }
 
 type DotMicrons = Int where 100 <= it <= 260
 type CoarseDpi = Int where 98 <= it <= 254
@@ -234,6 +234,43 @@ test "the first blot is the reason, but only if there's no other" {
   expect render(Design { ..design, codes: [code] }, printer) fails :unreadable(1, _)
 }
 
+fn bar_code_of_at_least(min_module: Length, data: Str) -> Design {
+  code = Code { kind: :bar, data, min_module, box: area(0, 0, 20_000, 5000) }
+  Design { width: 20, height: 5, codes: [code] }
+}
+
+test "a module is compared with its least exactly, before the trim" {
+  printer = Printer { dot: Dot.at_dpi(300), spread: 0.03 }
+  expect render(bar_code_of_at_least(0.254, "4242"), printer).sizings
+    == [Sizing { module: 3, trim: 1 }]
+  expect render(bar_code_of_at_least(0.254001, "4242"), printer) fails :code_too_small(1, size)
+    and size == 0.254
+
+  // One dot is 0.0846666... mm, which would pass if it were rounded to the nearest nanometer.
+  (long, dry) = ("42".repeat(9), Printer { ..printer, spread: 0 })
+  expect render(bar_code_of_at_least(0.084666, long), dry) succeeds
+  expect render(bar_code_of_at_least(0.084667, long), dry) fails :code_too_small(1, dot)
+    and dot == 0.084666
+}
+
+test "a least size is the last reason, with codes before texts and blank texts left out" {
+  printer = Printer { dot: Dot(0.125) }
+  var design = stacked([(" \n", 3), ("8", 2.625), ("8", 2), ("8", 1)])
+  for edit block in design.texts { block.min_size = block.size }
+  expect render(design, printer) fails :text_too_small(3, capital) and capital == 1.75
+
+  for i in 0..3 {
+    box = area(20_000, 10_000 * i, 9000, 9000)
+    design.codes.push(Code { kind: :square, data: "42", box, min_module: microns(1000 * i) })
+  }
+
+  expect render(design, printer) fails :code_too_small(2, _)
+  expect render(design, Printer { ..printer, spread: 0.04 }) fails :would_blot(4)
+  expect render(design, Printer { ..printer, spread: 0.5 }) fails :unreadable(1, _)
+  design.texts[3].text = "8".repeat(14)
+  expect render(design, printer) fails :no_room_for_text(4)
+}
+
 type Outcome = printed(PlainLabel) | rejected(Rejection)
 
 fn Sample.outcome(self) -> Outcome {
@@ -269,4 +306,26 @@ test "the plain version agrees on a fixed set of labels, which has every outcome
   }
 
   expect counts.size == 6 and counts.all((_, count) => count >= 10)
+}
+
+test "least sizes reject what the plain version does, and change nothing else" {
+  set_time_limit(120s)
+  grid = each(Grid.all)
+  var counts = Map<Text, Int>()
+  for seed in 0..200 {
+    chosen = sample_with_least_sizes(u64(seed), grid)
+    (outcome, without) = (chosen.outcome(), sample(u64(seed), grid).outcome())
+    expect outcome == chosen.plain_outcome()
+    kind = match outcome {
+      :rejected(:code_too_small(_, _)) => "a small code"
+      :rejected(:text_too_small(_, _)) => "a small text"
+      :rejected(_) => "another reason"
+      :printed(_) => "printed"
+    }
+
+    expect if kind.contains("small") { without is :printed(_) } else { outcome == without }
+    counts.increment(kind)
+  }
+
+  expect counts.size == 4 and counts.all((_, count) => count >= 10)
 }

@@ -49,6 +49,26 @@ spec fn texts_have_room(blocks: [TextBlock], codes: [Code], printer: Printer) ->
   }
 }
 
+// Whether these have the modules that the codes are drawn at.
+spec fn are_modules_of(sizings: [Sizing], codes: [Code], printer: Printer) -> Bool {
+  sizings.size == codes.size and every i, code in codes {
+    stamp_of(code, printer) is some(stamp) and sizings[i].module == stamp.cell_width
+  }
+}
+
+// Whether these are the scales that the texts are drawn at, with none for those that are blank.
+spec fn are_scales_of(
+  scales: [Int?],
+  blocks: [TextBlock],
+  codes: [Code],
+  printer: Printer,
+) -> Bool {
+  scales.size == blocks.size and every i, block in blocks {
+    fit_text(block, obstacles_of(codes, printer), printer) is some(flow)
+      and if flow.pieces.size == 0 { scales[i] is none } else { scales[i] == flow.scale }
+  }
+}
+
 // Whether a text has something to print, at a size at which no trim saves its strokes.
 spec fn text_blots(block: TextBlock, codes: [Code], printer: Printer) -> Bool {
   fit_text(block, obstacles_of(codes, printer), printer) is some(flow)
@@ -60,12 +80,37 @@ spec fn none_blots(blocks: [TextBlock], codes: [Code], printer: Printer) -> Bool
   every block in blocks { not text_blots(block, codes, printer) }
 }
 
-// Whether this is the index of the first text that blots, or is none because none does.
-spec fn is_first_blot(index: Int?, blocks: [TextBlock], codes: [Code], printer: Printer) -> Bool {
-  i = index else return none_blots(blocks, codes, printer)
+spec fn is_first_blot(i: Int, blocks: [TextBlock], codes: [Code], printer: Printer) -> Bool {
   0 <= i < blocks.size
     and text_blots(blocks[i], codes, printer)
     and none_blots(blocks[..i], codes, printer)
+}
+
+// Whether a code is drawn with a module, before the trim, that's under its least.
+spec fn code_is_small(code: Code, printer: Printer) -> Bool {
+  code.min_module is some(least)
+    and stamp_of(code, printer) is some(stamp)
+    and stamp.cell_width * printer.dot.ticks < printer.ticks_in(least)
+}
+
+// Whether a text has something to print, with capitals of 7 cells that are under its least.
+spec fn text_is_small(block: TextBlock, codes: [Code], printer: Printer) -> Bool {
+  block.min_size is some(least)
+    and fit_text(block, obstacles_of(codes, printer), printer) is some(flow)
+    and flow.pieces.size > 0
+    and 7 * flow.scale * printer.dot.ticks < printer.ticks_in(least)
+}
+
+spec fn no_code_is_small(codes: [Code], printer: Printer) -> Bool {
+  every code in codes { not code_is_small(code, printer) }
+}
+
+spec fn no_text_is_small(blocks: [TextBlock], codes: [Code], printer: Printer) -> Bool {
+  every block in blocks { not text_is_small(block, codes, printer) }
+}
+
+spec fn has_least_sizes(design: Design, printer: Printer) -> Bool {
+  no_code_is_small(design.codes, printer) and no_text_is_small(design.texts, design.codes, printer)
 }
 
 // Whether the label has the design's size, and its codes and text, and no other black dot.

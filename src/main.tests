@@ -156,6 +156,31 @@ test "the text that would blot is named, and a blank one never would" with scena
   })
 }
 
+test "a text under its least size isn't written, and its size is given" with scenarios {
+  design = `
+    {"width": 20, "height": 15, "texts": [
+      {"text": " ", "size": 3, "min_size": 3, "box": {"x": 1, "y": 0, "width": 18, "height": 5}},
+      {"text": "8B06", "size": 3, "min_size": 2.625,
+       "box": {"x": 1, "y": 5, "width": 18, "height": 5}},
+      {"text": "8B06", "size": 3, "min_size": 2.625001,
+       "box": {"x": 1, "y": 10, "width": 18, "height": 5}}]}
+    `
+  with_design(design, () => {
+    command = "design --dot 0.125 --spread 0.02"
+    expect run_command(command)
+      == failed(1, "rejected: text 3 is too small, with capitals of 2.625 mm")
+    write_file("design", design.replace("2.625001", "3.000001"))
+    expect run_command(command) == failed(2, "design: text 3 has a min_size above its size")
+  })
+}
+
+test "a code under its least size isn't written, and its size is given" with scenarios {
+  with_design(one_bar_code.replace(`"42"`, `"42", "min_module": 1`), () => {
+    expect run_command("design --dot 0.125 --spread 0.06")
+      == failed(1, "rejected: code 1 is too small, at 0.875 mm a module")
+  })
+}
+
 const inch_square = `
   {"width": 25.4, "height": 25.4, "codes": [
     {"kind": "square", "data": "42", "box": {"x": 0, "y": 0, "width": 25.4, "height": 25.4}}]}

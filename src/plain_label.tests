@@ -36,6 +36,19 @@ pub fn plain_label(design: Design, printer: Printer, turn: Turn = 0) -> PlainLab
     if is_off and not design.texts[i].text.is_blank() { fail Rejection.would_blot(i + 1) }
   }
 
+  for i, code in design.codes {
+    if size_if_under(sizings[i].module, code.min_module, printer) is some(size) {
+      fail Rejection.code_too_small(i + 1, size)
+    }
+  }
+
+  for i, block in design.texts {
+    if block.text.is_blank() { continue }
+    if size_if_under(7 * scales[i], block.min_size, printer) is some(size) {
+      fail Rejection.text_too_small(i + 1, size)
+    }
+  }
+
   picture = match turn {
     0 => draw(width, height, (x, y) => canvas[y][x])
     90 => draw(height, width, (x, y) => canvas[height - 1 - x][y])
@@ -48,6 +61,12 @@ pub fn plain_label(design: Design, printer: Printer, turn: Turn = 0) -> PlainLab
 
 // The dot is a fraction, so a length is multiplied by its denominator to be compared with it.
 fn ticks(length: Length, printer: Printer) -> Int { length.units * printer.dot.ticks_per_nanometer }
+
+// A least size is whole nanometers, so a size is under it just if its own whole nanometers are.
+fn size_if_under(dots: Int, least: Length?, printer: Printer) -> Length? {
+  size = Length.units(dots * printer.dot.ticks / printer.dot.ticks_per_nanometer)
+  if size < (try least) { size } else { none }
+}
 
 fn nearest_dots(length: Length, printer: Printer) -> Int {
   var dots = 0

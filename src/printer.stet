@@ -57,6 +57,16 @@ pub fn Printer.nearest_dots(self, length: Length) -> Dots {
   (@ticks_in(length) + @dot.ticks / 2) / @dot.ticks
 }
 
+// Whether this many dots come to less than `least`, if there is one.
+pub fn Printer.is_under(self, dots: Int, least: Length?) -> Bool {
+  least is some(length) and dots * @dot.ticks < @ticks_in(length)
+}
+
+// This rounds down, so that a size which is under a limit never looks as if it met it.
+pub fn Printer.millimeters_in(self, dots: Int) -> Millimeters {
+  Millimeters.units(dots * @dot.ticks / @dot.ticks_per_nanometer)
+}
+
 // Returns the dots that lie wholly within a stretch of the label. There may be none.
 pub fn Printer.dots_within(self, from: Length, size: Length) -> Span {
   claim every x: Int {

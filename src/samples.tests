@@ -50,6 +50,27 @@ pub fn sample(seed: u64, grid: Grid) -> Sample {
   Sample { design, printer, turn: turns[rng.below(4)] }
 }
 
+// The same sample, with least sizes for most of its codes and texts.
+pub fn sample_with_least_sizes(seed: u64, grid: Grid) -> Sample {
+  var chosen = sample(seed, grid), rng = random.new(~seed)
+  dot = chosen.printer.dot
+  for edit code in chosen.design.codes {
+    if rng.below(4) > 0 { code.min_module = near_dots(edit rng, 1 + rng.below(4), dot) }
+  }
+
+  for edit block in chosen.design.texts {
+    least = near_dots(edit rng, 7 * (1 + rng.below(3)), dot)
+    if rng.below(4) > 0 { block.min_size = min(least, block.size else least) }
+  }
+
+  chosen
+}
+
+// Returns a length that's as near as can be to this many dots, or a nanometer to either side.
+fn near_dots(edit rng: Rng, dots: Int, dot: Dot) -> Length {
+  Length.units(dots * dot.ticks / dot.ticks_per_nanometer + rng.below(3) - 1)
+}
+
 // This leaves the fraction as it stands, so that the plain version doesn't rest on `Dot.at_dpi`.
 pub fn part_of_an_inch(dpi: Int) -> Dot { Dot { ticks: 25_400_000, ticks_per_nanometer: dpi } }
 
