@@ -1,0 +1,47 @@
+fn problem_with(source: [u8]) -> Text? {
+  _ = Table.parse(source) catch e { return "{e}" }
+  none
+}
+
+test "a byte-order mark and empty lines are skipped, but still count as lines" {
+  source = "\u{feff}\nbin,note\r\n A ,José\r\n\r\n\",\",\"two\r\n\nlines\"\n\"\"\"\",\n,"
+  expect Table.parse(source) == Table {
+    columns: ["bin", "note"],
+    records: [
+      Record { number: 1, line: 3, cells: [" A ", "José"] },
+      Record { number: 2, line: 5, cells: [",", "two\r\n\nlines"] },
+      Record { number: 3, line: 8, cells: ["\"", ""] },
+      Record { number: 4, line: 9, cells: ["", ""] },
+    ],
+  }
+}
+
+test "a line that only looks empty is a record" {
+  expect Table.parse("a\n\"\"\n\n \n\n").records.map(record => record.cells[0]) == ["", " "]
+}
+
+test "a broken row is refused with its line" {
+  row: Str = each("1", "1,2,", "\"1\n\"", "1,\"2\n\n", "1,2\"", "1,\"2\"3", "1,2\r3")
+  expect problem_with("a,b\n\"x\ny\",z\n\n{row}\n5,6\n") is some(problem)
+    and problem.contains("on line 5")
+}
+
+test "text that isn't UTF-8 is refused with its line" {
+  expect problem_with(concat(["a\nb\nJos", [u8(0xe9)], "\n"])) == "the text isn't UTF-8, on line 3"
+}
+
+test "a name can't be repeated, even an empty one" {
+  expect problem_with("a,b,\"a\"\n1,2,3") == `two columns are named "a"`
+  expect problem_with("a,,\n1,2,3") == `two columns are named ""`
+  expect problem_with("a,A, a,\n1,2,3,4") is none
+}
+
+test "a table needs a record" {
+  expect problem_with(each("", "\u{feff}", "\n\n", "a,b", "a\r\n\r\n"))
+    == "the table has no records"
+}
+
+test "a record's values go by the names of their columns" {
+  record = Record { number: 1, line: 2, cells: [" 1", ""] }
+  expect record.values(["b", "a"]) == Map.of_pairs([("a", ""), ("b", " 1")])
+}
