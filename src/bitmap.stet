@@ -30,6 +30,10 @@ pub fn Bitmap.blank(width: Dots, height: Dots) -> Bitmap {
 
 pub fn Bitmap.bytes_per_row(self) -> Int { @width.ceil_div(8) }
 
+pub fn Bitmap.size_in_words(self) -> Text {
+  "{@width} x {@height} dots, {@bytes_per_row().with_noun("byte", "bytes")} a row"
+}
+
 // With this in front, the rows are a PBM file.
 pub fn Bitmap.pbm_header(self) -> Text { "P4\n{@width} {@height}\n" }
 

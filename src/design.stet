@@ -119,6 +119,12 @@ pub fn Design.parse(source: [u8], values: Values = Map()) -> Design {
   design
 }
 
+// Fails if a design would be refused whatever values these names had. No value does better than a
+// line feed, which isn't empty, can be printed, and even completes a CR that comes before it.
+pub fn Design.check_for_names(source: [u8], names: [Text]) {
+  _ = Design.parse(source, Map.of(names, name => (name, "\n")))
+}
+
 fn first_missing_from_font(text: Str) -> Char? {
   claim (result is none) == is_printable(text)
 

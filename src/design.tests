@@ -121,3 +121,24 @@ test "every code and text is filled in and checked, and not just the first" {
   values["b"] = ""
   expect Design.parse(source, values) fails Mistake { message: "code 2 has no data" }
 }
+
+test "a design is refused for its names just if no values would do" {
+  parts = ["", "a", "\r", "\n", "é", `{`, `{x}`, `{y}`]
+  (template, box) = (each(parts) + each(parts), area(0, 0, 0, 0))
+  for design in [
+    Design { width: 1, height: 1, codes: [Code { kind: :bar, box, data: template }] },
+    Design { width: 1, height: 1, texts: [TextBlock { box, text: template }] },
+  ] {
+    source = json.encode(design)
+    has_good_value = parts.any(value => {
+      _ = Design.parse(source, Map.of_pairs([("x", value)])) catch _ { return false }
+      true
+    })
+
+    if has_good_value {
+      expect Design.check_for_names(source, ["x"]) succeeds
+    } else {
+      expect Design.check_for_names(source, ["x"]) fails Mistake { .. }
+    }
+  }
+}

@@ -3,30 +3,36 @@ import cli
 import io
 import json
 import system
+import ./batch { Batch }
 import ./bitmap { Bitmap }
 import ./design { Design }
 import ./geometry { Turn }
 import ./label { Label, render }
 import ./printer { Dot, DotSize, Dpi, Length, Printer }
+import ./records { Record, Table }
 import ./template { Values }
 
 type Format = pbm | raw
 
 // Lays out a label on a printer's dot grid, and writes it as packed one-bit rows.
 data Options {
-  design: cli.File,       // the label's design, in JSON
-  data: cli.FileOrDash?,  // a JSON object of strings, for the design's {names}
-  dot: DotSize?,          // the width of one of the printer's dots
-  dpi: Dpi?,              // its dots to an inch, in place of --dot
-  spread: Length,         // how far ink creeps past each edge of a dot
-  turn: Turn = 0,         // turn the label clockwise by 0, 90, 180 or 270
-  format: Format = :pbm,  // raw is the rows alone, and pbm puts their size in front
-  out: cli.File?,         // where to write the label, if not to standard output
-} where (dot is none) != (dpi is none), "give just one of --dot and --dpi"
+  design: cli.File,        // the label's design, in JSON
+  data: cli.FileOrDash?,   // a JSON object of strings, for the design's {names}
+  table: cli.FileOrDash?,  // a CSV table with a record for each label, in place of DATA
+  dot: DotSize?,           // the width of one of the printer's dots
+  dpi: Dpi?,               // its dots to an inch, in place of --dot
+  spread: Length,          // how far ink creeps past each edge of a dot
+  turn: Turn = 0,          // turn the label clockwise by 0, 90, 180 or 270
+  format: Format = :pbm,   // raw is the rows alone, and pbm puts their size in front
+  out: cli.File?,          // where to write the label, if not to standard output
+}
+  where (dot is none) != (dpi is none), "give just one of --dot and --dpi",
+    data is none or table is none, "give just one of DATA and --table"
 
 Options is cli.Cli {
   design as "DESIGN"
   data as "DATA"
+  table as "--table FILE"
   dot as "--dot MM"
   dpi as "--dpi N"
   spread as "--spread MM"
@@ -63,9 +69,13 @@ fn output_failed(e: io.Error) -> Failure {
   Failure { fault: :output_failed, message: e.unquoted() }
 }
 
+fn read_input(file: cli.FileOrDash) -> List<u8> {
+  io.reader_or_stdin(file.path()).read_all() catch e { fail bad_input(e.unquoted()) }
+}
+
 fn read_values(data: cli.FileOrDash?) -> Values {
   file = data else return Map()
-  source = io.reader_or_stdin(file.path()).read_all() catch e { fail bad_input(e.unquoted()) }
+  source = read_input(file)
   json.decode_strict<Values>(source) catch e {
     // The error's own text hides the names in a map, in case it goes to a log.
     problem = if e.path.is_empty() { "{e}" } else { "\"{e.path}\": {e.reason}" }
@@ -76,6 +86,18 @@ fn read_values(data: cli.FileOrDash?) -> Values {
 fn read_design(file: cli.File, values: Values) -> Design {
   source = io.read(file.path()) catch e { fail bad_input(e.unquoted()) }
   Design.parse(source, values) catch e { fail bad_input("{file.text()}: {e}") }
+}
+
+fn read_table(file: cli.FileOrDash) -> Table {
+  source = read_input(file)
+  Table.parse(source) catch e { fail bad_input("{file.text()}: {e}") }
+}
+
+fn read_batch(options: Options, columns: [Text]) -> Batch {
+  file = options.design
+  design = io.read(file.path()) catch e { fail bad_input(e.unquoted()) }
+  Design.check_for_names(design, columns) catch e { fail bad_input("{file.text()}: {e}") }
+  Batch { design, columns, printer: options.printer(), turn: options.turn }
 }
 
 // Where there's no path, the standard stream is used, and it may be redirected to the same file.
@@ -107,20 +129,33 @@ fn write_rows(bitmap: Bitmap, format: Format, out: Path?) {
   }
 }
 
+// Each label is made and scanned again as it's written, so that only one is in memory at a time.
+fn write_labels(batch: Batch, records: [Record], format: Format, out: Path?) {
+  io.save_or_print(
+    out,
+    add => for record in records {
+      label = batch.label(record) catch _ { panic("only good records are written") }
+      if format is :pbm { add(label.bitmap.pbm_header()) }
+      add(label.bitmap.bytes)
+    },
+  ) catch e {
+    fail output_failed(e)
+  }
+}
+
 fn report_sizes(label: Label) {
-  bitmap = label.bitmap
-  row_size = bitmap.bytes_per_row().with_noun("byte", "bytes")
-  io.print_error("{bitmap.width} x {bitmap.height} dots, {row_size} a row")
+  io.print_error(label.bitmap.size_in_words())
   for i, sizing in label.sizings { io.print_error("code {i + 1} reads back at {sizing}") }
 }
 
-// Apart from the help text, all output goes through `run` and then `write_rows`.
+// Apart from the help text, all output goes through `print_label` or `print_run`.
 claim never uses files except [files.read, io.save_or_print]
 claim never uses Stdout except [io.save_or_print, cli.read, cli.report]
-claim never uses io.save_or_print except [write_rows]
-claim never uses write_rows except [run]
+claim never uses io.save_or_print except [write_rows, write_labels]
+claim never uses write_rows except [print_label]
+claim never uses write_labels except [print_run]
 
-fn run(options: Options) {
+fn print_label(options: Options) {
   // Nothing is written for a label that's rejected.
   claim before io.save_or_print(_, _) { render returned _ }
 
@@ -153,11 +188,35 @@ fn run(options: Options) {
   report_sizes(label)
 }
 
-fn main() -> u8 {
-  options = cli.read<Options>("dotlabel") catch e { return cli.report(e) }
-  run(options) catch failure {
-    return io.report(failure.fault.exit_code, "dotlabel: {system.unquoted_line(failure.message)}")
+// Returns the exit code.
+fn print_run(options: Options, file: cli.FileOrDash) -> u8 {
+  Table { columns, records } = read_table(file)
+  batch = read_batch(options, columns)
+  refuse_to_overwrite(options.design.path(), options.out?.path())
+  refuse_to_overwrite(file.path(), options.out?.path())
+
+  verdict = batch.judge(records)
+  for reject in verdict.rejects { io.print_error("{reject}") }
+  if not verdict.rejects.is_empty() {
+    io.print_error("0 of {records.size} records printed")
+    return Fault.rejected.exit_code
   }
 
+  write_labels(batch, verdict.good, options.format, options.out?.path())
+  if verdict.size is some(size) { io.print_error(size) }
+  io.print_error("{verdict.good.size} of {records.size} records printed")
   0
+}
+
+fn print(options: Options) -> u8 {
+  if options.table is some(file) { return print_run(options, file) }
+  print_label(options)
+  0
+}
+
+fn main() -> u8 {
+  options = cli.read<Options>("dotlabel") catch e { return cli.report(e) }
+  print(options) catch failure {
+    io.report(failure.fault.exit_code, "dotlabel: {system.unquoted_line(failure.message)}")
+  }
 }

@@ -342,3 +342,81 @@ test "a dpi that can be written as a dot gives the same bytes, report and exit c
     expect read_file_bytes("a") == read_file_bytes("b")
   })
 }
+
+const one_letter = `
+  {"width": 8, "height": 9, "texts": [
+    {"text": "{bin}", "box": {"x": 1, "y": 0, "width": 7, "height": 9}}]}
+  `
+
+const day = "id,bin,note\n1,A,\"two\nlines\"\n2,B,\n\"\"\"\",é,\"a, b\"\n4,C,\n5,WW,\n"
+
+const day_failures = "record 3 (line 5): text 1 has U+00E9, which isn't in the font\n"
+  + "record 5 (line 7): text 1 doesn't fit its box, even at the smallest size\n"
+
+const run_day = "design --table day --dot 1 --spread 0"
+
+fn with_day(scene: fn()) {
+  scenarios.run(main, autostart: false, files: [("design", one_letter), ("day", day)], scene)
+}
+
+test "a run has a label for each record, with nothing between them" with scenarios {
+  with_design(one_letter, () => {
+    input = "\u{feff}bin,note\r\nA,José\r\n\r\n\",\",\"two\r\nlines\"\r\n\"\"\"\","
+    expect run_command("design --table - --dot 1 --spread 0", input) == CommandResult {
+      stdout: "P4\n8 9\n8DD|DDD\0\0" + "P4\n8 9\n\0\0\0\0\000\u{10} " + "P4\n8 9\n(((\0\0\0\0\0\0",
+      stderr: "8 x 9 dots, 1 byte a row\n3 of 3 records printed\n",
+    }
+  })
+}
+
+test "if any record fails, each such is reported and no label is written" with scenarios {
+  with_day(() => {
+    write_file("rows", "the last label")
+    expect run_command("{run_day} {each("", "-o rows")}")
+      == CommandResult { exit_code: 1, stderr: day_failures + "0 of 5 records printed\n" }
+    expect read_file("rows") == "the last label"
+  })
+}
+
+test "a design that the printer always rejects fails each record" with scenarios {
+  with_design(blank, () => {
+    expect run_command("design --table - --dot 5 --spread 0", input: "a\n\n1") == CommandResult {
+      exit_code: 1,
+      stderr: "record 1 (line 3): the label is less than one dot across\n0 of 1 records printed\n",
+    }
+  })
+}
+
+test "a bad table stops a run before any record is tried" with scenarios {
+  (source, problem) = each(
+    ("bin\né\nA,B", "a row has a different number of cells than the header, on line 3"),
+    ("bin\nA\n\"B", "a quote isn't closed, on line 3"),
+    ("bin,bin\nA,B", `two columns are named "bin"`),
+    ("bin\n", "the table has no records"),
+  )
+  with_day(() => {
+    write_file("day", source)
+    expect run_command(run_day) == failed(2, "day: {problem}")
+  })
+}
+
+test "so does a design that no data could mend" with scenarios {
+  (text, problem) = each(
+    (`"{shelf}"`, `text 1 needs {shelf}, which isn't in the data`),
+    (`"{bin}é"`, "text 1 has U+00E9, which isn't in the font"),
+    (`"{bin"`, "text 1 has a stray brace. To print one, double it"),
+    (`"{bin}", "size": 7, "min_size": 8`, "text 1 has a min_size above its size"),
+  )
+  with_day(() => {
+    write_file("design", one_letter.replace(`"{bin}"`, text))
+    expect run_command(run_day) == failed(2, "design: {problem}")
+  })
+}
+
+test "a table can't be given with DATA, or be the output" with scenarios {
+  with_day(() => {
+    expect run_command("{run_day} -") == failed(2, "give just one of DATA and --table (see --help)")
+    expect run_command("{run_day} -o {each("day", "design")}")
+      == failed(2, "--out names one of the inputs")
+  })
+}

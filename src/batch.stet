@@ -1,0 +1,39 @@
+// A run of labels, which share a design and a printer.
+import ./design { Design }
+import ./geometry { Turn }
+import ./label { Label, render }
+import ./printer { Printer }
+import ./records { Record }
+
+// `design` is the design's JSON, and `columns` names the cells of each record.
+pub data Batch { design: List<u8>, columns: List<Text>, printer: Printer, turn: Turn }
+
+pub data Reject { record: Record, reason: Text }
+
+pub Reject is Shown {
+  fn text(self) -> Text { "record {@record.number} (line {@record.line}): {@reason}" }
+}
+
+// `size` describes the good records' labels, if there are any.
+pub data Verdict { good: List<Record> = [], rejects: List<Reject> = [], size: Text? = none }
+
+// These are the two calls that make a single label, so no record can affect another.
+pub fn Batch.label(self, record: Record) -> Label {
+  render(Design.parse(@design, record.values(@columns)), @printer, @turn)
+}
+
+// The labels aren't kept, since a run of them may not fit in memory.
+pub fn Batch.judge(self, records: [Record]) -> Verdict {
+  var verdict = Verdict {}
+  for record in records {
+    label = @label(record) catch e {
+      verdict.rejects.push(Reject { record, reason: "{e}" })
+      continue
+    }
+
+    verdict.good.push(record)
+    verdict.size = label.bitmap.size_in_words()
+  }
+
+  verdict
+}
