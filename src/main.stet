@@ -1,5 +1,6 @@
 // The command. This is the only module that reads or writes anything.
 import cli
+import file_details
 import io
 import json
 import system
@@ -25,9 +26,11 @@ data Options {
   turn: Turn = 0,          // turn the label clockwise by 0, 90, 180 or 270
   format: Format = :pbm,   // raw is the rows alone, and pbm puts their size in front
   out: cli.File?,          // where to write the label, if not to standard output
+  rejects: cli.File?,      // where to set aside the records that fail, so that the rest are printed
 }
   where (dot is none) != (dpi is none), "give just one of --dot and --dpi",
-    data is none or table is none, "give just one of DATA and --table"
+    data is none or table is none, "give just one of DATA and --table",
+    rejects is none or table is not none, "--rejects needs --table"
 
 Options is cli.Cli {
   design as "DESIGN"
@@ -39,6 +42,7 @@ Options is cli.Cli {
   turn as "--turn DEGREES"
   format as "--format"
   out as "-o --out FILE"
+  rejects as "--rejects FILE"
 }
 
 fn Options.printer(self) -> Printer {
@@ -59,6 +63,7 @@ table Fault     | exit_code: u8 {
   rejected      | 1
   bad_input     | 2
   output_failed | 3
+  set_aside     | 4
 }
 
 data Failure { fault: Fault, message: Text }
@@ -101,7 +106,7 @@ fn read_batch(options: Options, columns: [Text]) -> Batch {
 }
 
 // Where there's no path, the standard stream is used, and it may be redirected to the same file.
-fn refuse_to_overwrite(input: Path?, out: Path?) {
+fn refuse_to_overwrite(input: Path?, out: Path?, option: Str = "--out") {
   found_output = io.stat(out else "/dev/stdout") catch e { fail output_failed(e) }
   found_input = io.stat(input else "/dev/stdin") catch e { fail bad_input(e.unquoted()) }
   (some(target), some(source)) = (found_output, found_input) else return
@@ -109,8 +114,31 @@ fn refuse_to_overwrite(input: Path?, out: Path?) {
   // A terminal or a socket carries data both ways, and loses nothing by it.
   if target.kind is :char_device | :socket { return }
   if target.is_same_file(source) {
-    subject = if out is none { "standard output is" } else { "--out names" }
+    subject = if out is none { "standard output is" } else { "{option} names" }
     fail bad_input("{subject} one of the inputs")
+  }
+}
+
+// Neither has to exist yet, and either may be a link to a file that doesn't. `io.exists` would
+// count such a link, and `io.is_within` wouldn't follow it.
+fn lead_to_one_file(a: Path, b: Path) -> Bool {
+  if io.stat(a) is not none or io.stat(b) is not none { return io.is_same_file(a, b) }
+  (first, second) = (file_details.resolve_link(a), file_details.resolve_link(b))
+  io.is_within(first, second) and io.is_within(second, first)
+}
+
+fn check_outputs_of_run(options: Options, table: Path?) {
+  out = options.out?.path()
+  refuse_to_overwrite(options.design.path(), out)
+  refuse_to_overwrite(table, out)
+
+  rejects = options.rejects?.path() else return
+  refuse_to_overwrite(options.design.path(), rejects, "--rejects")
+  refuse_to_overwrite(table, rejects, "--rejects")
+  is_shared = lead_to_one_file(rejects, out else "/dev/stdout") catch e { fail output_failed(e) }
+  if is_shared {
+    other = if out is none { "standard output" } else { "--out" }
+    fail bad_input("--rejects names the same file as {other}")
   }
 }
 
@@ -143,6 +171,10 @@ fn write_labels(batch: Batch, records: [Record], format: Format, out: Path?) {
   }
 }
 
+fn write_rejects(rejects: Table, path: Path) {
+  io.save_or_print(path, add => add(rejects.to_csv())) catch e { fail output_failed(e) }
+}
+
 fn report_sizes(label: Label) {
   io.print_error(label.bitmap.size_in_words())
   for i, sizing in label.sizings { io.print_error("code {i + 1} reads back at {sizing}") }
@@ -151,9 +183,10 @@ fn report_sizes(label: Label) {
 // Apart from the help text, all output goes through `print_label` or `print_run`.
 claim never uses files except [files.read, io.save_or_print]
 claim never uses Stdout except [io.save_or_print, cli.read, cli.report]
-claim never uses io.save_or_print except [write_rows, write_labels]
+claim never uses io.save_or_print except [write_rows, write_labels, write_rejects]
 claim never uses write_rows except [print_label]
 claim never uses write_labels except [print_run]
+claim never uses write_rejects except [print_run]
 
 fn print_label(options: Options) {
   // Nothing is written for a label that's rejected.
@@ -192,12 +225,14 @@ fn print_label(options: Options) {
 fn print_run(options: Options, file: cli.FileOrDash) -> u8 {
   Table { columns, records } = read_table(file)
   batch = read_batch(options, columns)
-  refuse_to_overwrite(options.design.path(), options.out?.path())
-  refuse_to_overwrite(file.path(), options.out?.path())
+  check_outputs_of_run(options, file.path())
 
   verdict = batch.judge(records)
   for reject in verdict.rejects { io.print_error("{reject}") }
-  if not verdict.rejects.is_empty() {
+  if options.rejects is some(rejects) {
+    failed = verdict.rejects.map(reject => reject.record)
+    write_rejects(Table { columns, records: failed }, rejects.path())
+  } else if not verdict.rejects.is_empty() {
     io.print_error("0 of {records.size} records printed")
     return Fault.rejected.exit_code
   }
@@ -205,7 +240,7 @@ fn print_run(options: Options, file: cli.FileOrDash) -> u8 {
   write_labels(batch, verdict.good, options.format, options.out?.path())
   if verdict.size is some(size) { io.print_error(size) }
   io.print_error("{verdict.good.size} of {records.size} records printed")
-  0
+  if verdict.rejects.is_empty() { 0 } else { Fault.set_aside.exit_code }
 }
 
 fn print(options: Options) -> u8 {

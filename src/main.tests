@@ -1,5 +1,5 @@
 // These tests run the real main on a simulated machine.
-import file_details
+import csv
 import server/scenarios {
   CommandResult, check_all_or_nothing, read_file, read_file_bytes, run_command, write_file,
 }
@@ -409,7 +409,8 @@ test "so does a design that no data could mend" with scenarios {
   )
   with_day(() => {
     write_file("design", one_letter.replace(`"{bin}"`, text))
-    expect run_command(run_day) == failed(2, "design: {problem}")
+    expect run_command("{run_day} {each("", "--rejects again")}") == failed(2, "design: {problem}")
+    expect read_file("again") is none
   })
 }
 
@@ -418,5 +419,147 @@ test "a table can't be given with DATA, or be the output" with scenarios {
     expect run_command("{run_day} -") == failed(2, "give just one of DATA and --table (see --help)")
     expect run_command("{run_day} -o {each("day", "design")}")
       == failed(2, "--out names one of the inputs")
+  })
+}
+
+test "with --rejects the good labels are written, and the rest can be given back" with scenarios {
+  with_day(() => {
+    expect run_command("{run_day} --rejects again --format raw") == CommandResult {
+      exit_code: 4,
+      stdout: "8DD|DDD\0\0xDDxDDx\0\08D@@@D8\0\0",
+      stderr: day_failures + "8 x 9 dots, 1 byte a row\n3 of 5 records printed\n",
+    }
+
+    expect read_file("again") == "id,bin,note\r\n\"\"\"\",é,\"a, b\"\r\n5,WW,\r\n"
+
+    write_file("ids", one_letter.replace("bin", "id"))
+    expect run_command("ids --table again --format raw --dot 1 --spread 0") == CommandResult {
+      stdout: "(((\0\0\0\0\0\0|@x\u{4}\u{4}D8\0\0",
+      stderr: "8 x 9 dots, 1 byte a row\n2 of 2 records printed\n",
+    }
+  })
+}
+
+test "a record whose code is too small is set aside" with scenarios {
+  design = `
+    {"width": 20, "height": 5, "codes": [
+      {"kind": "bar", "data": "{n}", "min_module": 0.254,
+       "box": {"x": 0, "y": 0, "width": 20, "height": 5}}]}
+    `
+  with_design(design, () => {
+    command = "design --table - --rejects again --dpi 300 --spread 0.03 -o rows"
+    expect run_command(command, input: "n\n42\n4242\n424242\n") == CommandResult {
+      exit_code: 4,
+      stderr: "record 3 (line 4): code 1 is too small, at 0.169333 mm a module\n"
+        + "236 x 59 dots, 30 bytes a row\n2 of 3 records printed\n",
+    }
+
+    expect read_file("again") == "n\r\n424242\r\n"
+  })
+}
+
+test "yesterday's labels and rejects never linger" with scenarios {
+  with_day(() => {
+    command = "{run_day} --rejects again -o rows"
+    expect run_command(command).exit_code == 4
+    write_file("day", "bin\nA")
+    expect run_command(command).exit_code == 0 and read_file("again") == "bin\r\n"
+
+    write_file("day", "bin\né")
+    expect run_command(command) == CommandResult {
+      exit_code: 4,
+      stderr: "record 1 (line 2): text 1 has U+00E9, which isn't in the font\n"
+        + "0 of 1 records printed\n",
+    }
+
+    expect read_file("rows") == "" and read_file("again") == "bin\r\né\r\n"
+  })
+}
+
+test "no label is written if the rejects can't be" with scenarios {
+  path = each("no/file", "design/file", "folder", "loop", "locked", "a".repeat(300))
+  with_day(() => {
+    io.make_folders("folder")
+    scenarios.main_host().edit_disk(disk => disk.denied.push("locked"))
+    file_details.make_symlink("loop", "loop")
+
+    for out in ["", "-o rows"] {
+      ended = run_command("{run_day} --rejects {path} {out}")
+      expect ended.exit_code == 3 and ended.stdout == "" and read_file("rows") is none
+    }
+  })
+}
+
+test "whatever fails, the rejects are whole or absent, and so are a run's labels" with scenarios {
+  with_day(() => {
+    write_file("good", "bin\nA\nB")
+    outputs = each("day --rejects again", "good -o rows")
+    check_all_or_nothing("design --dot 1 --spread 0 --table {outputs}")
+  })
+}
+
+test "the rejects need a table, and can't be an input or the labels" with scenarios {
+  with_day(() => {
+    expect run_command("design --dot 1 --spread 0 --rejects again")
+      == failed(2, "--rejects needs --table (see --help)")
+    for input in ["day", "design"] {
+      expect run_command("{run_day} --rejects {input}")
+        == failed(2, "--rejects names one of the inputs")
+    }
+
+    file_details.make_symlink("out", "link")
+    for (rejects, out) in [("./out", "out"), ("link", "out"), ("out", "link")] {
+      expect run_command("{run_day} --rejects {rejects} -o {out}")
+        == failed(2, "--rejects names the same file as --out")
+    }
+
+    expect read_file("out") is none and read_file("day") == day
+  })
+}
+
+type Cell = Int where 0 <= it < 8
+type Rows = List<(Cell, Cell)> where 1 <= it.size <= 5
+
+test "a run does with each record what the command does with it alone" (
+  rows: Rows,
+  turn: Turn,
+  format: Format,
+) with scenarios {
+  design = `
+    {"width": 20, "height": 8, "codes": [
+      {"kind": "bar", "data": "{a}", "min_module": 0.254,
+       "box": {"x": 0, "y": 0, "width": 20, "height": 2}}],
+     "texts": [{"text": "{b}", "min_size": 2, "box": {"x": 0, "y": 3, "width": 9, "height": 5}}]}
+    `
+  cells = ["42", " 7", "\"", "a,", "1\n2", "424242", "é", ""]
+  options = "--dpi 300 --spread 0.03 --turn {turn} --format {format.name} -o rows"
+  with_design(design, () => {
+    var source = "b,a\n", labels = List<u8>(), report = "", set_aside = List<List<Text>>()
+    for i, row in rows {
+      (a, b) = (cells[row.0], cells[row.1])
+      values: Values = Map.of_pairs([("a", a), ("b", b)])
+      alone = run_command("design - {options}", input: json.encode(values))
+      if alone.exit_code == 0 {
+        labels.extend(read_file_bytes("rows") else panic("it was written"))
+      } else {
+        reason = alone.stderr.trim_prefix("dotlabel: rejected: ").trim_prefix("dotlabel: design: ")
+        report.add("record {i + 1} (line {source.count("\n") + 1}): {reason}")
+        set_aside.push([b, a])
+      }
+
+      source.add([b, a].map(cell => `"` + cell.replace(`"`, `""`) + `"`).join(",") + "\n")
+    }
+
+    printed = rows.size - set_aside.size
+    size = if turn % 180 == 0 { "236 x 94 dots, 30 bytes" } else { "94 x 236 dots, 12 bytes" }
+    if printed > 0 { report.add("{size} a row\n") }
+    expect run_command("design --table - --rejects again {options}", source) == CommandResult {
+      exit_code: if set_aside.is_empty() { 0 } else { 4 },
+      stderr: "{report}{printed} of {rows.size} records printed\n",
+    }
+
+    expect read_file_bytes("rows") == labels
+    again = csv.rows(read_file("again") else panic("it's always written"), ',')
+    expect again[0] == ["b", "a"] and again[1..] == set_aside
   })
 }

@@ -47,6 +47,13 @@ pub fn Table.parse(source: [u8]) -> Table {
   Table { columns, records }
 }
 
+pub fn Table.to_csv(self) -> Text {
+  var text = ""
+  csv.add_exact_row(edit text, @columns, ',')
+  for record in @records { csv.add_exact_row(edit text, record.cells, ',') }
+  text
+}
+
 // Returns the record as it would be given alone.
 pub fn Record.values(self, columns: [Text]) -> Values {
   var values: Values = Map()

@@ -45,3 +45,22 @@ test "a record's values go by the names of their columns" {
   record = Record { number: 1, line: 2, cells: [" 1", ""] }
   expect record.values(["b", "a"]) == Map.of_pairs([("a", ""), ("b", " 1")])
 }
+
+type Part = Int where 0 <= it < 9
+type Width = Int where 1 <= it <= 3
+
+fn cell_of(parts: [Part]) -> Text {
+  parts.map(part => ["a", ",", "\"", "\r", "\n", " ", "=", "é", "\u{feff}"][part]).join("")
+}
+
+test "a table that's written reads back with the same cells" (
+  name: List<Part>,
+  rows: List<[List<Part>; 3]>,
+  width: Width,
+) {
+  columns = List.filled_by(width, i => cell_of(name) + "x".repeat(i))
+  cells = rows.map(row => row[..width].map(cell_of)) + [List.filled(width, cell_of([]))]
+  records = cells.map(row => Record { number: 1, line: 1, cells: row })
+  found = Table.parse(Table { columns, records }.to_csv())
+  expect found.columns == columns and found.records.map(record => record.cells) == cells
+}
