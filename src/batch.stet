@@ -19,11 +19,28 @@ pub data Verdict { good: List<Record> = [], rejects: List<Reject> = [], size: Te
 
 // These are the two calls that make a single label, so no record can affect another.
 pub fn Batch.label(self, record: Record) -> Label {
+  claim succeeds
+    == (Design.parse(@design, record.values(@columns)) returns design
+      and render(design, @printer, @turn) returns _)
+  claim if succeeds {
+    Design.parse(@design, record.values(@columns)) returns design
+      and render(design, @printer, @turn) returns alone
+      and result == alone
+  }
+
   render(Design.parse(@design, record.values(@columns)), @printer, @turn)
 }
 
+pub spec fn Batch.passes(self, record: Record) -> Bool { @label(record) returns _ }
+
 // The labels aren't kept, since a run of them may not fit in memory.
 pub fn Batch.judge(self, records: [Record]) -> Verdict {
+  claim result.good == records.filter(record => @passes(record))
+  claim result.rejects.map(reject => reject.record) == records.filter(record => not @passes(record))
+
+  // No record is lost or doubled.
+  claim result.good.size + result.rejects.size == records.size
+
   var verdict = Verdict {}
   for record in records {
     label = @label(record) catch e {

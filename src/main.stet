@@ -99,6 +99,12 @@ fn read_table(file: cli.FileOrDash) -> Table {
 }
 
 fn read_batch(options: Options, columns: [Text]) -> Batch {
+  claim if succeeds {
+    result.columns == columns
+      and result.printer == options.printer()
+      and result.turn == options.turn
+  }
+
   file = options.design
   design = io.read(file.path()) catch e { fail bad_input(e.unquoted()) }
   Design.check_for_names(design, columns) catch e { fail bad_input("{file.text()}: {e}") }
@@ -142,10 +148,15 @@ fn check_outputs_of_run(options: Options, table: Path?) {
   }
 }
 
+// What's written for a label, whether it's alone or in a run.
+spec fn bytes_of(bitmap: Bitmap, format: Format) -> [u8] {
+  header = if format is :pbm { "P4\n{bitmap.width} {bitmap.height}\n".bytes } else { [] }
+  header + bitmap.bytes
+}
+
 fn write_rows(bitmap: Bitmap, format: Format, out: Path?) {
   // A file gets its bytes from the same closure, but a proof can't follow them there.
-  spec header = if format is :pbm { "P4\n{bitmap.width} {bitmap.height}\n".bytes } else { [] }
-  claim if succeeds and out is none { io.printed() == header + bitmap.bytes }
+  claim if succeeds and out is none { io.printed() == bytes_of(bitmap, format) }
   claim before io.save_or_print(path, _) { path == out }
   claim if succeeds { io.save_or_print returned _ }
 
@@ -157,14 +168,36 @@ fn write_rows(bitmap: Bitmap, format: Format, out: Path?) {
   }
 }
 
+// What's written for a record, if it passes.
+spec fn bytes_for(batch: Batch, record: Record, format: Format) -> [u8] {
+  opaque
+  if batch.label(record) returns label { bytes_of(label.bitmap, format) } else { [] }
+}
+
+// The two aren't joined, since that would copy a label that may be very large.
+fn header_and_rows(batch: Batch, record: Record, format: Format) -> (Text, Bitmap) {
+  claim result.0.bytes + result.1.bytes == bytes_for(batch, record, format)
+
+  label = batch.label(record) catch _ { panic("only good records are written") }
+  header = if format is :pbm { label.bitmap.pbm_header() } else { "" }
+  (header, label.bitmap)
+}
+
 // Each label is made and scanned again as it's written, so that only one is in memory at a time.
 fn write_labels(batch: Batch, records: [Record], format: Format, out: Path?) {
+  claim if succeeds and out is none {
+    io.printed() == records.flat_map(record => bytes_for(batch, record, format))
+  }
+
+  claim before io.save_or_print(path, _) { path == out }
+  claim if succeeds { io.save_or_print returned _ }
+
   io.save_or_print(
     out,
     add => for record in records {
-      label = batch.label(record) catch _ { panic("only good records are written") }
-      if format is :pbm { add(label.bitmap.pbm_header()) }
-      add(label.bitmap.bytes)
+      (header, rows) = header_and_rows(batch, record, format)
+      add(header)
+      add(rows.bytes)
     },
   ) catch e {
     fail output_failed(e)
@@ -172,6 +205,9 @@ fn write_labels(batch: Batch, records: [Record], format: Format, out: Path?) {
 }
 
 fn write_rejects(rejects: Table, path: Path) {
+  claim before io.save_or_print(out, _) { out == path }
+  claim if succeeds { io.save_or_print returned _ }
+
   io.save_or_print(path, add => add(rejects.to_csv())) catch e { fail output_failed(e) }
 }
 
@@ -209,6 +245,7 @@ fn print_label(options: Options) {
 
   claim write_rows.calls.size <= 1
   claim if succeeds { write_rows returned _ }
+  claim if fails Failure { fault: :rejected | :bad_input, .. } { io.save_or_print never called }
 
   design = read_design(options.design, read_values(options.data))
   refuse_to_overwrite(options.design.path(), options.out?.path())
@@ -223,6 +260,41 @@ fn print_label(options: Options) {
 
 // Returns the exit code.
 fn print_run(options: Options, file: cli.FileOrDash) -> u8 {
+  // The labels are those of the records that pass, in order, as and where the options say.
+  claim before write_labels(batch, good, format, out) {
+    (last read_batch returned found and batch == found)
+      and (last read_table returned given
+        and batch.columns == given.columns
+        and good == given.records.filter(record => batch.passes(record)))
+      and batch.printer == options.printer()
+      and batch.turn == options.turn
+      and format == options.format
+      and out == options.out?.path()
+  }
+
+  // The rejects are all of the others, in order.
+  claim before write_rejects(rejects, path) {
+    last read_batch returned batch
+      and last read_table returned given
+      and rejects.columns == given.columns
+      and rejects.records == given.records.filter(record => not batch.passes(record))
+      and path == options.rejects?.path()
+  }
+
+  // No record is left out of the labels unless it has already been set aside.
+  claim before write_labels(_, good, _, _) {
+    if options.rejects is none {
+      last read_table returned given and good.size == given.records.size
+    } else {
+      write_rejects returned _
+    }
+  }
+
+  claim write_labels.calls.size <= 1 and write_rejects.calls.size <= 1
+  claim if succeeds and result != 1 { write_labels returned _ }
+  claim if succeeds and result == 1 { io.save_or_print never called }
+  claim if fails Failure { fault: :rejected | :bad_input, .. } { io.save_or_print never called }
+
   Table { columns, records } = read_table(file)
   batch = read_batch(options, columns)
   check_outputs_of_run(options, file.path())
