@@ -76,7 +76,6 @@ proof fn other_code_keeps_clear(code: Code, other: Code, printer: Printer, x: In
   prove own.x.start + reach <= x < own.x.end - reach
     and own.y.start + reach <= y < own.y.end - reach
   whole_dots_are_apart(code.box, other.box, printer)
-  prove not (is_near(x, box.x, reach) and is_near(y, box.y, reach))
 }
 
 proof fn best_trim_clears_strokes(stamp: Stamp, printer: Printer) {
