@@ -1,6 +1,6 @@
 # dotlabel
 
-Lays out a label on a printer's own dot grid, so that its codes aren't spoiled by scaling. It sizes a bar code and a square code in whole dots, trims them for spreading ink, fits text around them and writes packed one-bit rows. First it simulates the printed page and scans it, and it rejects the label unless every code reads back. It also rejects text that would blot.
+Lays out a label on a printer's own dot grid, so that its codes aren't spoiled by scaling. It sizes a bar code and a square code in whole dots, trims them for spreading ink, fits text around them and writes packed one-bit rows. First it simulates the printed page and scans it, and it rejects the label unless every code reads back. It also rejects text that would blot, and anything under the least size that the design gives it.
 
     stet build -o dotlabel
     ./dotlabel examples/parcel.json examples/parcel-data.json --dpi 300 --spread 0.03 -o label.pbm
@@ -17,28 +17,46 @@ A *module* is a code's unit: its narrowest bar, or one cell.
 |-|-|
 | `DESIGN` | The design, as below |
 | `DATA` | A JSON object of strings, or `-` for standard input. Optional |
+| `--table FILE` | A CSV table with a record for each label, or `-` for standard input. It takes the place of `DATA` |
 | `--dot MM` | The width of a dot |
 | `--dpi N` | The dots in an inch, a whole number from 1 to 25400. A dot is then exactly 25.4/N mm |
 | `--spread MM` | How far ink creeps past each edge of a dot |
 | `--turn DEGREES` | 0 (the default), 90, 180 or 270, clockwise |
 | `--format NAME` | `raw` is the rows alone. `pbm` (the default) adds a header, for image viewers |
 | `-o FILE` | Where to write, if not to standard output |
+| `--rejects FILE` | With `--table`, where to set aside the records that fail, so that the rest are printed |
 
 Give just one of `--dot` and `--dpi`. A printer that's sold as 203 dpi often has 8 dots a millimeter, which is `--dot 0.125`.
 
 Rows run from the top, each padded with zeros to a whole byte. The leftmost dot is the highest bit, and 1 is black.
 
-It exits with 1 if the label is rejected for this printer, 2 for bad input, and 3 if the output can't be written. If standard output is a pipe that its reader closes, it ends quietly with 141.
+It exits with 1 if the label is rejected for this printer or a failed record stops a run, 2 for bad input, 3 if an output can't be written, and 4 if records were set aside. If standard output is a pipe that its reader closes, it ends quietly with 141.
+
+## A run of labels
+
+    ./dotlabel examples/parcel.json --table examples/day.csv --rejects rejects.csv --dpi 300 --spread 0.03 -o labels.pbm
+
+That writes two labels, exits with 4, and reports:
+
+    record 3 (line 5): code 2 has no data
+    1181 x 709 dots, 148 bytes a row
+    2 of 3 records printed
+
+- The table is UTF-8 CSV, as in RFC 4180, with LF or CRLF. Its first row names the columns, and each later row is a record, whose cells are used untrimmed. A byte-order mark and empty lines are skipped.
+- The labels come in the table's order with nothing between them, so each `pbm` has its own header.
+- A record fails if it would be rejected, or be bad input, when given alone as `DATA`. Without `--rejects`, no label is then written, and the exit is 1.
+- With `--rejects`, that file gets the header and the failed records, before any label is written. Mend it and give it back as `--table`, with another name for `--rejects`. Both outputs are written even if one has no records, and neither may be an input or the other.
+- These exit with 2: broken CSV, a row with the wrong number of cells, a repeated column name, no records, a `{name}` with no column, and a design that would be bad input whatever its data.
 
 ## Designs
 
     {
       "width": 50, "height": 25,
       "codes": [
-        {"kind": "bar", "data": "{tracking}", "box": {"x": 0, "y": 2, "width": 50, "height": 12}}
+        {"kind": "bar", "data": "{tracking}", "min_module": 0.25, "box": {"x": 0, "y": 2, "width": 50, "height": 12}}
       ],
       "texts": [
-        {"text": "For {name}", "size": 3, "align": "center", "box": {"x": 2, "y": 15, "width": 46, "height": 9}}
+        {"text": "For {name}", "size": 3, "min_size": 2, "align": "center", "box": {"x": 2, "y": 15, "width": 46, "height": 9}}
       ]
     }
 
@@ -47,6 +65,7 @@ It exits with 1 if the label is rejected for this printer, 2 for bad input, and 
 - A code's `kind` is `bar` or `square`, and its data is any text. It's centered in its box, as large as fits there with its blank margins and its spread ink. The margins are 10 modules at each end of a bar code, and 2 all around a square one.
 - A text's box may overlap those of codes, and its words wrap around them. It's as large as fits, up to a capital height of `size` if that's given. `align` is `left` (the default), `center` or `right`. The font has printable ASCII only.
 - A text *would blot* if its strokes, trimmed and then spread, are off by half a cell of the font or more. A cell is a seventh of a capital's height. No text is enlarged to pass, so give it a larger `size` or box.
+- Long data makes a code or a text smaller. To reject the label if that goes too far, give a code a `min_module`, or a text a `min_size` for its capitals, which can't be above its `size`. They're compared with the size before the trim, and never change it. A text with nothing to print always passes.
 
 Both codes are invented, so ordinary scanners don't know them. They detect damage but don't repair it. Their formats are at the top of src/bar_code.stet and src/square_code.stet.
 
@@ -57,7 +76,7 @@ Both codes are invented, so ordinary scanners don't know them. They detect damag
 
 ## What's proved, checked and tested
 
-**Proved,** for every design, dot size or dpi, spread and turn, of any run that doesn't crash. A box here means the dots that are wholly inside it.
+**Proved,** for every design, dot size or dpi, spread and turn, as long as the command doesn't crash. A box here means the dots that are wholly inside it.
 - With `--dpi N`, the dot is exactly 25.4/N mm, in all that follows. Where that can be written as a `--dot`, the layout is given the very same printer by either option.
 - The finished rows have the design's size, and the dots of its codes and its text, and no other black dot.
 - In those rows, the bars of one code that have the same nominal width have the same number of dots.
@@ -65,23 +84,29 @@ Both codes are invented, so ordinary scanners don't know them. They detect damag
 - Each code is centered in the box that the design gives it, and no larger module would fit there. A bar code couldn't be a dot taller. A code is refused for lack of room only if no module would fit.
 - A code's margins are inside its box, even when its ink has spread, and no ink from text or from another code gets into that box.
 - Every letter of a text is put on a line, once and in reading order, or the label is rejected. Its lines don't overlap each other. Its dots are inside its box, aligned as the design says in the gaps between codes. Its capitals are no taller than `size`, rounded to a dot, unless that's under 7 dots.
-- No label is written with text whose strokes are off by half a cell or more. A text is only said to blot if no trim would save it at the size that it got, if it's the first such text, and if there's no other reason to reject the label.
+- No label is written with text whose strokes are off by half a cell or more. A text is only said to blot if no trim would save it at the size that it got, if it's the first such text, and if there's no other reason to reject the label but a least size.
+- No label is written with a code or a text under its least size. One is only said to be too small if it is, if it's the first such, counting codes before texts, and if there's no other reason to reject the label.
 - A turned label has just the upright one's dots, if both are accepted.
 - A design is refused if a box is off the label, if two codes or two texts overlap, if a code has no data, or if a text has anything but printable ASCII and line breaks.
-- No label is written unless the scan below has passed, and the rows that are handed over for writing are the rows that were scanned. If the command succeeds without `-o`, it has printed just those rows, after the header for `pbm`.
+- No label is written unless the scan below has passed, and the rows that are handed over for writing are the rows that were scanned. If a single label succeeds without `-o`, the command has printed just those rows, after the header for `pbm`.
+- If a run exits with 0 or 4 without `-o`, its labels on standard output are just those of the records that pass, once each and in order. Each has the bytes that a single label gets from the same values. Reading the records and their values from the table is only tested.
+- All of the other records are handed over for writing to `--rejects`, once each and in order, and that write succeeds before any label's begins. Without `--rejects`, labels are only written if every record passes.
+- Nothing is written if a label is rejected, a failed record stops a run, or the input is bad.
 
-Most of that is stated in src/label.stet, src/label_rules.stet, src/placement.stet and src/main.stet.
+Most of that is stated in src/label.stet, src/label_rules.stet, src/placement.stet, src/batch.stet and src/main.stet.
 
-**Checked on every run:** the finished rows are scanned through the simulated ink, and each code has to give back its data and have blank margins.
+**Checked for every label:** the finished rows are scanned through the simulated ink, and each code has to give back its data and have blank margins.
 
 **Only tested,** since the proofs stop there:
 - Which cells are dark: the two encodings, their decoding and the font. The proofs begin with the cells.
 - The ink simulation and the scanner. So it's only tested that a bad code fails the scan, and that a good one passes it however it's turned.
-- That text is as large as fits and is only refused if it doesn't, where its lines break, and that they keep no further from a code than they need to. That a blank text has no lines, and so never blots.
-- Reading the options and the JSON, filling in `{names}`, and that a valid design is accepted.
-- The bytes that end up in a file, that it's written whole or not at all, and that it's never an input.
+- That text is as large as fits and is only refused if it doesn't, where its lines break, and that they keep no further from a code than they need to. That a blank text has no lines, and so never blots and is never too small. That a least size never changes a size.
+- Reading the options, the JSON and the CSV, filling in `{names}`, and that a valid design is accepted. Refusing a `min_size` above `size`, and a design that no data could mend.
+- The bytes that end up in a file, the rejects included, that it's written whole or not at all, and that it's never an input or the other output.
 - The report, the messages and the exit codes, and that the program doesn't crash.
 
-Whole labels, and the files that the command writes, are compared on generated designs, for both `--dot` and `--dpi`, with a plain version that goes one dot at a time, in src/plain_label.tests. Nothing has been tried on a real printer.
+Whole labels, and the files that the command writes, are compared on generated designs, for both `--dot` and `--dpi`, with a plain version that goes one dot at a time, in src/plain_label.tests. Runs of generated records are compared with the command's answer for each record alone. Nothing has been tried on a real printer.
 
 The example takes a few milliseconds at 600 dpi. A label of 65,536 by 65,536 dots, which is as many as are allowed, takes about 2 seconds and 512 MiB, or 20 seconds if it's packed with small text. A design with very many boxes can take longer, since each is compared with the others: 10,000 codes with a text each take under a second, and 40,000 take 8. So can a text that's tried at thousands of sizes before one fits, which giving it a `size` avoids.
+
+A run holds its table in memory, but only one label at a time, so it makes each label twice: once to try it, and once to write it. 10,000 of the example at 300 dpi make 1 GB, and take about 4 seconds and 14 MB.

@@ -54,3 +54,14 @@ from_stdin -o other.pbm < data.json
 from_stdin -o /dev/stdout < data.json | cmp - label.pbm
 cat data.json | from_stdin -o other.pbm
 cmp other.pbm label.pbm
+
+# This is the run that README.md shows.
+code=0
+"$PROGRAM" "$examples/parcel.json" --table "$examples/day.csv" --rejects rejects.csv \
+  --dpi 300 --spread 0.03 -o labels.pbm 2> report || code=$?
+test $code -eq 4
+cmp - report <<END
+record 3 (line 5): code 2 has no data
+1181 x 709 dots, 148 bytes a row
+2 of 3 records printed
+END
