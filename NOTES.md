@@ -1,7 +1,7 @@
 # Notes
 
 ## Open questions
-- Do two columns with empty names count as a repeated name? A spreadsheet can export such columns after its last one. For now they do, and the table is refused.
+- What if a divider lies on a code or on text? Nothing may move, and printing it would break rules 1, 3 or 6, so for now the label is rejected. For a code that goes for its whole box, since the scanner reads all of it. Should a divider be let into the part of a box that the code and its margins leave free?
 
 ## Rules that must always hold
 1. Bars of the same nominal width get the same number of dots.
@@ -17,6 +17,8 @@
 11. Each label of a run has the very bytes that its record would get alone, so every rule holds for it as surely.
 12. On exit 0 or 4, every record is either printed once or set aside once, in order. On exit 1 or 2, nothing is written.
 13. No label is written with a code or a text under its least size.
+14. Dividers of the same thickness are the same number of dots thick, wherever they lie, and none is rounded away.
+15. A design without dividers gets the very labels that it got before there were any.
 
 ## Other rules
 - Just one of `--dot` and `--dpi` has to be given, and a dpi is a whole number from 1 to 25400. Both, neither or a bad dpi exits with 2, and the message names `--dpi`.
@@ -36,6 +38,9 @@
 - After the trim, a text's strokes are off by the difference between twice the spread and the width of the trimmed dots. If that's half a cell or more, the label is rejected with `text N would blot`, for the first such text. No text is enlarged to pass, a text with nothing to print never blots, and any other reason to reject the label comes first, except for a least size.
 - A least size is compared exactly with the module or the capitals' height, before the trim, and never changes a size. It's the last reason to reject a label: `code N is too small` for the first such code, or else `text N is too small`. The size in that message is rounded down to six places, so it never looks large enough.
 - A text with nothing to print is never too small, but a `min_size` above its `size` is still bad input.
+- A divider with a negative `x` or `y` runs off the label, and a negative width or height is refused as 0 is.
+- A divider that's in the way is reported before any code is scanned. The codes and then the texts are taken in turn, each first for its room and then for dividers, and a text line by line. The first divider that's in the way there is named.
+- A column's name is only empty if it has no characters, so two that are named with a space are still a repeat. In `DATA`, an empty name is a name like any other.
 - A table that isn't UTF-8, or has a CR without an LF outside quotes, is broken CSV. A line of spaces or of `""` is a row, and so is one of just commas.
 - A design that no data could make valid exits with 2 in a run. One that the printer rejects whatever its data fails each record instead.
 - A run's report has the failed records, then the size line, then `P of N records printed`.
