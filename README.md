@@ -43,6 +43,7 @@ That writes two labels, exits with 4, and reports:
     2 of 3 records printed
 
 - The table is UTF-8 CSV, as in RFC 4180, with LF or CRLF. Its first row names the columns, and each later row is a record, whose cells are used untrimmed. A byte-order mark and empty lines are skipped.
+- Any number of columns may have an empty name. They stay in the rejects, unchanged, and are otherwise ignored, so `{}` never has a column.
 - The labels come in the table's order with nothing between them, so each `pbm` has its own header.
 - A record fails if it would be rejected, or be bad input, when given alone as `DATA`. Without `--rejects`, no label is then written, and the exit is 1.
 - With `--rejects`, that file gets the header and the failed records, before any label is written. Mend it and give it back as `--table`, with another name for `--rejects`. Both outputs are written even if one has no records, and neither may be an input or the other.

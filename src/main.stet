@@ -10,7 +10,7 @@ import ./design { Design }
 import ./geometry { Turn }
 import ./label { Label, render }
 import ./printer { Dot, DotSize, Dpi, Length, Printer }
-import ./records { Record, Table }
+import ./records { Record, Table, names_of }
 import ./template { Values }
 
 type Format = pbm | raw
@@ -107,7 +107,7 @@ fn read_batch(options: Options, columns: [Text]) -> Batch {
 
   file = options.design
   design = io.read(file.path()) catch e { fail bad_input(e.unquoted()) }
-  Design.check_for_names(design, columns) catch e { fail bad_input("{file.text()}: {e}") }
+  Design.check_for_names(design, names_of(columns)) catch e { fail bad_input("{file.text()}: {e}") }
   Batch { design, columns, printer: options.printer(), turn: options.turn }
 }
 

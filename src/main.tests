@@ -440,6 +440,23 @@ test "with --rejects the good labels are written, and the rest can be given back
   })
 }
 
+test "columns with empty names stay in the rejects, and can't be printed" with scenarios {
+  with_day(() => {
+    write_file("day", ",bin,,\n1,A,,\n2,WW,x,y\n")
+    ended = run_command("{run_day} --rejects again --format raw")
+    expect ended.exit_code == 4 and ended.stdout == "8DD|DDD\0\0"
+    expect read_file("again") == ",bin,,\r\n2,WW,x,y\r\n"
+
+    write_file("design", one_letter.replace("bin", ""))
+    for source in ["bin,\nA,B", "bin,,\nA,B,C", ",\nA,B", "\"\"\nA"] {
+      write_file("day", source)
+      expect run_command(run_day) == failed(2, `design: text 1 needs {}, which isn't in the data`)
+    }
+
+    expect run_command("design - --dot 1 --spread 0", input: `{"": "A"}`).exit_code == 0
+  })
+}
+
 test "a record whose code is too small is set aside" with scenarios {
   design = `
     {"width": 20, "height": 5, "codes": [

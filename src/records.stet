@@ -19,17 +19,20 @@ pub TableError is Shown {
   }
 }
 
+// A column with an empty name, as spreadsheets export, is only kept for the rejects.
+pub fn names_of(columns: [Text]) -> List<Text> { columns.filter(name => not name.is_empty()) }
+
 pub fn Table.parse(source: [u8]) -> Table {
   if source.find_invalid_utf8() is some(at) {
     fail TableError.not_utf8(1 + source[..at].count(byte => byte == '\n'))
   }
 
-  // `csv.named_reader` would let an empty name be repeated, and wouldn't say which name was.
+  // `csv.named_reader` wouldn't say which name was repeated.
   var reader = csv.reader(source.utf8() else panic("no byte is invalid"), ',')
   if not reader.next() { fail TableError.no_records }
   columns = copy reader.row
   var names = Set<Text>()
-  for name in columns {
+  for name in names_of(columns) {
     if names.has(name) { fail TableError.repeated_column(name) }
     names.add(name)
   }
@@ -57,6 +60,9 @@ pub fn Table.to_csv(self) -> Text {
 // Returns the record as it would be given alone.
 pub fn Record.values(self, columns: [Text]) -> Values {
   var values: Values = Map()
-  for i, name in columns { values[name] = @cells[i] }
+  for i, name in columns {
+    if not name.is_empty() { values[name] = @cells[i] }
+  }
+
   values
 }

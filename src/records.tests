@@ -30,9 +30,10 @@ test "text that isn't UTF-8 is refused with its line" {
   expect problem_with(concat(["a\nb\nJos", [u8(0xe9)], "\n"])) == "the text isn't UTF-8, on line 3"
 }
 
-test "a name can't be repeated, even an empty one" {
+test "a name can't be repeated, unless it's empty" {
   expect problem_with("a,b,\"a\"\n1,2,3") == `two columns are named "a"`
-  expect problem_with("a,,\n1,2,3") == `two columns are named ""`
+  expect problem_with(",a,\"\",\n1,2,3,4") is none
+  expect problem_with("a, , \n1,2,3") == `two columns are named " "`
   expect problem_with("a,A, a,\n1,2,3,4") is none
 }
 
@@ -44,6 +45,11 @@ test "a table needs a record" {
 test "a record's values go by the names of their columns" {
   record = Record { number: 1, line: 2, cells: [" 1", ""] }
   expect record.values(["b", "a"]) == Map.of_pairs([("a", ""), ("b", " 1")])
+}
+
+test "a column with an empty name gives no value" {
+  record = Record { number: 1, line: 2, cells: ["x", "1", "y"] }
+  expect record.values(["", "a", ""]) == Map.of_pairs([("a", "1")])
 }
 
 type Part = Int where 0 <= it < 9
