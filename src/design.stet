@@ -1,5 +1,6 @@
 // A label's design, as its JSON file gives it. It's in millimeters, and knows of no printer.
 import json { Json }
+import ./divider { Divider }
 import ./font
 import ./geometry { Rect }
 import ./printer { Length, Printer }
@@ -30,6 +31,7 @@ pub data Design {
   height: Length,
   codes: List<Code> = [],
   texts: List<TextBlock> = [],
+  dividers: List<Divider> = [],
 }
 
 pub Design is Json
@@ -95,6 +97,7 @@ pub fn Design.parse(source: [u8], values: Values = Map()) -> Design {
   var design = json.decode_strict<Design>(source)
   design.check_boxes("code", design.codes.map(code => code.box.nanometers()))
   design.check_boxes("text", design.texts.map(block => block.box.nanometers()))
+  design.check_dividers()
   for i, edit code in design.codes {
     code.data = fill(code.data, values) catch e { fail Mistake { message: "code {i + 1} {e}" } }
 
@@ -147,6 +150,19 @@ fn Design.check_boxes(self, noun: Str, boxes: [Rect]) {
 
     if boxes[..i].find_where(other => other.overlaps(box)) is some(earlier) {
       fail Mistake { message: "{noun} {i + 1} overlaps {noun} {earlier + 1}" }
+    }
+  }
+}
+
+fn Design.check_dividers(self) {
+  for i, divider in @dividers {
+    Divider { x, y, width, height } = divider
+    if width <= 0 or height <= 0 {
+      fail Mistake { message: "divider {i + 1} needs a width and a height above 0" }
+    }
+
+    if x < 0 or y < 0 or width > @width - x or height > @height - y {
+      fail Mistake { message: "divider {i + 1} runs off the label" }
     }
   }
 }

@@ -142,3 +142,31 @@ test "a design is refused for its names just if no values would do" {
     }
   }
 }
+
+fn with_dividers(dividers: [Divider]) -> Text {
+  json.encode(Design { width: 8, height: 12, dividers })
+}
+
+const corner = Divider { x: 1, y: 10, width: 7, height: 2 }
+
+test "dividers may reach the label's edges, and cross each other" {
+  dividers = [corner, corner, Divider { x: 0, y: 0, width: 0.000001, height: 12 }]
+  expect Design.parse(with_dividers(dividers)).dividers == dividers
+}
+
+test "the first divider that has no size, or is off the label, is named" {
+  (no_size, off) = ("needs a width and a height above 0", "runs off the label")
+  (bad, problem) = each(
+    (Divider { ..corner, width: 0 }, no_size),
+    (Divider { ..corner, height: 0 }, no_size),
+    (Divider { ..corner, width: -1 }, no_size),
+    (Divider { ..corner, width: 7.000001 }, off),
+    (Divider { ..corner, y: 10.000001 }, off),
+    (Divider { ..corner, x: -0.000001 }, off),
+    (Divider { ..corner, y: -9_000_000_000_000 }, off),
+    (Divider { ..corner, x: 9_000_000_000_000, width: 9_000_000_000_000 }, off),
+  )
+  later = each(Divider { ..corner, height: 0 }, Divider { ..corner, x: -1 })
+  expect Design.parse(with_dividers([corner, bad, later])) fails Mistake { message }
+    and message == "divider 2 {problem}"
+}
