@@ -113,6 +113,12 @@ pub fn Bitmap.paint(edit self, strip: Strip, rows: Span) {
   }
 }
 
+pub fn Bitmap.blacken(edit self, rect: Rect) {
+  require @bounds().contains(rect)
+
+  @paint(Strip.filled(rect.x), rect.y)
+}
+
 fn merge(edit target: [u8], source: [u8]) {
   require target.size == source.size
 

@@ -27,12 +27,13 @@ pub Sizing is Shown {
 // `scales` has the dots in a cell of each text's font, or none if it has nothing to print.
 pub data Label { bitmap: Bitmap, sheet: Sheet, sizings: List<Sizing>, scales: List<Int?> }
 
-// Why a label can't be printed on this printer. Codes and texts are numbered from 1.
+// Why a label can't be printed on this printer. Codes, texts and dividers are numbered from 1.
 pub type Rejection =
   | smaller_than_a_dot
   | too_many_dots
   | no_room_for_code(number: Int, needed: NoRoom, box: Rect)
   | no_room_for_text(number: Int)
+  | divider_on_code(divider: Int, code: Int)
   | unreadable(number: Int, sizing: Sizing)
   | would_blot(number: Int)
   | code_too_small(number: Int, module: Millimeters)
@@ -47,6 +48,7 @@ pub Rejection is Shown {
         "code {number} needs {needed.width} x {needed.height} dots with its margins, "
           + "and its box has {box.x.size()} x {box.y.size()}"
       :no_room_for_text(number) => "text {number} doesn't fit its box, even at the smallest size"
+      :divider_on_code(divider, code) => "divider {divider} would put ink in the box of code {code}"
       :unreadable(number, sizing) =>
         "code {number} doesn't read back once the ink has spread, at {sizing}"
       :would_blot(number) => "text {number} would blot, with strokes off by half a cell or more"
@@ -166,12 +168,24 @@ fn lay_out(design: Design, printer: Printer, turn: Turn = 0) -> Label {
     Bitmap.blank(width, height)
   }
 
-  sizings = draw_codes(design.codes, printer, sheet, edit bitmap)
+  dividers = design.dividers.map(divider => divider.dots(printer, sheet))
+  sizings = draw_codes(design.codes, dividers, printer, sheet, edit bitmap)
   scales = draw_texts(design.texts, design.codes, printer, sheet, edit bitmap)
+  draw_dividers(dividers, sheet, edit bitmap)
   Label { bitmap, sheet, sizings, scales }
 }
 
-fn draw_codes(codes: [Code], printer: Printer, sheet: Sheet, edit bitmap: Bitmap) -> List<Sizing> {
+fn draw_dividers(dividers: [Rect], sheet: Sheet, edit bitmap: Bitmap) {
+  for divider in dividers { bitmap.blacken(sheet.turned(divider)) }
+}
+
+fn draw_codes(
+  codes: [Code],
+  dividers: [Rect],
+  printer: Printer,
+  sheet: Sheet,
+  edit bitmap: Bitmap,
+) -> List<Sizing> {
   claim succeeds == codes_have_room(codes, printer)
   claim if fails { fails Rejection.no_room_for_code(_, _, _) }
   claim if succeeds { are_modules_of(result, codes, printer) }
@@ -186,6 +200,11 @@ fn draw_codes(codes: [Code], printer: Printer, sheet: Sheet, edit bitmap: Bitmap
     box = code.box.dots(printer)
     stamp = place(code.kind, code.data, box, printer) catch needed {
       fail Rejection.no_room_for_code(i + 1, needed, box)
+    }
+
+    // The scan can't be left to find this, since it misses ink that lies between its lines.
+    if dividers.find_where(divider => divider.grown(printer.reach()).overlaps(box)) is some(k) {
+      fail Rejection.divider_on_code(k + 1, i + 1)
     }
 
     sizings.push(Sizing { module: stamp.cell_width, trim: stamp.trim })

@@ -1,11 +1,12 @@
 // Checks the rules in NOTES.md on whole labels, by counting their dots.
 import ./bar_code
 import ./design { Area, Kind }
+import ./divider { Divider }
 import ./geometry { turns }
 import ./pictures { cells_of, draw, is_black, picture_of }
 import ./plain_label { PlainLabel, plain_label }
 import ./printer { Dot, Length }
-import ./samples { Grid, Sample, sample, sample_with_least_sizes }
+import ./samples { Grid, Sample, sample, sample_with_dividers, sample_with_least_sizes }
 
 type DotMicrons = Int where 100 <= it <= 260
 type CoarseDpi = Int where 98 <= it <= 254
@@ -328,4 +329,33 @@ test "least sizes reject what the plain version does, and change nothing else" {
   }
 
   expect counts.size == 4 and counts.all((_, count) => count >= 10)
+}
+
+test "a label with dividers has the plain version's dots too" (seed: u64, grid: Grid) {
+  chosen = sample_with_dividers(seed, grid)
+  expect chosen.outcome() == chosen.plain_outcome()
+}
+
+test "a divider may touch any side of a code's box, but its ink can't get in" {
+  code = Code { kind: each(Kind.all), data: "42", box: area(1000, 1000, 20_000, 5000) }
+  divider = each(
+    Divider { x: 0, y: 0, width: 22, height: 1 },
+    Divider { x: 0, y: 6, width: 22, height: 1 },
+    Divider { x: 0, y: 0, width: 1, height: 7 },
+    Divider { x: 21, y: 6, width: 1, height: 1 },
+  )
+  design = Design { width: 22, height: 7, codes: [code], dividers: [divider] }
+  (dry, turn) = (Printer { dot: Dot(0.125) }, each(turns))
+  expect render(design, dry, turn) succeeds
+  expect render(design, Printer { ..dry, spread: 0.000001 }, turn) fails :divider_on_code(1, 1)
+}
+
+test "a divider that widens a bar is rejected, though the code would read back" {
+  (design, printer) = (bar_code_of_at_least(0, "42"), Printer { dot: Dot(0.05) })
+  var label = render(design, printer)
+  last_bar = label.bitmap.black_columns(label.bitmap.bounds()).last() else panic("it has bars")
+  divider = Divider { x: microns(50 * last_bar.end), y: 0, width: 0.05, height: 5 }
+  label.bitmap.blacken(divider.dots(printer, label.sheet))
+  expect reads_back(label, design.codes[0], printer)
+  expect render(Design { ..design, dividers: [divider] }, printer) fails :divider_on_code(1, 1)
 }

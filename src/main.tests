@@ -580,3 +580,122 @@ test "a run does with each record what the command does with it alone" (
     expect again[0] == ["b", "a"] and again[1..] == set_aside
   })
 }
+
+const ruled_letter = `
+  {"width": 8, "height": 12,
+   "texts": [{"text": "{bin}", "box": {"x": 1, "y": 0, "width": 7, "height": 9}}],
+   "dividers": [{"x": 1, "y": 10, "width": 7, "height": 1}]}
+  `
+
+test "a divider is on a single label, and on every label of a run" with scenarios {
+  with_design(ruled_letter, () => {
+    (a, b) = ("P4\n8 12\n8DD|DDD\0\0\0\u{7f}\0", "P4\n8 12\nxDDxDDx\0\0\0\u{7f}\0")
+    expect run_command("design - --dot 1 --spread 0", input: `{"bin": "A"}`)
+      == CommandResult { stdout: a, stderr: "8 x 12 dots, 1 byte a row\n" }
+
+    write_file("day", "bin,,\nA,,\nWW,x,y\nB,,\n")
+    ended = run_command("{run_day} --rejects again")
+    expect ended.exit_code == 4 and ended.stdout == a + b
+    expect ended.stderr.ends_with("2 of 3 records printed\n")
+    expect read_file("again") == "bin,,\r\nWW,x,y\r\n"
+  })
+}
+
+test "dividers are rounded to the nearest dot, and may cross" with scenarios {
+  design = `
+    {"width": 8, "height": 12, "dividers": [
+      {"x": 1, "y": 0.4, "width": 6, "height": 1.5},
+      {"x": 1.5, "y": 3.5, "width": 5.499999, "height": 1.5},
+      {"x": 1, "y": 7.3, "width": 7, "height": 1.499999},
+      {"x": 1, "y": 10, "width": 7, "height": 0.01},
+      {"x": 4, "y": 0, "width": 0.2, "height": 12}]}
+    `
+  with_design(design, () => {
+    expect run_command("design --dot 1 --spread 0") == CommandResult {
+      stdout: "P4\n8 12\n~~\u{8}\u{8}>>\u{8}\u{7f}\u{8}\u{8}\u{7f}\u{8}",
+      stderr: "8 x 12 dots, 1 byte a row\n",
+    }
+  })
+}
+
+test "dividers move back from the upright label's edge, and then turn with it" with scenarios {
+  design = `
+    {"width": 6, "height": 8, "dividers": [
+      {"x": 4.5, "y": 0, "width": 1.5, "height": 3},
+      {"x": 5.9, "y": 4, "width": 0.1, "height": 2},
+      {"x": 0, "y": 1, "width": 2, "height": 1}]}
+    `
+  with_design(design, () => {
+    expect run_command("design --dot 1 --spread 0 --turn 90") == CommandResult {
+      stdout: "P4\n8 6\n\u{2}\u{2}\0\0\u{7}7",
+      stderr: "8 x 6 dots, 1 byte a row\n",
+    }
+  })
+}
+
+test "a divider's ties are exact with --dpi, and it isn't trimmed" with scenarios {
+  design = `
+    {"width": 0.7, "height": 0.85, "dividers": [
+      {"x": 0.127, "y": 0.127, "width": 0.381, "height": 0.254},
+      {"x": 0.1, "y": 0.84, "width": 0.6, "height": 0.01}]}
+    `
+  with_design(design, () => {
+    expect run_command("design --dpi 300 --spread 0.05") == CommandResult {
+      stdout: "P4\n8 10\n\0\0>>>\0\0\0\0\u{7f}",
+      stderr: "8 x 10 dots, 1 byte a row\n",
+    }
+  })
+}
+
+test "a divider with no size or off the label is bad input, in a run too" with scenarios {
+  design = `
+    {"width": 8, "height": 12, "dividers": [
+      {"x": 1, "y": 1, "width": 7, "height": 1},
+      {"x": 1, "y": 5, "width": 7, "height": 0},
+      {"x": 1, "y": 8, "width": 8, "height": 1}]}
+    `
+  with_design(design, () => {
+    expect run_command("design --dot 1 --spread 0")
+      == failed(2, "design: divider 2 needs a width and a height above 0")
+
+    write_file("day", "bin\nA\n")
+    write_file(
+      "design",
+      `{"width": 8, "height": 12, "dividers": [{"x": 1, "y": 10, "width": 7.000001, "height": 1}]}`,
+    )
+    expect run_command("{run_day} --rejects again")
+      == failed(2, "design: divider 1 runs off the label")
+    expect read_file("again") is none
+  })
+}
+
+const bay = `
+  {"width": 50, "height": 25,
+   "codes": [{"kind": "bar", "data": "4820", "box": {"x": 0, "y": 2, "width": 50, "height": 12}}],
+   "texts": [{"text": "Bay 4", "size": 3, "box": {"x": 2, "y": 17, "width": 46, "height": 7}}],
+   "dividers": []}
+  `
+
+test "a divider adds its own dots, and leaves the rest and the report alone" with scenarios {
+  with_design(bay, () => {
+    command = "design --dot 0.125 --spread 0.04 -o rows"
+    stderr = "400 x 200 dots, 50 bytes a row\ncode 1 reads back at 5 dots a module, trimmed by 1\n"
+    expect run_command(command) == CommandResult { stderr }
+    var expected = read_file_bytes("rows") else panic("it was written")
+    for row in [120, 121] {
+      at = "P4\n400 200\n".size + 50 * row
+      expected[at + 16 / 8..at + 384 / 8].fill(0xff)
+    }
+
+    write_file("design", bay.replace("[]", `[{"x": 2, "y": 15, "width": 46, "height": 0.3}]`))
+    expect run_command(command) == CommandResult { stderr }
+    expect read_file_bytes("rows") == expected
+  })
+}
+
+test "a divider whose ink would get into a code's box rejects the label" with scenarios {
+  with_design(bay.replace("[]", `[{"x": 2, "y": 14, "width": 46, "height": 0.3}]`), () => {
+    expect run_command("design --dot 0.125 --spread 0.04")
+      == failed(1, "rejected: divider 1 would put ink in the box of code 1")
+  })
+}

@@ -3,6 +3,7 @@
 // has to share no other code with the real layout, or one slip would change both.
 import ./bar_code
 import ./design { Area, Code, Design, TextBlock }
+import ./divider { Divider }
 import ./geometry { Rect, Span, Turn }
 import ./label { Rejection, Sizing }
 import ./pictures { draw }
@@ -17,7 +18,17 @@ type Canvas = List<List<Bool>>
 pub fn plain_label(design: Design, printer: Printer, turn: Turn = 0) -> PlainLabel {
   (width, height) = (nearest_dots(design.width, printer), nearest_dots(design.height, printer))
   var canvas = List.filled(height, List.filled(width, false)), sizings = List<Sizing>()
-  for i, code in design.codes { sizings.push(print_code(edit canvas, code, i + 1, printer)) }
+  var dividers = List<Rect>()
+  for divider in design.dividers { dividers.push(print_divider(edit canvas, divider, printer)) }
+  for i, code in design.codes {
+    sizings.push(print_code(edit canvas, code, i + 1, printer))
+    for k, divider in dividers {
+      if comes_within(dots_for_ink(printer), divider, box_of(code.box, printer)) {
+        fail Rejection.divider_on_code(k + 1, i + 1)
+      }
+    }
+  }
+
   var scales = List<Int>()
   for i, block in design.texts {
     scales.push(print_text(edit canvas, block, i + 1, design.codes, printer))
@@ -119,6 +130,34 @@ fn print_cells(edit canvas: Canvas, cells: [Text], place: Rect, trim: Int) {
       }
     }
   }
+}
+
+fn print_divider(edit canvas: Canvas, divider: Divider, printer: Printer) -> Rect {
+  var left = nearest_dots(divider.x, printer), top = nearest_dots(divider.y, printer)
+  var width = nearest_dots(divider.width, printer), height = nearest_dots(divider.height, printer)
+  if width == 0 { width = 1 }
+  if height == 0 { height = 1 }
+  while left + width > canvas[0].size { left -= 1 }
+  while top + height > canvas.size { top -= 1 }
+  for y in top..top + height {
+    for x in left..left + width { canvas[y][x] = true }
+  }
+
+  Rect(left, top, width, height)
+}
+
+// Whether some dot of `place` is at most this many dots from the divider, both across and down.
+fn comes_within(dots: Int, divider: Rect, place: Rect) -> Bool {
+  var across = false, down = false
+  for x in place.x.start..place.x.end {
+    if divider.x.start <= x + dots and x - dots < divider.x.end { across = true }
+  }
+
+  for y in place.y.start..place.y.end {
+    if divider.y.start <= y + dots and y - dots < divider.y.end { down = true }
+  }
+
+  across and down
 }
 
 fn code_cells(code: Code) -> List<Text> {

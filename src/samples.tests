@@ -2,8 +2,9 @@
 // would, since those lean toward boxes that are too small to hold anything.
 import random { Rng }
 import ./design { Area, Code, Design, Kind, TextBlock }
+import ./divider { Divider }
 import ./geometry { Rect, Span, Turn, turns }
-import ./printer { Dot, DotSize, Length, Printer }
+import ./printer { Dot, DotSize, Length, Millimeters, Printer }
 import ./text_flow { Align }
 
 pub data Sample { design: Design, printer: Printer, turn: Turn }
@@ -64,6 +65,30 @@ pub fn sample_with_least_sizes(seed: u64, grid: Grid) -> Sample {
   }
 
   chosen
+}
+
+// The same sample, with some dividers. They lie anywhere, and often by the edge of a box.
+pub fn sample_with_dividers(seed: u64, grid: Grid) -> Sample {
+  var chosen = sample(seed, grid), rng = random.new(~seed)
+  edit design = chosen.design
+  boxes = design.codes.map(code => code.box) + design.texts.map(block => block.box)
+  columns = boxes.flat_map(box => [box.x, box.x + box.width])
+  rows = boxes.flat_map(box => [box.y, box.y + box.height])
+  for _ in 0..=rng.below(3) {
+    (x, width) = any_line(edit rng, design.width, columns, chosen.printer.dot)
+    (y, height) = any_line(edit rng, design.height, rows, chosen.printer.dot)
+    design.dividers.push(Divider { x, y, width, height })
+  }
+
+  chosen
+}
+
+// Returns where a divider starts, and its size, in one direction.
+fn any_line(edit rng: Rng, room: Length, edges: [Millimeters], dot: Dot) -> (Length, Length) {
+  size = [max(any_length(edit rng, 0, 3, dot), 1), 1 + rng.below(room.units)][rng.below(2)]
+  (edge, gap) = ((rng.choice(edges) else room).units, any_length(edit rng, 0, 2, dot))
+  start = [rng.below(room.units), edge + gap, edge - gap - size][rng.below(3)]
+  (Length.units(start.clamp(0, room.units - size)), Length.units(size))
 }
 
 // Returns a length that's as near as can be to this many dots, or a nanometer to either side.
