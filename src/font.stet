@@ -7,7 +7,7 @@ pub const height = 9  // This includes the tails below the baseline.
 pub const line_pitch = 10
 
 const width = 5
-const pitch = width + 1
+pub const pitch = width + 1
 
 // A row of five bits for each row of cells, with the leftmost as the highest.
 type Glyph = [u8; height]

@@ -10,7 +10,7 @@ import ./placement { NoRoom, is_placed, place }
 import ./printer { Length, Millimeters, Printer }
 import ./scanner { scan_code }
 import ./stamp { Stamp, stays_in_bounds }
-import ./text_flow { Align, Flow, Piece }
+import ./text_flow { Align, Flow, Piece, runs_into_letter }
 
 // The whole label is held in memory, where this many dots take 512 MiB.
 const max_dots = 1 << 32
@@ -34,6 +34,7 @@ pub type Rejection =
   | no_room_for_code(number: Int, needed: NoRoom, box: Rect)
   | no_room_for_text(number: Int)
   | divider_on_code(divider: Int, code: Int)
+  | divider_on_text(divider: Int, text: Int)
   | unreadable(number: Int, sizing: Sizing)
   | would_blot(number: Int)
   | code_too_small(number: Int, module: Millimeters)
@@ -49,6 +50,7 @@ pub Rejection is Shown {
           + "and its box has {box.x.size()} x {box.y.size()}"
       :no_room_for_text(number) => "text {number} doesn't fit its box, even at the smallest size"
       :divider_on_code(divider, code) => "divider {divider} would put ink in the box of code {code}"
+      :divider_on_text(divider, text) => "divider {divider} runs into a letter of text {text}"
       :unreadable(number, sizing) =>
         "code {number} doesn't read back once the ink has spread, at {sizing}"
       :would_blot(number) => "text {number} would blot, with strokes off by half a cell or more"
@@ -170,7 +172,7 @@ fn lay_out(design: Design, printer: Printer, turn: Turn = 0) -> Label {
 
   dividers = design.dividers.map(divider => divider.dots(printer, sheet))
   sizings = draw_codes(design.codes, dividers, printer, sheet, edit bitmap)
-  scales = draw_texts(design.texts, design.codes, printer, sheet, edit bitmap)
+  scales = draw_texts(design.texts, design.codes, dividers, printer, sheet, edit bitmap)
   draw_dividers(dividers, sheet, edit bitmap)
   Label { bitmap, sheet, sizings, scales }
 }
@@ -218,6 +220,7 @@ fn draw_codes(
 fn draw_texts(
   blocks: [TextBlock],
   codes: [Code],
+  dividers: [Rect],
   printer: Printer,
   sheet: Sheet,
   edit bitmap: Bitmap,
@@ -251,7 +254,12 @@ fn draw_texts(
         (x, y) => pieces_cover(flow.pieces[..j], flow.scale, block.align, printer, x, y),
       )
 
-      piece.stamp(flow.scale, block.align, printer).turned(sheet).draw(edit bitmap)
+      stamp = piece.stamp(flow.scale, block.align, printer)
+      if dividers.find_where(divider => runs_into_letter(divider, stamp)) is some(k) {
+        fail Rejection.divider_on_text(k + 1, i + 1)
+      }
+
+      stamp.turned(sheet).draw(edit bitmap)
     }
 
     prove every x: Int {

@@ -359,3 +359,47 @@ test "a divider that widens a bar is rejected, though the code would read back" 
   expect reads_back(label, design.codes[0], printer)
   expect render(Design { ..design, dividers: [divider] }, printer) fails :divider_on_code(1, 1)
 }
+
+test "a divider may cross a text's box and touch its letters, but not run into one" {
+  texts: List<TextBlock> = [TextBlock { box: area(1000, 1000, 17_000, 19_000), text: "F F\ng" }]
+  (design, printer) = (Design { width: 20, height: 20, texts }, Printer { dot: Dot(1) })
+  above = Divider { x: 0, y: 0, width: 20, height: 1 }
+  underline = Divider { ..above, y: 8 }
+  between_words = Divider { x: 6, y: 0, width: 7, height: 20 }
+  expect render(Design { ..design, dividers: [above, underline, between_words] }, printer) succeeds
+
+  harmful = each(
+    Divider { ..above, y: 0.5, height: 0.5 },      // Only the rounding takes this into the box.
+    Divider { ..above, y: 19 },                    // This is on the tail of the g.
+    Divider { x: 14, y: 7, width: 6, height: 1 },  // This makes an E, and covers no dot of the F.
+    Divider { ..between_words, width: 8 },
+    Divider { ..above, height: 20 },
+  )
+  expect render(
+    Design { ..design, dividers: [above, harmful] },
+    printer,
+    each(turns),
+  ) fails :divider_on_text(2, 1)
+}
+
+test "dividers reject what the plain version does, and otherwise just add dots" {
+  set_time_limit(120s)
+  grid = each(Grid.all)
+  var counts = Map<Text, Int>()
+  for seed in 0..300 {
+    chosen = sample_with_dividers(u64(seed), grid)
+    (outcome, without) = (chosen.outcome(), sample(u64(seed), grid).outcome())
+    expect outcome == chosen.plain_outcome()
+    match outcome {
+      :rejected(:divider_on_code(_, _)) => counts.increment("on a code")
+      :rejected(:divider_on_text(_, _)) => counts.increment("on a text")
+      :rejected(_) => expect outcome == without
+      :printed(label) => {
+        expect without is :printed(bare) and bare.sizings == label.sizings and bare != label
+        counts.increment(if label.sizings.is_empty() { "printed" } else { "printed with codes" })
+      }
+    }
+  }
+
+  expect counts.size == 4 and counts.all((_, count) => count >= 10)
+}

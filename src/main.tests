@@ -699,3 +699,17 @@ test "a divider whose ink would get into a code's box rejects the label" with sc
       == failed(1, "rejected: divider 1 would put ink in the box of code 1")
   })
 }
+
+test "a record whose text reaches a divider is set aside" with scenarios {
+  with_design(ruled_letter.replace(`"y": 10`, `"y": 8`), () => {
+    write_file("day", "bin\ng\nA\n")
+    expect run_command("{run_day} --rejects again --format raw") == CommandResult {
+      exit_code: 4,
+      stdout: "8DD|DDD\0\u{7f}\0\0\0",
+      stderr: "record 1 (line 2): divider 1 runs into a letter of text 1\n"
+        + "8 x 12 dots, 1 byte a row\n1 of 2 records printed\n",
+    }
+
+    expect read_file("again") == "bin\r\ng\r\n"
+  })
+}

@@ -31,7 +31,7 @@ pub fn plain_label(design: Design, printer: Printer, turn: Turn = 0) -> PlainLab
 
   var scales = List<Int>()
   for i, block in design.texts {
-    scales.push(print_text(edit canvas, block, i + 1, design.codes, printer))
+    scales.push(print_text(edit canvas, block, i + 1, design.codes, dividers, printer))
   }
 
   // The scanner lets a bar be off by anything less than half a module.
@@ -214,6 +214,7 @@ fn print_text(
   block: TextBlock,
   number: Int,
   codes: [Code],
+  dividers: [Rect],
   printer: Printer,
 ) -> Int {
   box = box_of(block.box, printer)
@@ -237,6 +238,12 @@ fn print_text(
       (left, top) = (phrase.gap.start + indent + trim / 2, phrase.top + trim / 2)
       place = Rect(left, top, width - trim, 9 * scale - trim)
       print_cells(edit canvas, text_cells(phrase.words), place, trim)
+      for k, divider in dividers {
+        letters = letter_places(phrase.words, left, top, scale, trim)
+        if letters.any(letter => comes_within(0, divider, letter)) {
+          fail Rejection.divider_on_text(k + 1, number)
+        }
+      }
     }
 
     return scale
@@ -244,6 +251,29 @@ fn print_text(
 
   fail Rejection.no_room_for_text(number)
 }
+
+// Prints each letter alone, to find the smallest rectangle around its dots.
+fn letter_places(words: Str, left: Int, top: Int, scale: Int, trim: Int) -> List<Rect> {
+  var places = List<Rect>()
+  (width, height) = (5 * scale - trim, 9 * scale - trim)
+  for i in 0..words.size {
+    var alone = List.filled(height, List.filled(width, false)), xs = List<Int>(), ys = List<Int>()
+    print_cells(edit alone, text_cells(words[i..i + 1]), Rect(0, 0, width, height), trim)
+    for y in 0..height {
+      for x in 0..width {
+        if not alone[y][x] { continue }
+        xs.push(left + 6 * scale * i + x)
+        ys.push(top + y)
+      }
+    }
+
+    if span_of(xs) is some(x) and span_of(ys) is some(y) { places.push(Rect { x, y }) }
+  }
+
+  places
+}
+
+fn span_of(dots: [Int]) -> Span? { Span { start: try dots.min(), end: (try dots.max()) + 1 } }
 
 // Lines are 10 cells apart, and each gap in one takes as many of the next words as fit.
 fn set_lines(text: Str, box: Rect, code_boxes: [Rect], ink: Int, scale: Int) -> List<Phrase>? {

@@ -226,3 +226,20 @@ pub fn Piece.stamp(self, scale: Int, align: Align, printer: Printer) -> Stamp {
     trim,
   }
 }
+
+// Whether `rect` runs into a letter of a piece's stamp. A letter is the smallest rectangle around
+// its dots, since a line needn't cover any of an F to make it an E.
+pub fn runs_into_letter(rect: Rect, line: Stamp) -> Bool {
+  bounds = line.bounds()
+  if not rect.overlaps(bounds) { return false }
+
+  pitch = font.pitch * line.cell_width
+  first = (max(rect.x.start, bounds.x.start) - line.left) / pitch
+  last = (min(rect.x.end, bounds.x.end) - 1 - line.left) / pitch
+  for i in first..last + 1 {
+    columns = Span { start: i * font.pitch, end: font.columns_for(i + 1) }
+    if line.dark_bounds(columns) is some(letter) and letter.overlaps(rect) { return true }
+  }
+
+  false
+}
