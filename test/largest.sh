@@ -30,3 +30,17 @@ test "$(rows | tr -d '\000' | wc -c)" -gt $((size / 5))
 size=$("$PROGRAM" design.json --dpi 203 --spread 0.05 --format raw 2> report | wc -c)
 test "$size" -eq $((65471 * 8184))
 test "$(grep -c 'reads back' report)" -eq 2
+
+# Dividers fill the left half, and run down every gap between the letters of the right half.
+down() { seq -f "{\"x\": %g, \"y\": 0, \"width\": 0.125, \"height\": 8192}," "$@"; }
+cat > design.json <<END
+{"width": 8192, "height": 8192,
+ "texts": [
+  {"text": "$(repeat 'keep this side up ' 25000)", "size": 7,
+   "box": {"x": 4096, "y": 0, "width": 4096, "height": 8192}}],
+ "dividers": [$(down 4101 6 8191) {"x": 0, "y": 0, "width": 4096, "height": 8192}]}
+END
+
+# The turn puts the left half on top.
+half=$((65536 * 65536 / 16))
+test "$(rows | head -c $half | tr -cd '\377' | wc -c)" -eq $half
