@@ -116,6 +116,12 @@ pub fn Bitmap.paint(edit self, strip: Strip, rows: Span) {
 pub fn Bitmap.blacken(edit self, rect: Rect) {
   require @bounds().contains(rect)
 
+  claim every x: Int {
+    every y: Int {
+      @is_black(x, y) == ((old self).is_black(x, y) or rect.has(x, y))
+    }
+  }
+
   @paint(Strip.filled(rect.x), rect.y)
 }
 

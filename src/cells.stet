@@ -29,6 +29,12 @@ pub fn Cells.set(edit self, column: Int, row: Int, is_dark: Bool) {
 
 // Returns the smallest rectangle of cells around the dark ones in these columns, if there are any.
 pub fn Cells.dark_bounds(self, columns: Span) -> Rect? {
+  claim every x in columns.start..columns.end {
+    every y: Int {
+      if @has_dark(x, y) { result is some(bounds) and bounds.has(x, y) }
+    }
+  }
+
   var left = @columns, right = 0, top = @rows, bottom = 0
   for column in columns.start..columns.end {
     for row in 0..@rows {

@@ -3,7 +3,7 @@ import json { Json }
 import ./divider { Divider }
 import ./font
 import ./geometry { Rect }
-import ./printer { Length, Printer }
+import ./printer { Length, Millimeters, Printer }
 import ./template { Values, fill }
 import ./text_flow { Align, is_printable }
 
@@ -76,6 +76,10 @@ spec fn Design.has_on_it(self, box: Area) -> Bool {
   box.x.units + box.width.units <= @width.units and box.y.units + box.height.units <= @height.units
 }
 
+spec fn is_part_of(from: Millimeters, size: Millimeters, whole: Length) -> Bool {
+  0 <= from.units < from.units + size.units <= whole.units
+}
+
 // Reads a design, and puts the label's data into it.
 pub fn Design.parse(source: [u8], values: Values = Map()) -> Design {
   claim if succeeds { result.codes_are_apart() }
@@ -92,6 +96,13 @@ pub fn Design.parse(source: [u8], values: Values = Map()) -> Design {
 
   claim if succeeds {
     every block in result.texts { is_printable(block.text) }
+  }
+
+  claim if succeeds {
+    every divider in result.dividers {
+      is_part_of(divider.x, divider.width, result.width)
+        and is_part_of(divider.y, divider.height, result.height)
+    }
   }
 
   var design = json.decode_strict<Design>(source)

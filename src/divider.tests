@@ -1,8 +1,7 @@
 import ./printer { Dot }
 
 fn dots_of(x: Length, y: Length, width: Length, height: Length, dot: Dot = Dot(1)) -> Rect {
-  sheet = Sheet { width: 8, height: 12, turn: 0 }
-  Divider { x, y, width, height }.dots(Printer { dot, spread: 1 }, sheet)
+  Divider { x, y, width, height }.dots(Printer { dot, spread: 1 }, 8, 12)
 }
 
 test "each number is rounded by itself, with a half going up, and nothing is trimmed" {

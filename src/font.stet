@@ -37,9 +37,19 @@ pub fn columns_for(count: Int) -> Int { count * pitch - 1 }
 // Returns how many characters fit in this many cells.
 pub fn characters_in(columns: Int) -> Int { (columns + 1) / pitch }
 
+// Whether the column after each character is light.
+pub spec fn has_gaps(cells: Cells) -> Bool {
+  every column: Int {
+    every row: Int {
+      if cells.has_dark(column, row) { column % 6 != 5 }
+    }
+  }
+}
+
 // The line can't be empty, and the font has to have all of its characters.
 pub fn to_cells(line: Str) -> Cells {
   claim result.columns == 6 * line.size - 1 and result.rows == 9
+  claim has_gaps(result)
 
   var cells = Cells.light(columns_for(line.size), height)
   for i, byte in line.bytes {

@@ -156,7 +156,8 @@ fn lay_out(design: Design, printer: Printer, turn: Turn = 0) -> Label {
   claim succeeds
     == (1 <= dots <= 1 << 32
       and codes_have_room(design.codes, printer)
-      and texts_have_room(design.texts, design.codes, printer))
+      and texts_have_room(design.texts, design.codes, printer)
+      and no_divider_is_in_the_way(design, printer))
 
   width = printer.nearest_dots(design.width)
   height = printer.nearest_dots(design.height)
@@ -170,15 +171,35 @@ fn lay_out(design: Design, printer: Printer, turn: Turn = 0) -> Label {
     Bitmap.blank(width, height)
   }
 
-  dividers = design.dividers.map(divider => divider.dots(printer, sheet))
+  dividers = dividers_of(design, printer)
   sizings = draw_codes(design.codes, dividers, printer, sheet, edit bitmap)
   scales = draw_texts(design.texts, design.codes, dividers, printer, sheet, edit bitmap)
   draw_dividers(dividers, sheet, edit bitmap)
   Label { bitmap, sheet, sizings, scales }
 }
 
+fn dividers_of(design: Design, printer: Printer) -> List<Rect> {
+  // The other claims find the dividers by this, so they couldn't see a slip in it.
+  claim result.size == design.dividers.size and every i, divider in design.dividers {
+    result[i] == divider.dots(
+      printer,
+      printer.nearest_dots(design.width),
+      printer.nearest_dots(design.height),
+    )
+  }
+
+  (width, height) = (printer.nearest_dots(design.width), printer.nearest_dots(design.height))
+  design.dividers.map(divider => divider.dots(printer, width, height))
+}
+
 fn draw_dividers(dividers: [Rect], sheet: Sheet, edit bitmap: Bitmap) {
-  for divider in dividers { bitmap.blacken(sheet.turned(divider)) }
+  claim adds_dots(old bitmap, bitmap, sheet, (x, y) => dividers_cover(dividers, x, y))
+
+  for i, divider in dividers {
+    invariant adds_dots(old bitmap, bitmap, sheet, (x, y) => dividers_cover(dividers[..i], x, y))
+
+    bitmap.blacken(sheet.turned(divider))
+  }
 }
 
 fn draw_codes(
@@ -188,8 +209,13 @@ fn draw_codes(
   sheet: Sheet,
   edit bitmap: Bitmap,
 ) -> List<Sizing> {
-  claim succeeds == codes_have_room(codes, printer)
-  claim if fails { fails Rejection.no_room_for_code(_, _, _) }
+  claim succeeds == (codes_have_room(codes, printer) and codes_are_clear(codes, dividers, printer))
+  claim if fails {
+    fails Rejection.no_room_for_code(_, _, _) or fails Rejection.divider_on_code(_, _)
+  }
+
+  claim if fails Rejection.no_room_for_code(_, _, _) { not codes_have_room(codes, printer) }
+  claim if fails Rejection.divider_on_code(_, _) { not codes_are_clear(codes, dividers, printer) }
   claim if succeeds { are_modules_of(result, codes, printer) }
   claim if succeeds {
     adds_dots(old bitmap, bitmap, sheet, (x, y) => codes_cover(codes, printer, x, y))
@@ -225,8 +251,18 @@ fn draw_texts(
   sheet: Sheet,
   edit bitmap: Bitmap,
 ) -> List<Int?> {
-  claim succeeds == texts_have_room(blocks, codes, printer)
-  claim if fails { fails Rejection.no_room_for_text(_) }
+  claim succeeds
+    == (texts_have_room(blocks, codes, printer)
+      and texts_are_clear(blocks, codes, dividers, printer))
+  claim if fails {
+    fails Rejection.no_room_for_text(_) or fails Rejection.divider_on_text(_, _)
+  }
+
+  claim if fails Rejection.no_room_for_text(_) { not texts_have_room(blocks, codes, printer) }
+  claim if fails Rejection.divider_on_text(_, _) {
+    not texts_are_clear(blocks, codes, dividers, printer)
+  }
+
   claim if succeeds { are_scales_of(result, blocks, codes, printer) }
   claim if succeeds {
     adds_dots(old bitmap, bitmap, sheet, (x, y) => texts_cover(blocks, codes, printer, x, y))

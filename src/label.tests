@@ -355,7 +355,7 @@ test "a divider that widens a bar is rejected, though the code would read back" 
   var label = render(design, printer)
   last_bar = label.bitmap.black_columns(label.bitmap.bounds()).last() else panic("it has bars")
   divider = Divider { x: microns(50 * last_bar.end), y: 0, width: 0.05, height: 5 }
-  label.bitmap.blacken(divider.dots(printer, label.sheet))
+  label.bitmap.blacken(divider.dots(printer, label.sheet.width, label.sheet.height))
   expect reads_back(label, design.codes[0], printer)
   expect render(Design { ..design, dividers: [divider] }, printer) fails :divider_on_code(1, 1)
 }

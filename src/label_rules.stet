@@ -39,6 +39,63 @@ spec fn pieces_cover(
   }
 }
 
+spec fn dividers_cover(dividers: [Rect], x: Int, y: Int) -> Bool {
+  any divider in dividers { divider.has(x, y) }
+}
+
+// Whether the dividers are far enough from the codes' boxes that their ink can't spread in.
+spec fn codes_are_clear(codes: [Code], dividers: [Rect], printer: Printer) -> Bool {
+  every code in codes {
+    every divider in dividers {
+      not is_within_reach(divider, code.box.dots(printer), printer.reach())
+    }
+  }
+}
+
+spec fn is_within_reach(divider: Rect, box: Rect, reach: Int) -> Bool {
+  max(divider.x.start - reach, box.x.start) < min(divider.x.end + reach, box.x.end)
+    and max(divider.y.start - reach, box.y.start) < min(divider.y.end + reach, box.y.end)
+}
+
+// Whether no divider runs into a letter.
+spec fn texts_are_clear(
+  blocks: [TextBlock],
+  codes: [Code],
+  dividers: [Rect],
+  printer: Printer,
+) -> Bool {
+  every block in blocks {
+    if fit_text(block, obstacles_of(codes, printer), printer) is some(flow) {
+      pieces_are_clear(flow.pieces, flow.scale, block.align, dividers, printer)
+    }
+  }
+}
+
+spec fn pieces_are_clear(
+  pieces: [Piece],
+  scale: Int,
+  align: Align,
+  dividers: [Rect],
+  printer: Printer,
+) -> Bool {
+  every piece in pieces {
+    piece.stamp(scale, align, printer) returns _
+      and line_is_clear(piece.stamp(scale, align, printer), dividers)
+  }
+}
+
+spec fn line_is_clear(line: Stamp, dividers: [Rect]) -> Bool {
+  every divider in dividers {
+    runs_into_letter(divider, line) returns _ and not runs_into_letter(divider, line)
+  }
+}
+
+spec fn no_divider_is_in_the_way(design: Design, printer: Printer) -> Bool {
+  dividers_of(design, printer) returns _
+    and codes_are_clear(design.codes, dividers_of(design, printer), printer)
+    and texts_are_clear(design.texts, design.codes, dividers_of(design, printer), printer)
+}
+
 spec fn codes_have_room(codes: [Code], printer: Printer) -> Bool {
   every code in codes { stamp_of(code, printer) is not none }
 }
@@ -113,12 +170,14 @@ spec fn has_least_sizes(design: Design, printer: Printer) -> Bool {
   no_code_is_small(design.codes, printer) and no_text_is_small(design.texts, design.codes, printer)
 }
 
-// Whether the label has the design's size, and its codes and text, and no other black dot.
+// Whether the label has the design's size, and its codes, text and dividers, and no other black
+// dot.
 pub spec fn Label.shows(self, design: Design, printer: Printer, turn: Turn) -> Bool {
   (width, height) = (printer.nearest_dots(design.width), printer.nearest_dots(design.height))
   @sheet == Sheet { width, height, turn }
     and codes_have_room(design.codes, printer)
     and texts_have_room(design.texts, design.codes, printer)
+    and no_divider_is_in_the_way(design, printer)
     and (@bitmap.width, @bitmap.height)
       == (if turn % 180 == 0 { (width, height) } else { (height, width) })
     and every x: Int {
@@ -126,7 +185,8 @@ pub spec fn Label.shows(self, design: Design, printer: Printer, turn: Turn) -> B
         (from_x, from_y) = @sheet.upright(x, y)
         @bitmap.is_black(x, y)
           == (codes_cover(design.codes, printer, from_x, from_y)
-            or texts_cover(design.texts, design.codes, printer, from_x, from_y))
+            or texts_cover(design.texts, design.codes, printer, from_x, from_y)
+            or dividers_cover(dividers_of(design, printer), from_x, from_y))
       }
     }
 }
@@ -154,8 +214,8 @@ spec fn inks(dot: Int, dots: Span, printer: Printer) -> Bool {
   max(dot * size - spread, dots.start * size) < min((dot + 1) * size + spread, dots.end * size)
 }
 
-// No ink gets into a code's box but its own, from another code or from text. `is_placed` says that
-// its own stays out of its margins.
+// No ink gets into a code's box but its own, from another code, a text or a divider. `is_placed`
+// says that its own stays out of its margins.
 pub proof fn a_codes_box_has_no_other_ink(
   design: Design,
   printer: Printer,
@@ -205,6 +265,22 @@ pub proof fn text_stays_in_its_box(
   claim if text_covers(block, codes, printer, x, y) { block.box.dots(printer).has(x, y) }
 
   if text_covers(block, codes, printer, x, y) { text_keeps_clear(block, codes, printer, x, y) }
+}
+
+// No dot of a text is lost under a divider.
+pub proof fn no_divider_hides_text(
+  design: Design,
+  printer: Printer,
+  turn: Turn,
+  label: Label,
+  x: Int,
+  y: Int,
+) {
+  require label.shows(design, printer, turn)
+
+  claim if dividers_of(design, printer) returns dividers and dividers_cover(dividers, x, y) {
+    not texts_cover(design.texts, design.codes, printer, x, y)
+  }
 }
 
 // Whether a stroke of one cell, with its ink, is over half a cell wide and under one and a half.

@@ -230,6 +230,12 @@ pub fn Piece.stamp(self, scale: Int, align: Align, printer: Printer) -> Stamp {
 // Whether `rect` runs into a letter of a piece's stamp. A letter is the smallest rectangle around
 // its dots, since a line needn't cover any of an F to make it an E.
 pub fn runs_into_letter(rect: Rect, line: Stamp) -> Bool {
+  claim every x: Int {
+    every y: Int {
+      if font.has_gaps(line.cells) and rect.has(x, y) and line.covers(x, y) { result }
+    }
+  }
+
   bounds = line.bounds()
   if not rect.overlaps(bounds) { return false }
 
@@ -237,6 +243,16 @@ pub fn runs_into_letter(rect: Rect, line: Stamp) -> Bool {
   first = (max(rect.x.start, bounds.x.start) - line.left) / pitch
   last = (min(rect.x.end, bounds.x.end) - 1 - line.left) / pitch
   for i in first..last + 1 {
+    // No dot of the letters before this one is in the rectangle.
+    invariant every x: Int {
+      every y: Int {
+        if font.has_gaps(line.cells) and rect.has(x, y) and line.covers(x, y) {
+          x - line.left >= i * pitch
+        }
+      }
+    }
+
+    proof letter_keeps_to_its_columns(line, i)
     columns = Span { start: i * font.pitch, end: font.columns_for(i + 1) }
     if line.dark_bounds(columns) is some(letter) and letter.overlaps(rect) { return true }
   }
