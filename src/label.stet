@@ -195,11 +195,7 @@ fn dividers_of(design: Design, printer: Printer) -> List<Rect> {
 fn draw_dividers(dividers: [Rect], sheet: Sheet, edit bitmap: Bitmap) {
   claim adds_dots(old bitmap, bitmap, sheet, (x, y) => dividers_cover(dividers, x, y))
 
-  for i, divider in dividers {
-    invariant adds_dots(old bitmap, bitmap, sheet, (x, y) => dividers_cover(dividers[..i], x, y))
-
-    bitmap.blacken(sheet.turned(divider))
-  }
+  for divider in dividers { bitmap.blacken(sheet.turned(divider)) }
 }
 
 fn draw_codes(
@@ -296,14 +292,6 @@ fn draw_texts(
       }
 
       stamp.turned(sheet).draw(edit bitmap)
-    }
-
-    prove every x: Int {
-      every y: Int {
-        texts_cover(blocks[..i + 1], codes, printer, x, y)
-          == (texts_cover(blocks[..i], codes, printer, x, y)
-            or pieces_cover(flow.pieces, flow.scale, block.align, printer, x, y))
-      }
     }
   }
 

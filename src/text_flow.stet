@@ -252,7 +252,6 @@ pub fn runs_into_letter(rect: Rect, line: Stamp) -> Bool {
       }
     }
 
-    proof letter_keeps_to_its_columns(line, i)
     columns = Span { start: i * font.pitch, end: font.columns_for(i + 1) }
     if line.dark_bounds(columns) is some(letter) and letter.overlaps(rect) { return true }
   }

@@ -74,15 +74,3 @@ pub proof fn piece_stays_in_its_gap(
 
   stays_in_bounds(stamp, x, y)
 }
-
-proof fn letter_keeps_to_its_columns(line: Stamp, i: Int) {
-  claim every x: Int {
-    every y: Int {
-      if font.has_gaps(line.cells) and line.covers(x, y) {
-        not ((6 * i + 5) * line.cell_width - line.trim
-          <= x - line.left
-          < (6 * i + 6) * line.cell_width)
-      }
-    }
-  }
-}
