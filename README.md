@@ -1,6 +1,6 @@
 # dotlabel
 
-Lays out a label on a printer's own dot grid, so that its codes aren't spoiled by scaling. It sizes a bar code and a square code in whole dots, trims them for spreading ink, fits text around them and writes packed one-bit rows. First it simulates the printed page and scans it, and it rejects the label unless every code reads back. It also rejects text that would blot, and anything under the least size that the design gives it.
+Lays out a label on a printer's own dot grid, so that its codes aren't spoiled by scaling. It sizes a bar code and a square code in whole dots, trims them for spreading ink, fits text around them, draws dividers and writes packed one-bit rows. First it simulates the printed page and scans it, and it rejects the label unless every code reads back. It also rejects text that would blot, and anything under the least size that the design gives it.
 
     stet build -o dotlabel
     ./dotlabel examples/parcel.json examples/parcel-data.json --dpi 300 --spread 0.03 -o label.pbm
@@ -58,7 +58,8 @@ That writes two labels, exits with 4, and reports:
       ],
       "texts": [
         {"text": "For {name}", "size": 3, "min_size": 2, "align": "center", "box": {"x": 2, "y": 15, "width": 46, "height": 9}}
-      ]
+      ],
+      "dividers": [{"x": 2, "y": 14.4, "width": 46, "height": 0.3}]
     }
 
 - Lengths are in millimeters, from the top left corner, with up to six decimal places.
@@ -70,6 +71,16 @@ That writes two labels, exits with 4, and reports:
 
 Both codes are invented, so ordinary scanners don't know them. They detect damage but don't repair it. Their formats are at the top of src/bar_code.stet and src/square_code.stet.
 
+## Dividers
+
+Each of a design's `dividers` is printed as a solid black rectangle. They turn with the label, and are on every label of a run. They change nothing about the codes, the text or the report.
+
+- A divider's four numbers are each rounded to the nearest dot, and a half goes up. Its width and height are at least one dot. If the rounding takes it past the label's right or bottom edge, it moves back just far enough. It isn't trimmed for the spread.
+- Dividers may touch or cross each other, so four make a frame.
+- One with a width or height of 0, or that runs off the label in millimeters, exits with 2, in a run too. The message has `divider N` for the first such, counting from 1.
+- The label is rejected if a divider's ink would get into a code's box. So leave room between them for the spread, and for the rounding.
+- A divider may cross a text's box, but words don't wrap around it. The label is rejected if its dots run into a letter, which is the smallest rectangle around that letter's dots. It may touch one, and their ink may then meet. In a run, this fails just the records whose text reaches it.
+
 ## Limits
 
 - A box is its whole dots, for margins too, and the room for the spread is rounded up to whole dots. So a code can be a size smaller than its millimeters alone would allow.
@@ -79,16 +90,17 @@ Both codes are invented, so ordinary scanners don't know them. They detect damag
 
 **Proved,** for every design, dot size or dpi, spread and turn, as long as the command doesn't crash. A box here means the dots that are wholly inside it.
 - With `--dpi N`, the dot is exactly 25.4/N mm, in all that follows. Where that can be written as a `--dot`, the layout is given the very same printer by either option.
-- The finished rows have the design's size, and the dots of its codes and its text, and no other black dot.
+- The finished rows have the design's size, and the dots of its codes, its text and its dividers, and no other black dot.
+- Each divider is rounded and moved back as described above. Those of the same thickness are the same number of dots thick, wherever they lie and whichever way they run, and none is rounded away. No divider covers a dot of text.
 - In those rows, the bars of one code that have the same nominal width have the same number of dots.
 - Codes and text get the trim that cancels the spread best, of those that leave the narrowest bar a dot. A tie goes to the smaller.
 - Each code is centered in the box that the design gives it, and no larger module would fit there. A bar code couldn't be a dot taller. A code is refused for lack of room only if no module would fit.
-- A code's margins are inside its box, even when its ink has spread, and no ink from text or from another code gets into that box.
+- A code's margins are inside its box, even when its ink has spread, and no ink from text, a divider or another code gets into that box.
 - Every letter of a text is put on a line, once and in reading order, or the label is rejected. Its lines don't overlap each other. Its dots are inside its box, aligned as the design says in the gaps between codes. Its capitals are no taller than `size`, rounded to a dot, unless that's under 7 dots.
 - No label is written with text whose strokes are off by half a cell or more. A text is only said to blot if no trim would save it at the size that it got, if it's the first such text, and if there's no other reason to reject the label but a least size.
 - No label is written with a code or a text under its least size. One is only said to be too small if it is, if it's the first such, counting codes before texts, and if there's no other reason to reject the label.
 - A turned label has just the upright one's dots, if both are accepted.
-- A design is refused if a box is off the label, if two codes or two texts overlap, if a code has no data, or if a text has anything but printable ASCII and line breaks.
+- A design is refused if a box or a divider is off the label, if a divider has no width or height, if two codes or two texts overlap, if a code has no data, or if a text has anything but printable ASCII and line breaks.
 - No label is written unless the scan below has passed, and the rows that are handed over for writing are the rows that were scanned. If a single label succeeds without `-o`, the command has printed just those rows, after the header for `pbm`.
 - If a run exits with 0 or 4 without `-o`, its labels on standard output are just those of the records that pass, once each and in order. Each has the bytes that a single label gets from the same values. Reading the records and their values from the table is only tested.
 - All of the other records are handed over for writing to `--rejects`, once each and in order, and that write succeeds before any label's begins. Without `--rejects`, labels are only written if every record passes.
@@ -102,12 +114,13 @@ Most of that is stated in src/label.stet, src/label_rules.stet, src/placement.st
 - Which cells are dark: the two encodings, their decoding and the font. The proofs begin with the cells.
 - The ink simulation and the scanner. So it's only tested that a bad code fails the scan, and that a good one passes it however it's turned.
 - That text is as large as fits and is only refused if it doesn't, where its lines break, and that they keep no further from a code than they need to. That a blank text has no lines, and so never blots and is never too small. That a least size never changes a size.
-- Reading the options, the JSON and the CSV, filling in `{names}`, and that a valid design is accepted. Refusing a `min_size` above `size`, and a design that no data could mend.
+- That a divider stays out of the blank parts of a letter's rectangle, that it only rejects a label if it's in the way, and which divider is named.
+- Reading the options, the JSON and the CSV, ignoring columns with empty names, filling in `{names}`, and that a valid design is accepted. Refusing a `min_size` above `size`, and a design that no data could mend.
 - The bytes that end up in a file, the rejects included, that it's written whole or not at all, and that it's never an input or the other output.
 - The report, the messages and the exit codes, and that the program doesn't crash.
 
 Whole labels, and the files that the command writes, are compared on generated designs, for both `--dot` and `--dpi`, with a plain version that goes one dot at a time, in src/plain_label.tests. Runs of generated records are compared with the command's answer for each record alone. Nothing has been tried on a real printer.
 
-The example takes a few milliseconds at 600 dpi. A label of 65,536 by 65,536 dots, which is as many as are allowed, takes about 2 seconds and 512 MiB, or 20 seconds if it's packed with small text. A design with very many boxes can take longer, since each is compared with the others: 10,000 codes with a text each take under a second, and 40,000 take 8. So can a text that's tried at thousands of sizes before one fits, which giving it a `size` avoids.
+The example takes a few milliseconds at 600 dpi. A label of 65,536 by 65,536 dots, which is as many as are allowed, takes about 2 seconds and 512 MiB, or 20 seconds if it's packed with small text. A design with very many boxes can take longer, since each is compared with the others: 10,000 codes with a text each take under a second, and 40,000 take 8. So can a text that's tried at thousands of sizes before one fits, which giving it a `size` avoids. Dividers take time by their area: 100 that each cover the whole of that largest label take about 6 seconds.
 
 A run holds its table in memory, but only one label at a time, so it makes each label twice: once to try it, and once to write it. 10,000 of the example at 300 dpi make 1 GB, and take about 4 seconds and 14 MB.
