@@ -88,22 +88,40 @@ Each of a design's `dividers` is printed as a solid black rectangle. They turn w
 
 ## What's proved, checked and tested
 
-**Proved,** for every design, dot size or dpi, spread and turn, as long as the command doesn't crash. A box here means the dots that are wholly inside it.
-- With `--dpi N`, the dot is exactly 25.4/N mm, in all that follows. Where that can be written as a `--dot`, the layout is given the very same printer by either option.
-- The finished rows have the design's size, and the dots of its codes, its text and its dividers, and no other black dot.
-- Each divider is rounded and moved back as described above. Those of the same thickness are the same number of dots thick, wherever they lie and whichever way they run, and none is rounded away. No divider covers a dot of text.
-- In those rows, the bars of one code that have the same nominal width have the same number of dots.
-- Codes and text get the trim that cancels the spread best, of those that leave the narrowest bar a dot. A tie goes to the smaller.
-- Each code is centered in the box that the design gives it, and no larger module would fit there. A bar code couldn't be a dot taller. A code is refused for lack of room only if no module would fit.
-- A code's margins are inside its box, even when its ink has spread, and no ink from text, a divider or another code gets into that box.
-- Every letter of a text is put on a line, once and in reading order, or the label is rejected. Its lines don't overlap each other. Its dots are inside its box, aligned as the design says in the gaps between codes. Its capitals are no taller than `size`, rounded to a dot, unless that's under 7 dots.
-- No label is written with text whose strokes are off by half a cell or more. A text is only said to blot if no trim would save it at the size that it got, if it's the first such text, and if there's no other reason to reject the label but a least size.
-- No label is written with a code or a text under its least size. One is only said to be too small if it is, if it's the first such, counting codes before texts, and if there's no other reason to reject the label.
+**Proved,** for every design, dot size or dpi, spread and turn, as long as the command doesn't crash. The proofs begin once the input has been read, and they don't follow bytes into a file. A box here means the dots that are wholly inside it.
+
+The label:
+- It has the design's size, to the nearest dot. Its only black dots are those of its codes, text and dividers, and none of those is missing.
+- With `--dpi N`, every rule here holds for a dot of exactly 25.4/N mm. Where that can be written as a `--dot`, both options describe the very same printer.
 - A turned label has just the upright one's dots, if both are accepted.
-- A design is refused if a box or a divider is off the label, if a divider has no width or height, if two codes or two texts overlap, if a code has no data, or if a text has anything but printable ASCII and line breaks.
-- No label is written unless the scan below has passed, and the rows that are handed over for writing are the rows that were scanned. If a single label succeeds without `-o`, the command has printed just those rows, after the header for `pbm`.
-- If a run exits with 0 or 4 without `-o`, its labels on standard output are just those of the records that pass, once each and in order. Each has the bytes that a single label gets from the same values. Reading the records and their values from the table is only tested.
-- All of the other records are handed over for writing to `--rejects`, once each and in order, and that write succeeds before any label's begins. Without `--rejects`, labels are only written if every record passes.
+- A design that's accepted has every box and divider on the label, a width and a height for each divider, and data for each code. No two of its codes overlap, and nor do two texts. Its text is only printable ASCII and line breaks.
+
+Codes:
+- Within a code, bars of the same nominal width have the same number of dots.
+- Each code is centered in its box, and no larger module would fit there. A bar code couldn't be a dot taller. A code is refused for lack of room only if no module would fit.
+- A code's margins are inside its box, even when its ink has spread. No ink from text, a divider or another code gets into that box.
+- A code gets the trim that cancels the spread best while leaving the narrowest bar a dot. A tie goes to the smaller trim. Text is trimmed by the same rule.
+
+Text:
+- Every character but spaces and line breaks is put on a line, once and in reading order, or the label is rejected. Lines don't overlap.
+- A text's dots are inside its box, aligned as the design says in the gaps between codes.
+- Its capitals are no taller than `size` rounded to a dot, or than 7 dots if that's more.
+
+Dividers:
+- Each is rounded and moved back as described above.
+- Those of the same thickness are the same number of dots thick, wherever they lie and whichever way they run. None is rounded away.
+- No divider covers a dot of text. It may still touch a letter, and so make it look like another.
+
+Blots and least sizes:
+- No label is written with text that would blot, or with a code or a text under its least size.
+- A text is only said to blot if no trim would save it at the size that it got. A code or a text is only said to be too small if it is.
+- The first such is the one that's named, with codes before texts. A least size is the last reason to reject a label, and a blot comes just before it.
+
+Output:
+- No label is written unless it has passed the scan below.
+- Without `-o`, a single label that succeeds prints just the rows that were scanned, after the header for `pbm`.
+- Without `-o`, a run that exits with 0 or 4 prints the label of each record that passes, once and in order, and no other. Each is made from its own record alone, in the same way as a single label.
+- The failed records are all passed on to be written to `--rejects`, once each and in order. That write succeeds before any label is written. Without `--rejects`, labels are only written if every record passes.
 - Nothing is written if a label is rejected, a failed record stops a run, or the input is bad.
 
 Most of that is stated in src/label.stet, src/label_rules.stet, src/placement.stet, src/batch.stet and src/main.stet.
@@ -111,12 +129,14 @@ Most of that is stated in src/label.stet, src/label_rules.stet, src/placement.st
 **Checked for every label:** the finished rows are scanned through the simulated ink, and each code has to give back its data and have blank margins.
 
 **Only tested,** since the proofs stop there:
+- Reading the options, the JSON and the CSV, ignoring columns with empty names, and filling in `{names}`.
+- That a valid design is accepted as it's written, and that a bad one is refused, and not altered to pass. That includes a `min_size` above `size`, and a design that no data could mend.
 - Which cells are dark: the two encodings, their decoding and the font. The proofs begin with the cells.
 - The ink simulation and the scanner. So it's only tested that a bad code fails the scan, and that a good one passes it however it's turned.
-- That text is as large as fits and is only refused if it doesn't, where its lines break, and that they keep no further from a code than they need to. That a blank text has no lines, and so never blots and is never too small. That a least size never changes a size.
+- That text is as large as fits, and is only refused if it doesn't fit. Its spaces, where its lines break, and that they keep no further from a code than they need to.
+- That a blank text never blots and is never too small, and that a least size never changes a size.
 - That a divider stays out of the blank parts of a letter's rectangle, that it only rejects a label if it's in the way, and which divider is named.
-- Reading the options, the JSON and the CSV, ignoring columns with empty names, filling in `{names}`, and that a valid design is accepted. Refusing a `min_size` above `size`, and a design that no data could mend.
-- The bytes that end up in a file, the rejects included, that it's written whole or not at all, and that it's never an input or the other output.
+- The bytes that end up in the file for `-o` or `--rejects`, that it's written whole or not at all, and that it's never an input or the other output. An input that comes through a pipe can't be traced to its file, so that file isn't protected.
 - The report, the messages and the exit codes, and that the program doesn't crash.
 
 Whole labels, and the files that the command writes, are compared on generated designs, for both `--dot` and `--dpi`, with a plain version that goes one dot at a time, in src/plain_label.tests. Runs of generated records are compared with the command's answer for each record alone. Nothing has been tried on a real printer.
