@@ -22,3 +22,24 @@ None of these breaks a rule in SPEC.md, README.md or NOTES.md, but each could hu
 7. **A run that's stopped leaves a large hidden file.** Ctrl-C during `-o labels.pbm` left 385 MB in `.labels.pbm.….saving~`, until the next run to that name removed it. The labels were still the old ones, beside the new rejects.
 
 Bars that are one dot tall still pass, even with a `min_module`. The owner has already accepted that.
+
+## 2027-01-07, at dbf4504
+
+**No bug was found.** This review looked where the one above didn't, whose questions are still open.
+
+### What was tried
+- About 1,500 runs with odd paths for `-o` and `--rejects`: `..` after a link or a missing folder, trailing slashes, dangling links, /proc, and names that are very long or aren't UTF-8. No input was changed, and neither output replaced the other.
+- 2,500 random tables, with mixed line endings, blank lines, and control characters in cells. The labels and the reasons matched each record's when given alone. The line numbers were right, and another CSV reader got the failed records back unchanged.
+- Pipes that stall for over 5 minutes in either direction, non-blocking pipes, a socket, and a raw terminal in place of a serial printer. Also inputs emptied during a run, eight runs writing one file at once, and limits on file size and open files.
+- Odd ways to write numbers in options and in JSON, and the example at every dpi from 72 to 1200. For 500 codes, the box that `needs W x H dots` asks for was just the least that fits.
+- Labels 10,000,000 dots long, a bar code of 700,000 bytes, the largest label in a run, and a table with 200,000 named columns. None took over about 2 seconds.
+
+### For the owner to decide
+None of these breaks a rule in SPEC.md, README.md or NOTES.md, but each could hurt a user. The worst is first. The first three use examples/parcel.json at `--dpi 300 --spread 0.03`.
+
+1. **A table that's cut short can print a wrong code.** Under the header `name,address,postcode,weight,note,tracking`, end the file at `Tom,9 Mill Lane,LS6 2AB,0.8kg,,PX482001`, which has lost four digits and its newline. It exits with 0, and prints the short number. RFC 4180 lets the last newline be left out. Should the report mention it?
+2. **Two stray quotes can swallow records.** Take four rows that end with their notes, where the first note is `"ring twice` and the third is `screen 27"`. That's valid CSV, so it exits with 0 and `2 of 2 records printed`. The second and third parcels get no label, and their rows are printed in the first one's note.
+3. **A record that's all blank can be printed.** Under the header of item 1, the row `,,,,, ` has just a space as its tracking number. It exits with 0, and the label has two codes but no text. An empty code is refused but one of spaces isn't, and a design has no way to require a name or an address.
+4. **A second `--table` silently replaces the first.** `--table mon.csv --table tue.csv` prints just Tuesday's labels, and exits with 0. A second `DATA` is refused.
+5. **Letters of two texts can join.** On a 12 x 3 label, put `10` at the right of the box 0, 0, 6, 3, and `KG` in the box 6, 0, 6, 3, each with a `size` of 1.75. At `--dot 0.125 --spread 0` it exits with 0, and the 0 and the K are one shape. It's like item 1 above, but needs no divider.
+6. **A `min_size` near its `size` can fail every record.** At `--dot 0.125`, a `size` of 3 gives capitals of 2.625 mm at most, since they come in steps of 7 dots. So a `min_size` of 2.7 rejects even `Hi` in a 50 x 10 box. The message doesn't say that shorter data or a larger box won't help.
