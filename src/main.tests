@@ -422,6 +422,36 @@ test "a table can't be given with DATA, or be the output" with scenarios {
   })
 }
 
+test "a table that's given twice is refused, and neither replaces the other" with scenarios {
+  with_design(one_letter, () => {
+    write_file("mon.csv", "bin\nA\n")
+    write_file("tue.csv", "bin\nB\n")
+    expect run_command("design --table mon.csv --table tue.csv --dot 1 --spread 0")
+      == failed(2, "--table was given twice (see --help)")
+  })
+}
+
+test "no option can be given twice, even with the same value" with scenarios {
+  (option, value) = each(
+    ("--table", "day"),
+    ("--dot", "1"),
+    ("--dpi", "25"),
+    ("--spread", "0"),
+    ("--turn", "0"),
+    ("--format", "pbm"),
+    ("--out", "rows"),
+    ("--rejects", "again"),
+  )
+  grid = if option == "--dpi" { "--dpi 25" } else { "--dot 1" }
+  command = "design --table day {grid} --spread 0 --turn 0 --format pbm -o rows --rejects again"
+  with_day(() => {
+    expect run_command("{command} {option}{each(" ", "=")}{value}")
+      == failed(2, "{option} was given twice (see --help)")
+    expect read_file("rows") is none and read_file("again") is none
+    expect run_command(command).exit_code == 4
+  })
+}
+
 test "with --rejects the good labels are written, and the rest can be given back" with scenarios {
   with_day(() => {
     expect run_command("{run_day} --rejects again --format raw") == CommandResult {
