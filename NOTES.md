@@ -19,6 +19,7 @@
 13. No label is written with a code or a text under its least size.
 14. Dividers of the same thickness are the same number of dots thick, wherever they lie, and none is rounded away.
 15. A design without dividers gets the very labels that it got before there were any.
+16. No table that's given is passed over in silence. Any option that's given twice exits with 2.
 
 ## Other rules
 - Just one of `--dot` and `--dpi` has to be given, and a dpi is a whole number from 1 to 25400. Both, neither or a bad dpi exits with 2, and the message names `--dpi`.

@@ -26,7 +26,7 @@ A *module* is a code's unit: its narrowest bar, or one cell.
 | `-o FILE` | Where to write, if not to standard output |
 | `--rejects FILE` | With `--table`, where to set aside the records that fail, so that the rest are printed |
 
-Give just one of `--dot` and `--dpi`. A printer that's sold as 203 dpi often has 8 dots a millimeter, which is `--dot 0.125`.
+No option can be given twice, even with the same value, and `-o` is short for `--out`. Give just one of `--dot` and `--dpi`. A printer that's sold as 203 dpi often has 8 dots a millimeter, which is `--dot 0.125`.
 
 Rows run from the top, each padded with zeros to a whole byte. The leftmost dot is the highest bit, and 1 is black.
 

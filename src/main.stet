@@ -322,7 +322,7 @@ fn print(options: Options) -> u8 {
 }
 
 fn main() -> u8 {
-  options = cli.read<Options>("dotlabel") catch e { return cli.report(e) }
+  options = cli.read<Options>("dotlabel", reject_repeats: true) catch e { return cli.report(e) }
   print(options) catch failure {
     io.report(failure.fault.exit_code, "dotlabel: {system.unquoted_line(failure.message)}")
   }
