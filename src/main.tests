@@ -3,6 +3,7 @@ import csv
 import server/scenarios {
   CommandResult, check_all_or_nothing, read_file, read_file_bytes, run_command, write_file,
 }
+import ./design { Area, Code }
 import ./pictures { packed }
 import ./plain_label { plain_label }
 import ./samples { Grid, part_of_an_inch, sample }
@@ -502,6 +503,32 @@ test "a record whose code is too small is set aside" with scenarios {
     }
 
     expect read_file("again") == "n\r\n424242\r\n"
+  })
+}
+
+test "a record whose code is blank is set aside, and other data isn't trimmed" with scenarios {
+  design = `
+    {"width": 50, "height": 14, "codes": [
+      {"kind": "bar", "data": "{tracking}", "box": {"x": 0, "y": 1, "width": 50, "height": 12}}]}
+    `
+  with_design(design, () => {
+    write_file("day", "name,tracking\nAnn,4820\nBo, \nCy,\"\t \r\n\"\nDi, 7 \n")
+    options = "--dot 0.125 --spread 0.04 -o rows"
+    expect run_command("design --table day --rejects again {options}") == CommandResult {
+      exit_code: 4,
+      stderr: "record 2 (line 3): code 1 has no data\nrecord 3 (line 4): code 1 has no data\n"
+        + "400 x 112 dots, 50 bytes a row\n2 of 4 records printed\n",
+    }
+
+    expect read_file("again") == "name,tracking\r\nBo, \r\nCy,\"\t \r\n\"\r\n"
+    labels = ["4820", " 7 "].flat_map(data => {
+      box = Area { x: 0, y: 1, width: 50, height: 12 }
+      filled = Design { width: 50, height: 14, codes: [Code { kind: :bar, box, data }] }
+      plain = plain_label(filled, Printer { dot: Dot(0.125), spread: 0.04 })
+      concat(["P4\n400 112\n", packed(plain.picture)])
+    })
+
+    expect read_file_bytes("rows") == labels
   })
 }
 
