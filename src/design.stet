@@ -72,6 +72,11 @@ pub spec fn Design.codes_are_apart(self) -> Bool {
   }
 }
 
+// Whether the code holds more than spaces, tabs and line breaks.
+pub spec fn Code.has_data(self) -> Bool {
+  any byte in @data.bytes { byte is not ' ' | '\t' | '\r' | '\n' }
+}
+
 spec fn Design.has_on_it(self, box: Area) -> Bool {
   box.x.units + box.width.units <= @width.units and box.y.units + box.height.units <= @height.units
 }
@@ -84,7 +89,11 @@ spec fn is_part_of(from: Millimeters, size: Millimeters, whole: Length) -> Bool 
 pub fn Design.parse(source: [u8], values: Values = Map()) -> Design {
   claim if succeeds { result.codes_are_apart() }
   claim if succeeds {
-    every code in result.codes { result.has_on_it(code.box) and code.data.size > 0 }
+    every code in result.codes { result.has_on_it(code.box) }
+  }
+
+  claim if succeeds {
+    every code in result.codes { code.has_data() }
   }
 
   claim if succeeds {

@@ -122,6 +122,20 @@ test "every code and text is filled in and checked, and not just the first" {
   expect Design.parse(source, values) fails Mistake { message: "code 2 has no data" }
 }
 
+test "a code is refused just if it's blank once it's filled in, and is never trimmed" {
+  blanks = ["", " ", "\t", "\r", "\n"]
+  others = ["0", "\0", "\u{b}", "\u{c}", "\u{a0}", "\u{200b}", "\u{feff}"]
+  (fixed, value) = (each(blanks[..] + others), each(blanks[..] + others))
+  code = Code { kind: each(Kind.all), box: area(0, 0, 0, 0), data: `{a}` + fixed + `{a}` }
+  source = json.encode(Design { width: 1, height: 1, codes: [code] })
+  values: Values = Map.of_pairs([("a", value)])
+  if blanks.has(fixed) and blanks.has(value) {
+    expect Design.parse(source, values) fails Mistake { message: "code 1 has no data" }
+  } else {
+    expect Design.parse(source, values).codes[0].data == value + fixed + value
+  }
+}
+
 test "a design is refused for its names just if no values would do" {
   parts = ["", "a", "\r", "\n", "é", `{`, `{x}`, `{y}`]
   (template, box) = (each(parts) + each(parts), area(0, 0, 0, 0))

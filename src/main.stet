@@ -239,6 +239,7 @@ fn print_label(options: Options) {
   claim before render(design, printer, turn) {
     (last read_design returned parsed and design == parsed)
       and design.codes_are_apart()
+      and (every code in design.codes { code.has_data() })
       and printer == options.printer()
       and turn == options.turn
   }
