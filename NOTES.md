@@ -18,8 +18,9 @@
 12. On exit 0 or 4, every record is either printed once or set aside once, in order. On exit 1 or 2, nothing is written.
 13. No label is written with a code or a text under its least size.
 14. Dividers of the same thickness are the same number of dots thick, wherever they lie, and none is rounded away.
-15. A design without dividers gets the very labels that it got before there were any.
+15. If a design without dividers gets a label, it's the very one that it got before there were any.
 16. No table that's given is passed over in silence. Any option that's given twice exits with 2.
+17. No label is written with a blank code, whose data has only spaces, tabs, CRs and LFs.
 
 ## Other rules
 - Just one of `--dot` and `--dpi` has to be given, and a dpi is a whole number from 1 to 25400. Both, neither or a bad dpi exits with 2, and the message names `--dpi`.
@@ -31,7 +32,7 @@
 - A text's dots stay in its box. Its ink may leave that box, though never enter a code's.
 - A length is at most 10,000 mm, a dot is at least 0.001 mm, and a label has at most 2^32 dots, since it's held in memory.
 - Every box has to be on the label. Two codes' boxes can't overlap, and nor can two texts'.
-- A design with an unknown field, a name that isn't in the data, a code with empty data, or text that the font lacks is refused. Data that the design doesn't use is ignored, though it has to be strings too.
+- A design with an unknown field, a name that isn't in the data, a blank code, or text that the font lacks is refused. Data that the design doesn't use is ignored, though it has to be strings too.
 - If two trims are equally good, the smaller is used. Square codes and text are trimmed as bars are, in both directions.
 - A bar code is as tall as its box, less room for the ink to spread. A square code has the fewest cells that hold its data.
 - If a code doesn't read back at its largest size, no smaller size is tried.

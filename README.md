@@ -64,7 +64,7 @@ That writes two labels, exits with 4, and reports:
 
 - Lengths are in millimeters, from the top left corner, with up to six decimal places.
 - `{name}` stands for a value in the data. Double a brace to print it.
-- A code's `kind` is `bar` or `square`, and its data is any text. It's centered in its box, as large as fits there with its blank margins and its spread ink. The margins are 10 modules at each end of a bar code, and 2 all around a square one.
+- A code's `kind` is `bar` or `square`, and its data is any text that isn't blank. Data with only spaces, tabs, CRs and LFs is bad input, with `code N has no data`, and other data isn't trimmed. A code is centered in its box, as large as fits there with its blank margins and its spread ink. The margins are 10 modules at each end of a bar code, and 2 all around a square one.
 - A text's box may overlap those of codes, and its words wrap around them. It's as large as fits, up to a capital height of `size` if that's given. `align` is `left` (the default), `center` or `right`. The font has printable ASCII only.
 - A text *would blot* if its strokes, trimmed and then spread, are off by half a cell of the font or more. A cell is a seventh of a capital's height. No text is enlarged to pass, so give it a larger `size` or box.
 - Long data makes a code or a text smaller. To reject the label if that goes too far, give a code a `min_module`, or a text a `min_size` for its capitals, which can't be above its `size`. They're compared with the size before the trim, and never change it. A text with nothing to print always passes.
@@ -94,7 +94,7 @@ The label:
 - It has the design's size, to the nearest dot. Its only black dots are those of its codes, text and dividers, and none of those is missing.
 - With `--dpi N`, every rule here holds for a dot of exactly 25.4/N mm. Where that can be written as a `--dot`, both options describe the very same printer.
 - A turned label has just the upright one's dots, if both are accepted.
-- A design that's accepted has every box and divider on the label, a width and a height for each divider, and data for each code. No two of its codes overlap, and nor do two texts. Its text is only printable ASCII and line breaks.
+- A design that's accepted has every box and divider on the label, a width and a height for each divider, and data that isn't blank for each code. No two of its codes overlap, and nor do two texts. Its text is only printable ASCII and line breaks.
 
 Codes:
 - Within a code, bars of the same nominal width have the same number of dots.

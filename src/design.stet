@@ -121,8 +121,8 @@ pub fn Design.parse(source: [u8], values: Values = Map()) -> Design {
   for i, edit code in design.codes {
     code.data = fill(code.data, values) catch e { fail Mistake { message: "code {i + 1} {e}" } }
 
-    // An empty code would scan, but it nearly always means that a value was left blank.
-    if code.data.is_empty() { fail Mistake { message: "code {i + 1} has no data" } }
+    // A blank code would scan, but it identifies nothing.
+    if is_blank(code.data) { fail Mistake { message: "code {i + 1} has no data" } }
   }
 
   for i, edit block in design.texts {
@@ -143,10 +143,13 @@ pub fn Design.parse(source: [u8], values: Values = Map()) -> Design {
 }
 
 // Fails if a design would be refused whatever values these names had. No value does better than a
-// line feed, which isn't empty, can be printed, and even completes a CR that comes before it.
+// line feed and a letter, which isn't blank, can be printed, and even completes a CR before it.
 pub fn Design.check_for_names(source: [u8], names: [Text]) {
-  _ = Design.parse(source, Map.of(names, name => (name, "\n")))
+  _ = Design.parse(source, Map.of(names, name => (name, "\na")))
 }
+
+// `Str.is_blank` and `trim` count other characters too, which a code may hold.
+fn is_blank(data: Str) -> Bool { data.bytes.all(byte => byte is ' ' | '\t' | '\r' | '\n') }
 
 fn first_missing_from_font(text: Str) -> Char? {
   claim (result is none) == is_printable(text)

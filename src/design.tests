@@ -137,7 +137,7 @@ test "a code is refused just if it's blank once it's filled in, and is never tri
 }
 
 test "a design is refused for its names just if no values would do" {
-  parts = ["", "a", "\r", "\n", "é", `{`, `{x}`, `{y}`]
+  parts = ["", " ", "a", "\r", "\n", "é", `{`, `{x}`, `{y}`]
   (template, box) = (each(parts) + each(parts), area(0, 0, 0, 0))
   for design in [
     Design { width: 1, height: 1, codes: [Code { kind: :bar, box, data: template }] },

@@ -288,6 +288,12 @@ fn expect_plain_label(
   options = "{grid} --spread {printer.spread} --turn {turn} --format {format.name}"
   write_file("rows", "the last label")
   ended = run_command("{arguments} {options} -o rows")
+  if design.codes.find_where(code => code.data.replace(" ", "") == "") is some(i) {
+    expect ended == failed(2, "design: code {i + 1} has no data")
+    expect read_file("rows") == "the last label"
+    return
+  }
+
   plain = plain_label(design, printer, turn) catch rejection {
     expect ended == failed(1, "rejected: {rejection}")
     expect read_file("rows") == "the last label"
