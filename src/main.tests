@@ -776,3 +776,61 @@ test "a record whose text reaches a divider is set aside" with scenarios {
     expect read_file("again") == "bin\r\ng\r\n"
   })
 }
+
+test "a divider has to be more than twice the spread from a letter" with scenarios {
+  design = `
+    {"width": 8, "height": 3,
+     "texts": [{"text": "FL7", "size": 1.75, "box": {"x": 0, "y": 0, "width": 8, "height": 3}}],
+     "dividers": [{"x": 0, "y": 1.75, "width": 8, "height": 0.125}]}
+    `
+  with_design(design, () => {
+    write_file("touching", design.replace(`"y": 1.75`, `"y": 1.625`))
+    expect run_command("{each("touching --spread 0.04", "design --spread 0.0625")} --dot 0.125")
+      == failed(1, "rejected: divider 1 runs into a letter of text 1")
+    expect run_command("design --dot 0.125 --spread 0.062499 -o rows")
+      == CommandResult { stderr: "64 x 24 dots, 8 bytes a row\n" }
+  })
+}
+
+const weight = `
+  {"width": 12, "height": 3, "texts": [
+    {"text": "10", "size": 1.75, "align": "right", "box": {"x": 0, "y": 0, "width": 6, "height": 3}},
+    {"text": "KG", "size": 1.75, "box": {"x": 6, "y": 0, "width": 6, "height": 3}}]}
+  `
+
+test "letters of two texts can't touch" with scenarios {
+  with_design(weight, () => {
+    expect run_command("design --dot 0.125 --spread 0")
+      == failed(1, "rejected: text 2 runs into text 1")
+  })
+}
+
+test "a record whose texts meet is set aside" with scenarios {
+  with_design(weight.replace("10", `{n}`), () => {
+    write_file("day", "n\n10\n11\n")
+    expect run_command("design --table day --rejects again --dot 0.125 --spread 0 -o rows")
+      == CommandResult {
+        exit_code: 4,
+        stderr: "record 1 (line 2): text 2 runs into text 1\n"
+          + "96 x 24 dots, 12 bytes a row\n1 of 2 records printed\n",
+      }
+
+    expect read_file("again") == "n\r\n10\r\n"
+  })
+}
+
+test "with no spread, one blank dot keeps a letter clear" with scenarios {
+  design = `
+    {"width": 16, "height": 9,
+     "texts": [{"text": "0", "box": {"x": 3, "y": 0, "width": 6, "height": 9}},
+               {"text": "K", "box": {"x": 9, "y": 0, "width": 7, "height": 9}}],
+     "dividers": [{"x": 1, "y": 0, "width": 1, "height": 9},
+                  {"x": 9, "y": 8, "width": 7, "height": 1}]}
+    `
+  with_design(design, () => {
+    expect run_command("design --dot 1 --spread 0") == CommandResult {
+      stdout: "P4\n16 9\nNDQHSPU`YPQHND@\0@\u{7f}",
+      stderr: "16 x 9 dots, 2 bytes a row\n",
+    }
+  })
+}
