@@ -35,6 +35,7 @@ pub type Rejection =
   | no_room_for_text(number: Int)
   | divider_on_code(divider: Int, code: Int)
   | divider_on_text(divider: Int, text: Int)
+  | text_on_text(number: Int, earlier: Int)
   | unreadable(number: Int, sizing: Sizing)
   | would_blot(number: Int)
   | code_too_small(number: Int, module: Millimeters)
@@ -51,6 +52,7 @@ pub Rejection is Shown {
       :no_room_for_text(number) => "text {number} doesn't fit its box, even at the smallest size"
       :divider_on_code(divider, code) => "divider {divider} would put ink in the box of code {code}"
       :divider_on_text(divider, text) => "divider {divider} runs into a letter of text {text}"
+      :text_on_text(number, earlier) => "text {number} runs into text {earlier}"
       :unreadable(number, sizing) =>
         "code {number} doesn't read back once the ink has spread, at {sizing}"
       :would_blot(number) => "text {number} would blot, with strokes off by half a cell or more"

@@ -6,7 +6,9 @@ import ./geometry { turns }
 import ./pictures { cells_of, draw, is_black, picture_of }
 import ./plain_label { PlainLabel, plain_label }
 import ./printer { Dot, Length }
-import ./samples { Grid, Sample, sample, sample_with_dividers, sample_with_least_sizes }
+import ./samples {
+  Grid, Sample, sample, sample_with_close_texts, sample_with_dividers, sample_with_least_sizes,
+}
 
 type DotMicrons = Int where 100 <= it <= 260
 type CoarseDpi = Int where 98 <= it <= 254
@@ -402,4 +404,28 @@ test "dividers reject what the plain version does, and otherwise just add dots" 
   }
 
   expect counts.size == 4 and counts.all((_, count) => count >= 10)
+}
+
+test "texts that are close have the plain version's dots too" (seed: u64, grid: Grid) {
+  chosen = sample_with_close_texts(seed, grid)
+  expect chosen.outcome() == chosen.plain_outcome()
+}
+
+test "close texts are rejected just where the plain version's letters meet" {
+  set_time_limit(120s)
+  grid = each(Grid.all)
+  var counts = Map<Text, Int>()
+  for seed in 0..500 {
+    chosen = sample_with_close_texts(u64(seed), grid)
+    outcome = chosen.outcome()
+    expect outcome == chosen.plain_outcome()
+    match outcome {
+      :rejected(:text_on_text(_, _)) => counts.increment("two texts")
+      :rejected(:divider_on_text(_, _)) => counts.increment("a divider")
+      :rejected(_) => {}
+      :printed(_) => counts.increment("printed")
+    }
+  }
+
+  expect counts.size == 3 and counts.all((_, count) => count >= 30)
 }

@@ -283,6 +283,48 @@ pub proof fn no_divider_hides_text(
   }
 }
 
+// Whether the ink of two dots overlaps or touches, even at a corner.
+spec fn run_together(one: (Int, Int), other: (Int, Int), printer: Printer) -> Bool {
+  blank_dots = max((one.0 - other.0).abs(), (one.1 - other.1).abs()) - 1
+  blank_dots * printer.dot.ticks <= 2 * printer.spread_ticks()
+}
+
+// A text's ink never joins that of a divider.
+pub proof fn no_divider_joins_text(
+  design: Design,
+  printer: Printer,
+  turn: Turn,
+  label: Label,
+  one: (Int, Int),
+  other: (Int, Int),
+) {
+  require label.shows(design, printer, turn)
+  require texts_cover(design.texts, design.codes, printer, one.0, one.1)
+
+  claim if dividers_of(design, printer) returns dividers
+      and dividers_cover(dividers, other.0, other.1) {
+    not run_together(one, other, printer)
+  }
+}
+
+// Nor does it join that of another text.
+pub proof fn no_two_texts_join(
+  design: Design,
+  printer: Printer,
+  turn: Turn,
+  label: Label,
+  i: Int,
+  j: Int,
+  one: (Int, Int),
+  other: (Int, Int),
+) {
+  require label.shows(design, printer, turn) and 0 <= j < i < design.texts.size
+  require text_covers(design.texts[i], design.codes, printer, one.0, one.1)
+  require text_covers(design.texts[j], design.codes, printer, other.0, other.1)
+
+  claim not run_together(one, other, printer)
+}
+
 // Whether a stroke of one cell, with its ink, is over half a cell wide and under one and a half.
 spec fn has_clear_strokes(stamp: Stamp, printer: Printer) -> Bool {
   cell = stamp.cell_width * printer.dot.ticks

@@ -29,9 +29,17 @@ pub fn plain_label(design: Design, printer: Printer, turn: Turn = 0) -> PlainLab
     }
   }
 
-  var scales = List<Int>()
+  var scales = List<Int>(), earlier = List<List<Rect>>()
   for i, block in design.texts {
-    scales.push(print_text(edit canvas, block, i + 1, design.codes, dividers, printer))
+    (scale, letters) = print_text(edit canvas, block, i + 1, design.codes, dividers, printer)
+    for k, others in earlier {
+      if letters.any(letter => others.any(other => meet(letter, other, printer))) {
+        fail Rejection.text_on_text(i + 1, k + 1)
+      }
+    }
+
+    scales.push(scale)
+    earlier.push(letters)
   }
 
   // The scanner lets a bar be off by anything less than half a module.
@@ -160,6 +168,15 @@ fn comes_within(dots: Int, divider: Rect, place: Rect) -> Bool {
   across and down
 }
 
+// Whether two rectangles overlap or touch, once each has grown by the spread on all sides.
+fn meet(one: Rect, other: Rect, printer: Printer) -> Bool {
+  (dot, spread) = (printer.dot.ticks, ticks(printer.spread, printer))
+  [(one.x, other.x), (one.y, other.y)].all(((a, b)) => {
+    max(a.start * dot - spread, b.start * dot - spread)
+      <= min(a.end * dot + spread, b.end * dot + spread)
+  })
+}
+
 fn code_cells(code: Code) -> List<Text> {
   if code.kind is :square {
     cells = square_code.encode(code.data)
@@ -208,7 +225,7 @@ fn text_cells(words: Str) -> List<Text> {
 
 data Phrase { words: Text, gap: Span, top: Int }
 
-// Returns the dots in a cell of the font.
+// Returns the dots in a cell of the font, and the letters.
 fn print_text(
   edit canvas: Canvas,
   block: TextBlock,
@@ -216,7 +233,7 @@ fn print_text(
   codes: [Code],
   dividers: [Rect],
   printer: Printer,
-) -> Int {
+) -> (Int, List<Rect>) {
   box = box_of(block.box, printer)
   code_boxes = codes.map(code => box_of(code.box, printer))
   for scale in reverse 1..max(box.y.end - box.y.start, 1) + 1 {
@@ -226,6 +243,7 @@ fn print_text(
 
     phrases = set_lines(block.text, box, code_boxes, dots_for_ink(printer), scale) else continue
     trim = best_trim(scale, printer)
+    var all_letters = List<Rect>()
     for phrase in phrases {
       width = (6 * phrase.words.size - 1) * scale
       spare = phrase.gap.end - phrase.gap.start - width
@@ -238,15 +256,17 @@ fn print_text(
       (left, top) = (phrase.gap.start + indent + trim / 2, phrase.top + trim / 2)
       place = Rect(left, top, width - trim, 9 * scale - trim)
       print_cells(edit canvas, text_cells(phrase.words), place, trim)
+      letters = letter_places(phrase.words, left, top, scale, trim)
       for k, divider in dividers {
-        letters = letter_places(phrase.words, left, top, scale, trim)
-        if letters.any(letter => comes_within(0, divider, letter)) {
+        if letters.any(letter => meet(divider, letter, printer)) {
           fail Rejection.divider_on_text(k + 1, number)
         }
       }
+
+      all_letters.extend(letters)
     }
 
-    return scale
+    return (scale, all_letters)
   }
 
   fail Rejection.no_room_for_text(number)

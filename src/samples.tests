@@ -83,6 +83,46 @@ pub fn sample_with_dividers(seed: u64, grid: Grid) -> Sample {
   chosen
 }
 
+// The same printer, with a grid of small texts whose boxes touch, in any order. There may be a
+// divider too.
+pub fn sample_with_close_texts(seed: u64, grid: Grid) -> Sample {
+  var chosen = sample(seed, grid), rng = random.new(~seed)
+  dot = chosen.printer.dot
+  columns = any_edges(edit rng, 12, 26, dot)
+  rows = any_edges(edit rng, 20, 42, dot)
+  var design = Design { width: columns[columns.size - 1], height: rows[rows.size - 1] }
+  for i in 1..columns.size {
+    for j in 1..rows.size {
+      (x, y) = (columns[i - 1], rows[j - 1])
+      box = Area { x, y, width: columns[i] - x, height: rows[j] - y }
+      letter = "{Char(u8(33 + rng.below(94)))}"
+      words = ["{letter} ", "{letter}{letter} ", "Hg ", "_ ", "' "]
+      text = any_text(edit rng, words, rng.below(3))
+      design.texts.push(TextBlock { box, text, align: Align.all[rng.below(3)] })
+    }
+  }
+
+  rng.shuffle(edit design.texts)
+  if rng.below(3) == 0 {
+    (x, width) = any_line(edit rng, design.width, columns, dot)
+    (y, height) = any_line(edit rng, design.height, rows, dot)
+    design.dividers.push(Divider { x, y, width, height })
+  }
+
+  chosen.design = design
+  chosen
+}
+
+// Returns the edges of two or three stretches in a row.
+fn any_edges(edit rng: Rng, least_dots: Int, most_dots: Int, dot: Dot) -> List<Millimeters> {
+  var edges: List<Millimeters> = [0]
+  for i in 0..2 + rng.below(2) {
+    edges.push(edges[i] + Length.units(any_length(edit rng, least_dots, most_dots, dot)))
+  }
+
+  edges
+}
+
 // Returns where a divider starts, and its size, in one direction.
 fn any_line(edit rng: Rng, room: Length, edges: [Millimeters], dot: Dot) -> (Length, Length) {
   size = [max(any_length(edit rng, 0, 3, dot), 1), 1 + rng.below(room.units)][rng.below(2)]
