@@ -1,7 +1,7 @@
 # Notes
 
 ## Open questions
-- What if a divider lies on a code or on text? Nothing may move, and printing it would break rules 1, 3 or 6, so for now the label is rejected. For a code that goes for its whole box, since the scanner reads all of it. Should a divider be let into the part of a box that the code and its margins leave free?
+None.
 
 ## Rules that must always hold
 1. Bars of the same nominal width get the same number of dots.
@@ -21,6 +21,7 @@
 15. If a design without dividers gets a label, it's the very one that it got before there were any.
 16. No table that's given is passed over in silence. Any option that's given twice exits with 2.
 17. No label is written with a blank code, whose data has only spaces, tabs, CRs and LFs.
+18. No label is written on which a letter meets a divider, or a letter of another text.
 
 ## Other rules
 - Just one of `--dot` and `--dpi` has to be given, and a dpi is a whole number from 1 to 25400. Both, neither or a bad dpi exits with 2, and the message names `--dpi`.
@@ -41,7 +42,7 @@
 - A least size is compared exactly with the module or the capitals' height, before the trim, and never changes a size. It's the last reason to reject a label: `code N is too small` for the first such code, or else `text N is too small`. The size in that message is rounded down to six places, so it never looks large enough.
 - A text with nothing to print is never too small, but a `min_size` above its `size` is still bad input.
 - A divider with a negative `x` or `y` runs off the label, and a negative width or height is refused as 0 is.
-- A divider that's in the way is reported before any code is scanned. The codes and then the texts are taken in turn, each first for its room and then for dividers, and a text line by line. The first divider that's in the way there is named.
+- A divider that's in the way is reported before any code is scanned. The codes and then the texts are taken in turn, each first for its room and then for dividers, and a text line by line. The first divider that's in the way there is named. A text is then checked against the earlier texts, before the next one's turn.
 - A column's name is only empty if it has no characters, so two that are named with a space are still a repeat. In `DATA`, an empty name is a name like any other.
 - A table that isn't UTF-8, or has a CR without an LF outside quotes, is broken CSV. A line of spaces or of `""` is a row, and so is one of just commas.
 - A design that no data could make valid exits with 2 in a run. One that the printer rejects whatever its data fails each record instead.

@@ -1,6 +1,6 @@
 # dotlabel
 
-Lays out a label on a printer's own dot grid, so that its codes aren't spoiled by scaling. It sizes a bar code and a square code in whole dots, trims them for spreading ink, fits text around them, draws dividers and writes packed one-bit rows. First it simulates the printed page and scans it, and it rejects the label unless every code reads back. It also rejects text that would blot, and anything under the least size that the design gives it.
+Lays out a label on a printer's own dot grid, so that its codes aren't spoiled by scaling. It sizes a bar code and a square code in whole dots, trims them for spreading ink, fits text around them, draws dividers and writes packed one-bit rows. First it simulates the printed page and scans it, and it rejects the label unless every code reads back. It also rejects text that would blot or would run into a divider or another text, and anything under the least size that the design gives it.
 
     stet build -o dotlabel
     ./dotlabel examples/parcel.json examples/parcel-data.json --dpi 300 --spread 0.03 -o label.pbm
@@ -66,6 +66,7 @@ That writes two labels, exits with 4, and reports:
 - `{name}` stands for a value in the data. Double a brace to print it.
 - A code's `kind` is `bar` or `square`, and its data is any text that isn't blank. Data with only spaces, tabs, CRs and LFs is bad input, with `code N has no data`, and other data isn't trimmed. A code is centered in its box, as large as fits there with its blank margins and its spread ink. The margins are 10 modules at each end of a bar code, and 2 all around a square one.
 - A text's box may overlap those of codes, and its words wrap around them. It's as large as fits, up to a capital height of `size` if that's given. `align` is `left` (the default), `center` or `right`. The font has printable ASCII only.
+- A *letter* is the smallest rectangle around a character's dots. Two rectangles *meet* if they overlap or touch, even at a corner, once each has grown by the spread on all sides. So a gap of twice the spread is too little. If letters of two texts meet, the label is rejected with `text N runs into text M`, where M is the first earlier text that N meets. Nothing moves or shrinks to pass, and the letters of one text aren't compared.
 - A text *would blot* if its strokes, trimmed and then spread, are off by half a cell of the font or more. A cell is a seventh of a capital's height. No text is enlarged to pass, so give it a larger `size` or box.
 - Long data makes a code or a text smaller. To reject the label if that goes too far, give a code a `min_module`, or a text a `min_size` for its capitals, which can't be above its `size`. They're compared with the size before the trim, and never change it. A text with nothing to print always passes.
 
@@ -78,8 +79,8 @@ Each of a design's `dividers` is printed as a solid black rectangle. They turn w
 - A divider's four numbers are each rounded to the nearest dot, and a half goes up. Its width and height are at least one dot. If the rounding takes it past the label's right or bottom edge, it moves back just far enough. It isn't trimmed for the spread.
 - Dividers may touch or cross each other, so four make a frame.
 - One with a width or height of 0, or that runs off the label in millimeters, exits with 2, in a run too. The message has `divider N` for the first such, counting from 1.
-- The label is rejected if a divider's ink would get into a code's box. So leave room between them for the spread, and for the rounding.
-- A divider may cross a text's box, but words don't wrap around it. The label is rejected if its dots run into a letter, which is the smallest rectangle around that letter's dots. It may touch one, and their ink may then meet. In a run, this fails just the records whose text reaches it.
+- The label is rejected if a divider's ink would get into a code's box, even a part that the code leaves free. So leave room between them for the spread, and for the rounding.
+- A divider may cross a text's box, but words don't wrap around it. The label is rejected if it meets a letter, with `divider N runs into a letter of text M`. In a run, this fails just the records whose text reaches it.
 
 ## Limits
 
@@ -105,12 +106,13 @@ Codes:
 Text:
 - Every character but spaces and line breaks is put on a line, once and in reading order, or the label is rejected. Lines don't overlap.
 - A text's dots are inside its box, aligned as the design says in the gaps between codes.
-- Its capitals are no taller than `size` rounded to a dot, or than 7 dots if that's more.
+- No letter meets a letter of another text, so their ink never joins.
+- A text's capitals are no taller than `size` rounded to a dot, or than 7 dots if that's more.
 
 Dividers:
 - Each is rounded and moved back as described above.
 - Those of the same thickness are the same number of dots thick, wherever they lie and whichever way they run. None is rounded away.
-- No divider covers a dot of text. It may still touch a letter, and so make it look like another.
+- No divider meets a letter, so none covers a dot of text or joins its ink.
 
 Blots and least sizes:
 - No label is written with text that would blot, or with a code or a text under its least size.
@@ -135,7 +137,7 @@ Most of that is stated in src/label.stet, src/label_rules.stet, src/placement.st
 - The ink simulation and the scanner. So it's only tested that a bad code fails the scan, and that a good one passes it however it's turned.
 - That text is as large as fits, and is only refused if it doesn't fit. Its spaces, where its lines break, and that they keep no further from a code than they need to.
 - That a blank text never blots and is never too small, and that a least size never changes a size.
-- That a divider stays out of the blank parts of a letter's rectangle, that it only rejects a label if it's in the way, and which divider is named.
+- That a letter's rectangle is no larger than it has to be, and so that a divider or a text only rejects a label if it's in the way. Also which of them is named.
 - The bytes that end up in the file for `-o` or `--rejects`, that it's written whole or not at all, and that it's never an input or the other output. An input that comes through a pipe can't be traced to its file, so that file isn't protected.
 - The report, the messages and the exit codes, and that the program doesn't crash.
 

@@ -1,5 +1,5 @@
 // A grid of dark and light cells: the shape of a code or a line of text, before it has a size.
-import ./geometry { Rect, Sheet, Span, Turn, is_sideways }
+import ./geometry { Sheet, Turn, is_sideways }
 
 pub type Cells { pub readonly columns: Size, pub readonly rows: Size, dark: List<Bool> }
   claim @dark.size == @columns * @rows
@@ -25,28 +25,6 @@ pub fn Cells.set(edit self, column: Int, row: Int, is_dark: Bool) {
   require 0 <= column < @columns
 
   @dark[row * @columns + column] = is_dark
-}
-
-// Returns the smallest rectangle of cells around the dark ones in these columns, if there are any.
-pub fn Cells.dark_bounds(self, columns: Span) -> Rect? {
-  claim every x in columns.start..columns.end {
-    every y: Int {
-      if @has_dark(x, y) { result is some(bounds) and bounds.has(x, y) }
-    }
-  }
-
-  var left = @columns, right = 0, top = @rows, bottom = 0
-  for column in columns.start..columns.end {
-    for row in 0..@rows {
-      if not @is_dark(column, row) { continue }
-      left = min(left, column)
-      right = max(right, column + 1)
-      top = min(top, row)
-      bottom = max(bottom, row + 1)
-    }
-  }
-
-  if left < right { Rect(left, top, right - left, bottom - top) } else { none }
 }
 
 pub fn Cells.turned(take self, turn: Turn) -> Cells {

@@ -9,6 +9,9 @@ pub fn Span.contains(self, other: Span) -> Bool { @start <= other.start and othe
 
 pub fn Span.overlaps(self, other: Span) -> Bool { max(@start, other.start) < min(@end, other.end) }
 
+// This is negative if they overlap.
+fn Span.gap_to(self, other: Span) -> Int { max(@start - other.end, other.start - @end) }
+
 pub fn Span.grown(self, amount: Int) -> Span { Span { start: @start - amount, end: @end + amount } }
 
 // Returns where something of this size starts if it's in the middle of the span.
@@ -30,6 +33,20 @@ pub fn Rect.contains(self, other: Rect) -> Bool { @x.contains(other.x) and @y.co
 pub fn Rect.overlaps(self, other: Rect) -> Bool { @x.overlaps(other.x) and @y.overlaps(other.y) }
 
 pub fn Rect.grown(self, amount: Int) -> Rect { Rect { x: @x.grown(amount), y: @y.grown(amount) } }
+
+// Whether there are fewer than `clearance` dots between them, both across and down.
+pub fn Rect.meets(self, other: Rect, clearance: Int) -> Bool {
+  claim result == @is_near(other, clearance)
+
+  @x.gap_to(other.x) < clearance and @y.gap_to(other.y) < clearance
+}
+
+pub spec fn Rect.is_near(self, other: Rect, clearance: Int) -> Bool {
+  @x.start - clearance < other.x.end
+    and other.x.start - clearance < @x.end
+    and @y.start - clearance < other.y.end
+    and other.y.start - clearance < @y.end
+}
 
 pub type Axis = across | down
 

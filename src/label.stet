@@ -6,11 +6,12 @@ import ./design { Area, Code, Design, Kind, TextBlock, share_space }
 import ./font
 import ./geometry { Rect, Sheet, Span, Turn, is_sideways }
 import ./ink { Page }
+import ./lettering { Lettering, Line }
 import ./placement { NoRoom, is_placed, place }
 import ./printer { Length, Millimeters, Printer }
 import ./scanner { scan_code }
 import ./stamp { Stamp, stays_in_bounds }
-import ./text_flow { Align, Flow, Piece, runs_into_letter }
+import ./text_flow { Align, Flow, Piece }
 
 // The whole label is held in memory, where this many dots take 512 MiB.
 const max_dots = 1 << 32
@@ -159,7 +160,8 @@ fn lay_out(design: Design, printer: Printer, turn: Turn = 0) -> Label {
     == (1 <= dots <= 1 << 32
       and codes_have_room(design.codes, printer)
       and texts_have_room(design.texts, design.codes, printer)
-      and no_divider_is_in_the_way(design, printer))
+      and no_divider_is_in_the_way(design, printer)
+      and texts_are_apart(design.texts, design.codes, printer))
 
   width = printer.nearest_dots(design.width)
   height = printer.nearest_dots(design.height)
@@ -251,9 +253,12 @@ fn draw_texts(
 ) -> List<Int?> {
   claim succeeds
     == (texts_have_room(blocks, codes, printer)
-      and texts_are_clear(blocks, codes, dividers, printer))
+      and texts_are_clear(blocks, codes, dividers, printer)
+      and texts_are_apart(blocks, codes, printer))
   claim if fails {
-    fails Rejection.no_room_for_text(_) or fails Rejection.divider_on_text(_, _)
+    fails Rejection.no_room_for_text(_)
+      or fails Rejection.divider_on_text(_, _)
+      or fails Rejection.text_on_text(_, _)
   }
 
   claim if fails Rejection.no_room_for_text(_) { not texts_have_room(blocks, codes, printer) }
@@ -261,13 +266,14 @@ fn draw_texts(
     not texts_are_clear(blocks, codes, dividers, printer)
   }
 
+  claim if fails Rejection.text_on_text(_, _) { not texts_are_apart(blocks, codes, printer) }
   claim if succeeds { are_scales_of(result, blocks, codes, printer) }
   claim if succeeds {
     adds_dots(old bitmap, bitmap, sheet, (x, y) => texts_cover(blocks, codes, printer, x, y))
   }
 
   obstacles = obstacles_of(codes, printer)
-  var scales = List<Int?>()
+  var scales = List<Int?>(), earlier = List<Lettering>()
   for i, block in blocks {
     invariant adds_dots(
       old bitmap,
@@ -275,9 +281,21 @@ fn draw_texts(
       sheet,
       (x, y) => texts_cover(blocks[..i], codes, printer, x, y),
     )
+    invariant earlier.size == i and every j in 0..i {
+      lettering_of(blocks[j], codes, printer) returns _
+        and lettering_of(blocks[j], codes, printer) == earlier[j]
+    }
+
+    invariant texts_are_clear(blocks[..i], codes, dividers, printer)
+    invariant texts_are_apart(blocks[..i], codes, printer)
 
     flow = fit_text(block, obstacles, printer) else fail Rejection.no_room_for_text(i + 1)
     scales.push(if flow.pieces.is_empty() { none } else { flow.scale })
+    text = flow.lettering(block.box.dots(printer), block.align, printer)
+    prove lettering_of(block, codes, printer) returns _
+    prove lettering_of(block, codes, printer) == text
+    check_letters(text, dividers, earlier, printer)
+    earlier.push(text)
 
     spec before = bitmap
     for j, piece in flow.pieces {
@@ -288,16 +306,41 @@ fn draw_texts(
         (x, y) => pieces_cover(flow.pieces[..j], flow.scale, block.align, printer, x, y),
       )
 
-      stamp = piece.stamp(flow.scale, block.align, printer)
-      if dividers.find_where(divider => runs_into_letter(divider, stamp)) is some(k) {
-        fail Rejection.divider_on_text(k + 1, i + 1)
-      }
-
-      stamp.turned(sheet).draw(edit bitmap)
+      piece.stamp(flow.scale, block.align, printer).turned(sheet).draw(edit bitmap)
     }
   }
 
   scales
+}
+
+// Fails if a letter of a text meets a divider, or a letter of one of the texts before it.
+fn check_letters(text: Lettering, dividers: [Rect], earlier: [Lettering], printer: Printer) {
+  spec is_apart = every other in earlier { not text.is_near(other, printer.clearance()) }
+  claim succeeds == (is_clear(text, dividers, printer) and is_apart)
+  claim if fails {
+    fails Rejection.divider_on_text(_, _) or fails Rejection.text_on_text(_, _)
+  }
+
+  claim if fails Rejection.divider_on_text(_, _) { not is_clear(text, dividers, printer) }
+
+  // A divider comes first, and then the first text that's met.
+  claim if fails Rejection.text_on_text(_, other) {
+    is_clear(text, dividers, printer)
+      and 1 <= other <= earlier.size
+      and text.is_near(earlier[other - 1], printer.clearance())
+      and every j in 0..other - 1 { not text.is_near(earlier[j], printer.clearance()) }
+  }
+
+  (number, clearance) = (earlier.size + 1, printer.clearance())
+  for line in text.lines {
+    if dividers.find_where(divider => line.meets(divider, clearance)) is some(k) {
+      fail Rejection.divider_on_text(k + 1, number)
+    }
+  }
+
+  if earlier.find_where(other => text.meets(other, clearance)) is some(k) {
+    fail Rejection.text_on_text(number, k + 1)
+  }
 }
 
 // Text stays far enough from a code's box that its ink can't spread in.

@@ -362,26 +362,69 @@ test "a divider that widens a bar is rejected, though the code would read back" 
   expect render(Design { ..design, dividers: [divider] }, printer) fails :divider_on_code(1, 1)
 }
 
-test "a divider may cross a text's box and touch its letters, but not run into one" {
-  texts: List<TextBlock> = [TextBlock { box: area(1000, 1000, 17_000, 19_000), text: "F F\ng" }]
-  (design, printer) = (Design { width: 20, height: 20, texts }, Printer { dot: Dot(1) })
-  above = Divider { x: 0, y: 0, width: 20, height: 1 }
-  underline = Divider { ..above, y: 8 }
-  between_words = Divider { x: 6, y: 0, width: 7, height: 20 }
+test "a divider may cross a text's box, but not meet a letter" {
+  texts: List<TextBlock> = [TextBlock { box: area(2000, 2000, 17_000, 19_000), text: "F F\ng" }]
+  (design, printer) = (Design { width: 22, height: 22, texts }, Printer { dot: Dot(1) })
+  above = Divider { x: 0, y: 0, width: 22, height: 1 }
+  underline = Divider { ..above, y: 10 }
+  between_words = Divider { x: 8, y: 0, width: 5, height: 22 }
   expect render(Design { ..design, dividers: [above, underline, between_words] }, printer) succeeds
 
   harmful = each(
-    Divider { ..above, y: 0.5, height: 0.5 },      // Only the rounding takes this into the box.
-    Divider { ..above, y: 19 },                    // This is on the tail of the g.
-    Divider { x: 14, y: 7, width: 6, height: 1 },  // This makes an E, and covers no dot of the F.
-    Divider { ..between_words, width: 8 },
-    Divider { ..above, height: 20 },
+    Divider { ..above, y: 0.5, height: 0.2 },      // Only the rounding takes this up to the Fs.
+    Divider { ..above, y: 20 },                    // This is on the tail of the g.
+    Divider { x: 15, y: 8, width: 6, height: 1 },  // This makes an E, and covers no dot of the F.
+    Divider { x: 19, y: 9, width: 1, height: 1 },  // This is at the F's blank corner.
+    Divider { ..underline, y: 9 },
+    Divider { ..between_words, x: 7 },
+    Divider { ..between_words, width: 6 },
+    Divider { ..above, height: 22 },
   )
   expect render(
     Design { ..design, dividers: [above, harmful] },
     printer,
     each(turns),
   ) fails :divider_on_text(2, 1)
+}
+
+fn text_at(x: Int, y: Int, text: Str) -> TextBlock {
+  TextBlock { box: area(1000 * x, 1000 * y, 5000, 19_000), text }
+}
+
+test "a text is checked right after its dividers, and the first text that it meets is named" {
+  printer = Printer { dot: Dot(1) }
+
+  // The last text meets the third on its first line, and the second on its next.
+  texts: List<TextBlock> = [
+    text_at(20, 0, "H"),
+    text_at(10, 10, "H"),
+    text_at(0, 0, "H"),
+    text_at(5, 0, "H H"),
+  ]
+  var design = Design { width: 30, height: 30, texts }
+  design.texts.push(text_at(25, 0, "too long"))
+  expect render(design, printer) fails :text_on_text(4, 2)
+
+  design.dividers.push(Divider { x: 7, y: 17, width: 1, height: 1 })
+  expect render(design, printer) fails :divider_on_text(1, 4)
+}
+
+test "texts meet across a gap of exactly twice the spread" {
+  // The trim leaves three dots between the texts, which at 300 dpi are 0.254 mm.
+  box = Area { x: 0, y: 0, width: 2.032, height: 3.048 }
+  texts: List<TextBlock> = [
+    TextBlock { box: Area { ..box, x: 2.032, width: 5 }, text: "HH" },
+    TextBlock { box, text: "H", align: :right },
+  ]
+  design = Design { width: 8, height: 4, texts }
+  printer = Printer { dot: Dot.at_dpi(300), spread: 0.126999 }
+  expect render(design, printer, each(turns)) succeeds
+  expect render(design, Printer { ..printer, spread: 0.127 }) fails :text_on_text(2, 1)
+}
+
+test "a text's own letters aren't compared" {
+  design = Design { width: 30, height: 30, texts: [text_at(0, 0, "g H")] }
+  expect lay_out(design, Printer { dot: Dot(1), spread: 2 }) succeeds
 }
 
 test "dividers reject what the plain version does, and otherwise just add dots" {

@@ -57,7 +57,14 @@ spec fn is_within_reach(divider: Rect, box: Rect, reach: Int) -> Bool {
     and max(divider.y.start - reach, box.y.start) < min(divider.y.end + reach, box.y.end)
 }
 
-// Whether no divider runs into a letter.
+// Returns a text's lines as they're set around the codes, if it fits. Like `stamp_of`, this is just
+// for claims.
+fn lettering_of(block: TextBlock, codes: [Code], printer: Printer) -> Lettering? {
+  flow = try fit_text(block, obstacles_of(codes, printer), printer)
+  flow.lettering(block.box.dots(printer), block.align, printer)
+}
+
+// Whether no divider meets a letter.
 spec fn texts_are_clear(
   blocks: [TextBlock],
   codes: [Code],
@@ -65,28 +72,26 @@ spec fn texts_are_clear(
   printer: Printer,
 ) -> Bool {
   every block in blocks {
-    if fit_text(block, obstacles_of(codes, printer), printer) is some(flow) {
-      pieces_are_clear(flow.pieces, flow.scale, block.align, dividers, printer)
+    lettering_of(block, codes, printer) returns _
+      and if lettering_of(block, codes, printer) is some(text) { is_clear(text, dividers, printer) }
+  }
+}
+
+spec fn is_clear(text: Lettering, dividers: [Rect], printer: Printer) -> Bool {
+  every line in text.lines {
+    every divider in dividers { not line.has_letter_near(divider, printer.clearance()) }
+  }
+}
+
+// Whether no letter meets one of another text.
+spec fn texts_are_apart(blocks: [TextBlock], codes: [Code], printer: Printer) -> Bool {
+  every i, block in blocks {
+    every j in 0..i {
+      if lettering_of(block, codes, printer) is some(text)
+          and lettering_of(blocks[j], codes, printer) is some(other) {
+        not text.is_near(other, printer.clearance())
+      }
     }
-  }
-}
-
-spec fn pieces_are_clear(
-  pieces: [Piece],
-  scale: Int,
-  align: Align,
-  dividers: [Rect],
-  printer: Printer,
-) -> Bool {
-  every piece in pieces {
-    piece.stamp(scale, align, printer) returns _
-      and line_is_clear(piece.stamp(scale, align, printer), dividers)
-  }
-}
-
-spec fn line_is_clear(line: Stamp, dividers: [Rect]) -> Bool {
-  every divider in dividers {
-    runs_into_letter(divider, line) returns _ and not runs_into_letter(divider, line)
   }
 }
 
@@ -178,6 +183,7 @@ pub spec fn Label.shows(self, design: Design, printer: Printer, turn: Turn) -> B
     and codes_have_room(design.codes, printer)
     and texts_have_room(design.texts, design.codes, printer)
     and no_divider_is_in_the_way(design, printer)
+    and texts_are_apart(design.texts, design.codes, printer)
     and (@bitmap.width, @bitmap.height)
       == (if turn % 180 == 0 { (width, height) } else { (height, width) })
     and every x: Int {
@@ -281,6 +287,10 @@ pub proof fn no_divider_hides_text(
   claim if dividers_of(design, printer) returns dividers and dividers_cover(dividers, x, y) {
     not texts_cover(design.texts, design.codes, printer, x, y)
   }
+
+  if texts_cover(design.texts, design.codes, printer, x, y) {
+    no_divider_joins_text(design, printer, turn, label, (x, y), (x, y))
+  }
 }
 
 // Whether the ink of two dots overlaps or touches, even at a corner.
@@ -305,6 +315,16 @@ pub proof fn no_divider_joins_text(
       and dividers_cover(dividers, other.0, other.1) {
     not run_together(one, other, printer)
   }
+
+  joined_dots_are_near(one, other, printer)
+  prove every block in design.texts {
+    if text_covers(block, design.codes, printer, one.0, one.1) {
+      lettering_of(block, design.codes, printer) is some(text)
+        and any line in text.lines { line.has_letter_at(one.0, one.1) }
+    }
+  } by {
+    text_is_all_letters(block, design.codes, printer, one.0, one.1)
+  }
 }
 
 // Nor does it join that of another text.
@@ -323,6 +343,23 @@ pub proof fn no_two_texts_join(
   require text_covers(design.texts[j], design.codes, printer, other.0, other.1)
 
   claim not run_together(one, other, printer)
+
+  joined_dots_are_near(one, other, printer)
+  text_is_all_letters(design.texts[i], design.codes, printer, one.0, one.1)
+  text_is_all_letters(design.texts[j], design.codes, printer, other.0, other.1)
+  if lettering_of(design.texts[i], design.codes, printer) is some(later)
+      and lettering_of(design.texts[j], design.codes, printer) is some(earlier) {
+    prove not later.is_near(earlier, printer.clearance())
+    prove every line in later.lines {
+      every other_line in earlier.lines {
+        if line.has_letter_at(one.0, one.1)
+            and other_line.has_letter_at(other.0, other.1)
+            and run_together(one, other, printer) {
+          line.is_near(other_line, printer.clearance())
+        }
+      }
+    }
+  }
 }
 
 // Whether a stroke of one cell, with its ink, is over half a cell wide and under one and a half.

@@ -86,6 +86,14 @@ pub fn Printer.reach(self) -> Dots {
   @spread_ticks().ceil_div(@dot.ticks)
 }
 
+// Returns the fewest blank dots that keep two things from touching, once the ink of both has
+// spread.
+pub fn Printer.clearance(self) -> Int {
+  claim (result - 1) * @dot.ticks <= 2 * @spread_ticks() < result * @dot.ticks
+
+  2 * @spread_ticks() / @dot.ticks + 1
+}
+
 // Returns the whole number of dots that's nearest to what a bar gains, which is the spread on both
 // of its sides. A tie goes to the smaller.
 fn Printer.full_trim(self) -> Int { (4 * @spread_ticks() + @dot.ticks - 1) / (2 * @dot.ticks) }

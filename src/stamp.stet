@@ -33,23 +33,6 @@ pub fn Stamp.bounds(self) -> Rect {
   Rect(@left, @top, @cells.columns * @cell_width - @trim, @cells.rows * @cell_height - @trim)
 }
 
-// Returns the smallest rectangle around the dots of these columns of cells, if they have any. The
-// column after them has to be light.
-pub fn Stamp.dark_bounds(self, columns: Span) -> Rect? {
-  claim every x: Int {
-    every y: Int {
-      if @covers(x, y)
-          and columns.start * @cell_width <= x - @left < columns.end * @cell_width - @trim {
-        result is some(bounds) and bounds.has(x, y)
-      }
-    }
-  }
-
-  dark = try @cells.dark_bounds(columns)
-  (left, top) = (@left + dark.x.start * @cell_width, @top + dark.y.start * @cell_height)
-  Rect(left, top, dark.x.size() * @cell_width - @trim, dark.y.size() * @cell_height - @trim)
-}
-
 // Trimming looks the same from every side, so turning the cells gives just the dots that turning
 // the finished picture would, for far less work.
 pub fn Stamp.turned(take self, sheet: Sheet) -> Stamp {

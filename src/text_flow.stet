@@ -4,6 +4,7 @@ part proofs/text_flow
 
 import ./font
 import ./geometry { Rect, Span }
+import ./lettering { Lettering, Line }
 import ./printer { Printer }
 import ./stamp { Stamp, stays_in_bounds }
 
@@ -30,12 +31,17 @@ spec fn is_gap(gap: Span, columns: Span, top: Int, bottom: Int, obstacles: [Rect
     and (gap.end == columns.end or is_blocked(gap.end, gap.end + 1, top, bottom, obstacles))
 }
 
-// Whether the piece's words fit a gap in a line of the box. A character is 5 cells by 9, with a
-// cell between two of them.
+// Whether the piece's words fit a gap in a line of the box.
 pub spec fn Piece.fits(self, scale: Int, box: Rect, obstacles: [Rect]) -> Bool {
+  @lies_in(scale, box) and is_gap(@gap, box.x, @top, @top + 9 * scale, obstacles)
+}
+
+// A character is 5 cells by 9, with a cell between two of them.
+pub spec fn Piece.lies_in(self, scale: Int, box: Rect) -> Bool {
   box.y.start <= @top
     and @top + 9 * scale <= box.y.end
-    and is_gap(@gap, box.x, @top, @top + 9 * scale, obstacles)
+    and box.x.start <= @gap.start
+    and @gap.end <= box.x.end
     and @words.size > 0
     and (6 * @words.size - 1) * scale <= @gap.end - @gap.start
 }
@@ -208,8 +214,11 @@ pub spec fn Piece.is_drawn_by(
 pub fn Piece.stamp(self, scale: Int, align: Align, printer: Printer) -> Stamp {
   claim result.cells == font.to_cells(@words) and @is_drawn_by(result, scale, align, printer)
 
-  cells = font.to_cells(@words)
-  width = cells.columns * scale
+  @line(scale, align, printer).stamp()
+}
+
+pub fn Piece.line(self, scale: Int, align: Align, printer: Printer) -> Line {
+  width = font.columns_for(@words.size) * scale
   left = match align {
     :left => @gap.start
     :center => @gap.centered_start(width)
@@ -217,44 +226,17 @@ pub fn Piece.stamp(self, scale: Int, align: Align, printer: Printer) -> Stamp {
   }
 
   trim = printer.trim(scale)
-  Stamp {
-    cells,
-    left: left + trim / 2,
-    top: @top + trim / 2,
-    cell_width: scale,
-    cell_height: scale,
-    trim,
-  }
+  Line { words: @words, left: left + trim / 2, top: @top + trim / 2, scale, trim }
 }
 
-// Whether `rect` runs into a letter of a piece's stamp. A letter is the smallest rectangle around
-// its dots, since a line needn't cover any of an F to make it an E.
-pub fn runs_into_letter(rect: Rect, line: Stamp) -> Bool {
-  claim every x: Int {
-    every y: Int {
-      if font.has_gaps(line.cells) and rect.has(x, y) and line.covers(x, y) { result }
-    }
+pub fn Flow.lettering(self, box: Rect, align: Align, printer: Printer) -> Lettering {
+  proved require read_in_order(@pieces, @scale) and @scale >= 1
+  proved require every piece in @pieces { piece.lies_in(@scale, box) }
+
+  claim result.lines.size == @pieces.size and every i, piece in @pieces {
+    piece.line(@scale, align, printer) returns _
+      and result.lines[i] == piece.line(@scale, align, printer)
   }
 
-  bounds = line.bounds()
-  if not rect.overlaps(bounds) { return false }
-
-  pitch = font.pitch * line.cell_width
-  first = (max(rect.x.start, bounds.x.start) - line.left) / pitch
-  last = (min(rect.x.end, bounds.x.end) - 1 - line.left) / pitch
-  for i in first..last + 1 {
-    // No dot of the letters before this one is in the rectangle.
-    invariant every x: Int {
-      every y: Int {
-        if font.has_gaps(line.cells) and rect.has(x, y) and line.covers(x, y) {
-          x - line.left >= i * pitch
-        }
-      }
-    }
-
-    columns = Span { start: i * font.pitch, end: font.columns_for(i + 1) }
-    if line.dark_bounds(columns) is some(letter) and letter.overlaps(rect) { return true }
-  }
-
-  false
+  Lettering(box, @pieces.map(piece => piece.line(@scale, align, printer)))
 }

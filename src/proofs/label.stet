@@ -22,6 +22,34 @@ proof fn text_keeps_clear(block: TextBlock, codes: [Code], printer: Printer, x: 
   }
 }
 
+proof fn text_is_all_letters(block: TextBlock, codes: [Code], printer: Printer, x: Int, y: Int) {
+  require text_covers(block, codes, printer, x, y) and lettering_of(block, codes, printer) returns _
+  claim lettering_of(block, codes, printer) is some(text)
+    and any line in text.lines { line.has_letter_at(x, y) }
+
+  if fit_text(block, obstacles_of(codes, printer), printer) is some(flow)
+      and lettering_of(block, codes, printer) is some(text) {
+    prove every k, piece in flow.pieces {
+      if piece.stamp(flow.scale, block.align, printer) returns _
+          and piece.stamp(flow.scale, block.align, printer).covers(x, y) {
+        text.lines[k].has_letter_at(x, y)
+      }
+    } by {
+      line = piece.line(flow.scale, block.align, printer)
+      prove text.lines[k] == line
+      prove line.has_dot((x - line.left) / (6 * line.scale), x, y)
+      lettering.dot_is_in_a_letter(text, k, (x - line.left) / (6 * line.scale), x, y)
+    }
+  }
+}
+
+proof fn joined_dots_are_near(one: (Int, Int), other: (Int, Int), printer: Printer) {
+  claim if run_together(one, other, printer) {
+    (one.0 - other.0).abs() <= printer.clearance()
+      and (one.1 - other.1).abs() <= printer.clearance()
+  }
+}
+
 spec fn is_near(dot: Int, dots: Span, reach: Int) -> Bool {
   dots.start < dots.end and dots.start - reach <= dot < dots.end + reach
 }
