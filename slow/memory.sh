@@ -27,3 +27,13 @@ measure() {
 }
 
 measure "$(columns '')" "$(columns '')" PX4820017735 0
+
+# If all are set aside, the rejects are the table again.
+measure "$(columns '')" "$(columns '')" '' 4
+cmp "$work/day.csv" "$work/again.csv"
+
+# Memory goes by the table's bytes and not its cells, whatever they're called and whatever they hold.
+measure "$(seq -f ,c%g 1018 | tr -d '\n')" "$(columns '')" PX4820017735 0
+measure "$(columns '""')" "$(columns '""')" '' 4
+measure "$(columns '')" "$(columns x)" '' 4
+cmp "$work/day.csv" "$work/again.csv"
