@@ -46,6 +46,7 @@ None.
 - A column's name is only empty if it has no characters, so two that are named with a space are still a repeat. In `DATA`, an empty name is a name like any other.
 - A table that isn't UTF-8, or has a CR without an LF outside quotes, is broken CSV. A line of spaces or of `""` is a row, and so is one of just commas.
 - A design that no data could make valid exits with 2 in a run. One that the printer rejects whatever its data fails each record instead.
+- 10,000 records for the example take under 100 MB of memory, even with 1,018 empty columns and all set aside.
 - A run's report has the failed records, then the size line, then `P of N records printed`.
 - The rejects are written with CRLF and no byte-order mark, and a cell is quoted only if it has to be. They stay written if the labels then can't be.
 - Lines break at newlines and spaces, and never inside a word. Blanks at the ends of a line, and blank lines at the ends of a text, are dropped. A line goes on past a code's box if there's room on the far side.

@@ -145,4 +145,4 @@ Whole labels, and the files that the command writes, are compared on generated d
 
 The example takes a few milliseconds at 600 dpi. A label of 65,536 by 65,536 dots, which is as many as are allowed, takes about 2 seconds and 512 MiB, or 20 seconds if it's packed with small text. A design with very many boxes can take longer, since each is compared with the others: 10,000 codes with a text each take under a second, and 40,000 take 8. So can a text that's tried at thousands of sizes before one fits, which giving it a `size` avoids. Dividers take time by their area: 100 that each cover the whole of that largest label take about 6 seconds.
 
-A run holds its table in memory, but only one label at a time, so it makes each label twice: once to try it, and once to write it. 10,000 of the example at 300 dpi make 1 GB, and take about 4 seconds and 14 MB.
+A run holds its table in memory, but only one label at a time, so it makes each label twice: once to try it, and once to write it. 10,000 of the example at 300 dpi make 1 GB, and take about 4 seconds and under 10 MB. A wide table takes about three times its own size: with 1,018 empty columns that one is 11 MB, and takes up to 35 MB. slow/memory.sh measures that, and is run by hand, with the built program's path in `PROGRAM`.

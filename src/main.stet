@@ -208,7 +208,7 @@ fn write_rejects(rejects: Table, path: Path) {
   claim before io.save_or_print(out, _) { out == path }
   claim if succeeds { io.save_or_print returned _ }
 
-  io.save_or_print(path, add => add(rejects.to_csv())) catch e { fail output_failed(e) }
+  io.save_or_print(path, add => rejects.write_csv(add)) catch e { fail output_failed(e) }
 }
 
 fn report_sizes(label: Label) {

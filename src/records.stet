@@ -3,7 +3,24 @@ import csv
 import ./template { Values }
 
 // Records are numbered from 1, and `line` is where one begins in its file.
-pub data Record { number: Int, line: Int, cells: List<Text> }
+// A cell that's kept by itself takes about 45 bytes, even if it's empty. So a record's cells are
+// kept as one row of CSV, which its copies share.
+pub type Record { pub readonly number: Int, pub readonly line: Int, row: Frozen<Text> }
+
+pub fn Record.new(number: Int, line: Int, cells: [Text]) -> Record {
+  Record { number, line, row: Frozen.of(row_of(cells)) }
+}
+
+fn row_of(cells: [Text]) -> Text {
+  var row = ""
+  csv.add_exact_row(edit row, cells, ',')
+  row
+}
+
+fn Record.cells(self) -> List<Text> {
+  var rows = csv.rows(@row.value, ',') catch _ { panic("a row that was written can be read") }
+  rows.remove(0)
+}
 
 pub data Table { columns: List<Text>, records: List<Record> }
 
@@ -43,25 +60,24 @@ pub fn Table.parse(source: [u8]) -> Table {
       fail csv.ParseError { line: reader.line, kind: :wrong_cell_count }
     }
 
-    records.push(Record { number: records.size + 1, line: reader.line, cells: reader.row })
+    records.push(Record(records.size + 1, reader.line, reader.row))
   }
 
   if records.is_empty() { fail TableError.no_records }
   Table { columns, records }
 }
 
-pub fn Table.to_csv(self) -> Text {
-  var text = ""
-  csv.add_exact_row(edit text, @columns, ',')
-  for record in @records { csv.add_exact_row(edit text, record.cells, ',') }
-  text
+pub fn Table.write_csv<E>(self, add: fn([u8]) fails E) {
+  add(row_of(@columns))
+  for record in @records { add(record.row.value) }
 }
 
 // Returns the record as it would be given alone.
 pub fn Record.values(self, columns: [Text]) -> Values {
+  cells = @cells()
   var values: Values = Map()
   for i, name in columns {
-    if not name.is_empty() { values[name] = @cells[i] }
+    if not name.is_empty() { values[name] = cells[i] }
   }
 
   values

@@ -8,16 +8,16 @@ test "a byte-order mark and empty lines are skipped, but still count as lines" {
   expect Table.parse(source) == Table {
     columns: ["bin", "note"],
     records: [
-      Record { number: 1, line: 3, cells: [" A ", "José"] },
-      Record { number: 2, line: 5, cells: [",", "two\r\n\nlines"] },
-      Record { number: 3, line: 8, cells: ["\"", ""] },
-      Record { number: 4, line: 9, cells: ["", ""] },
+      Record(1, 3, [" A ", "José"]),
+      Record(2, 5, [",", "two\r\n\nlines"]),
+      Record(3, 8, ["\"", ""]),
+      Record(4, 9, ["", ""]),
     ],
   }
 }
 
 test "a line that only looks empty is a record" {
-  expect Table.parse("a\n\"\"\n\n \n\n").records.map(record => record.cells[0]) == ["", " "]
+  expect Table.parse("a\n\"\"\n\n \n\n").records.map(record => record.cells()[0]) == ["", " "]
 }
 
 test "a broken row is refused with its line" {
@@ -43,12 +43,12 @@ test "a table needs a record" {
 }
 
 test "a record's values go by the names of their columns" {
-  record = Record { number: 1, line: 2, cells: [" 1", ""] }
+  record = Record(1, 2, [" 1", ""])
   expect record.values(["b", "a"]) == Map.of_pairs([("a", ""), ("b", " 1")])
 }
 
 test "a column with an empty name gives no value" {
-  record = Record { number: 1, line: 2, cells: ["x", "1", "y"] }
+  record = Record(1, 2, ["x", "1", "y"])
   expect record.values(["", "a", ""]) == Map.of_pairs([("a", "1")])
 }
 
@@ -66,7 +66,9 @@ test "a table that's written reads back with the same cells" (
 ) {
   columns = List.filled_by(width, i => cell_of(name) + "x".repeat(i))
   cells = rows.map(row => row[..width].map(cell_of)) + [List.filled(width, cell_of([]))]
-  records = cells.map(row => Record { number: 1, line: 1, cells: row })
-  found = Table.parse(Table { columns, records }.to_csv())
-  expect found.columns == columns and found.records.map(record => record.cells) == cells
+  records = cells.map(row => Record(1, 1, row))
+  var written = List<u8>()
+  Table { columns, records }.write_csv(bytes => written.extend(bytes))
+  found = Table.parse(written)
+  expect found.columns == columns and found.records.map(record => record.cells()) == cells
 }
