@@ -732,6 +732,18 @@ test "a divider with no size or off the label is bad input, in a run too" with s
   })
 }
 
+test "a divider whose number can't be read is named, counting from 1" with scenarios {
+  design = `
+    {"width": 8, "height": 12, "dividers": [
+      {"x": 1, "y": 1, "width": 7, "height": 1},
+      {"x": 1e30, "y": 5, "width": 7, "height": 1}]}
+    `
+  with_design(design, () => {
+    expect run_command("design {each("", "--table -")} --dot 1 --spread 0", input: "bin\nA")
+      == failed(2, `design: divider 2: "x": is out of range`)
+  })
+}
+
 const bay = `
   {"width": 50, "height": 25,
    "codes": [{"kind": "bar", "data": "4820", "box": {"x": 0, "y": 2, "width": 50, "height": 12}}],
