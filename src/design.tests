@@ -184,3 +184,38 @@ test "the first divider that has no size, or is off the label, is named" {
   expect Design.parse(with_dividers([corner, bad, later])) fails Mistake { message }
     and message == "divider 2 {problem}"
 }
+
+fn problem_with(source: Str) -> Text? {
+  _ = Design.parse(source) catch e { return "{e}" }
+  none
+}
+
+test "whatever is wrong with a field, its divider, code or text is named, counting from 1" {
+  numbers = `"x": 1, "y": 2, "width": 3, "height": 4`
+  (noun, good) = each(
+    ("divider", `{NUMBERS}`),
+    ("code", `{"kind": "bar", "data": "a", "box": {NUMBERS}}`),
+    ("text", `{"text": "a", "box": {NUMBERS}}`),
+  )
+  (name, value) = each((`"x"`, "1"), (`"y"`, "2"), (`"width"`, "3"), (`"height"`, "4"))
+  field = "{name}: {value}"
+  wrong = ["1e30", "-1e30", "1e-7", "0.1234567", "-1", "99", `"a"`, "null", "true", "[]", `{}`]
+  mistakes = wrong.map(text => numbers.replace(field, "{name}: {text}")) + [
+    "{numbers}, {field}",
+    "{numbers}, \"depth\": 1",
+    numbers.replace("{field}, ", "").replace(", {field}", ""),
+  ]
+
+  number = each(1, 2, 11)
+  for mistake in mistakes {
+    items = List.filled_by(12, i => {
+      apart = numbers.replace(`"y": 2`, "\"y\": {10 + 5 * i}")
+      good.replace("NUMBERS", if i + 1 == number { mistake } else { apart })
+    })
+
+    source = "\{\"width\": 9, \"height\": 90, \"{noun}s\": [{items.join(", ")}]}"
+    expect problem_with(source) is some(problem)
+      and problem.replace(":", "").starts_with("{noun} {number} ")
+      and not problem.contains("[")
+  }
+}
