@@ -1,7 +1,7 @@
 # Notes
 
 ## Open questions
-None.
+- Should a divider be named if its number isn't JSON at all, as `NaN` and `.5` aren't? For now that's a mistake in the whole file, and the message gives its place there.
 
 ## Rules that must always hold
 1. Bars of the same nominal width get the same number of dots.
@@ -42,6 +42,7 @@ None.
 - A least size is compared exactly with the module or the capitals' height, before the trim, and never changes a size. It's the last reason to reject a label: `code N is too small` for the first such code, or else `text N is too small`. The size in that message is rounded down to six places, so it never looks large enough.
 - A text with nothing to print is never too small, but a `min_size` above its `size` is still bad input.
 - A divider with a negative `x` or `y` runs off the label, and a negative width or height is refused as 0 is.
+- A field that can't be read is named with its divider, code or text, counting from 1, as in `code 2: "box.x": is out of range`.
 - A divider that's in the way is reported before any code is scanned. The codes and then the texts are taken in turn, each first for its room and then for dividers, and a text line by line. The first divider that's in the way there is named. A text is then checked against the earlier texts, before the next one's turn.
 - A column's name is only empty if it has no characters, so two that are named with a space are still a repeat. In `DATA`, an empty name is a name like any other.
 - A table that isn't UTF-8, or has a CR without an LF outside quotes, is broken CSV. A line of spaces or of `""` is a row, and so is one of just commas.

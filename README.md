@@ -78,7 +78,7 @@ Each of a design's `dividers` is printed as a solid black rectangle. They turn w
 
 - A divider's four numbers are each rounded to the nearest dot, and a half goes up. Its width and height are at least one dot. If the rounding takes it past the label's right or bottom edge, it moves back just far enough. It isn't trimmed for the spread.
 - Dividers may touch or cross each other, so four make a frame.
-- One with a width or height of 0, or that runs off the label in millimeters, exits with 2, in a run too. The message has `divider N` for the first such, counting from 1.
+- One with a width or height of 0, or that runs off the label in millimeters, exits with 2, in a run too. The message has `divider N` for the first such, counting from 1. So does the message for one whose numbers can't be read, which may come before other mistakes.
 - The label is rejected if a divider's ink would get into a code's box, even a part that the code leaves free. So leave room between them for the spread, and for the rounding.
 - A divider may cross a text's box, but words don't wrap around it. The label is rejected if it meets a letter, with `divider N runs into a letter of text M`. In a run, this fails just the records whose text reaches it.
 

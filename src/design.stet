@@ -114,7 +114,7 @@ pub fn Design.parse(source: [u8], values: Values = Map()) -> Design {
     }
   }
 
-  var design = json.decode_strict<Design>(source)
+  var design = decode(source)
   design.check_boxes("code", design.codes.map(code => code.box.nanometers()))
   design.check_boxes("text", design.texts.map(block => block.box.nanometers()))
   design.check_dividers()
@@ -140,6 +140,17 @@ pub fn Design.parse(source: [u8], values: Values = Map()) -> Design {
   }
 
   design
+}
+
+// The reader's paths count from 0, as in `codes[1].box.x`, where every other message counts from 1.
+fn decode(source: [u8]) -> Design {
+  json.decode_strict<Design>(source) catch e {
+    (noun, some(rest)) = e.logged_path().cut_text("s[") else fail e
+    (digits, some(field)) = rest.cut(']') else fail e
+    index = digits.to_int() else fail e
+    place = if field.is_empty() { "" } else { " \"{field.trim_prefix(".")}\":" }
+    fail Mistake { message: "{noun} {index + 1}:{place} {e.reason}" }
+  }
 }
 
 // Fails if a design would be refused whatever values these names had. No value does better than a
