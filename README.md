@@ -86,6 +86,9 @@ Each of a design's `dividers` is printed as a solid black rectangle. They turn w
 
 - A box is its whole dots, for margins too, and the room for the spread is rounded up to whole dots. So a code can be a size smaller than its millimeters alone would allow.
 - The simulated scanner forgives anything under half a module, and sets no least height for bars. A real one may be stricter.
+- Dividers that only touch in millimeters can round apart, so a frame's corners should overlap.
+- A table that's cut short in its last cell, or whose stray quotes pair up, is still valid CSV. So it can print a shortened value, or lose the records between the quotes, with no warning.
+- `-o` may refuse a device, where `>` works.
 
 ## What's proved, checked and tested
 
