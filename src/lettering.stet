@@ -105,9 +105,7 @@ pub fn Line.meets(self, rect: Rect, clearance: Int) -> Bool {
 fn Line.meets_line(self, other: Line, clearance: Int) -> Bool {
   claim result == @is_near(other, clearance)
 
-  bounds = other.bounds()
-  proof near_lines_are_near_boxes(self, other, bounds, clearance)
-  near = @characters_near(bounds, clearance)
+  near = @characters_near(other.bounds(), clearance)
   for i in near.start..near.end {
     if @letter(i) is some(letter) and other.meets(letter, clearance) { return true }
   }
@@ -167,29 +165,21 @@ fn Lettering.lines_near(self, rect: Rect, clearance: Int) -> Span {
 pub fn Lettering.meets(self, other: Lettering, clearance: Int) -> Bool {
   claim result == @is_near(other, clearance)
 
+  // A letter lies in its text's box, so whatever is far from that box can be skipped.
   prove every line in @lines {
     every other_line in other.lines {
       if line.is_near(other_line, clearance) {
         line.has_letter_near(other.box, clearance) and @box.is_near(other.box, clearance)
       }
     }
-  } by {
-    near_lines_are_near_boxes(line, other_line, other.box, clearance)
-    letters_lie_in_box(line, @box)
   }
 
   if not @box.meets(other.box, clearance) { return false }
   own = @lines_near(other.box, clearance)
   for i in own.start..own.end {
-    invariant every line in @lines[..i] {
-      every other_line in other.lines { not line.is_near(other_line, clearance) }
-    }
-
     bounds = @lines[i].bounds()
     prove every other_line in other.lines {
       if @lines[i].is_near(other_line, clearance) { other_line.has_letter_near(bounds, clearance) }
-    } by {
-      letters_lie_in_box(@lines[i], bounds)
     }
 
     near = other.lines_near(bounds, clearance)

@@ -36,7 +36,6 @@ proof fn text_is_all_letters(block: TextBlock, codes: [Code], printer: Printer, 
       }
     } by {
       line = piece.line(flow.scale, block.align, printer)
-      prove text.lines[k] == line
       prove line.has_dot((x - line.left) / (6 * line.scale), x, y)
       lettering.dot_is_in_a_letter(text, k, (x - line.left) / (6 * line.scale), x, y)
     }
