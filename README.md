@@ -129,12 +129,12 @@ Output:
 - The failed records are all passed on to be written to `--rejects`, once each and in order. That write succeeds before any label is written. Without `--rejects`, labels are only written if every record passes.
 - Nothing is written if a label is rejected, a failed record stops a run, or the input is bad.
 
-Most of that is stated in src/label.stet, src/label_rules.stet, src/placement.stet, src/batch.stet and src/main.stet.
+Most of that is stated in src/label.stet, src/label_rules.stet, src/lettering.stet, src/placement.stet, src/batch.stet and src/main.stet.
 
 **Checked for every label:** the finished rows are scanned through the simulated ink, and each code has to give back its data and have blank margins.
 
 **Only tested,** since the proofs stop there:
-- Reading the options, the JSON and the CSV, ignoring columns with empty names, and filling in `{names}`.
+- Reading the options, the JSON and the CSV, refusing an option that's given twice, keeping a record's cells, ignoring columns with empty names, and filling in `{names}`.
 - That a valid design is accepted as it's written, and that a bad one is refused, and not altered to pass. That includes a `min_size` above `size`, and a design that no data could mend.
 - Which cells are dark: the two encodings, their decoding and the font. The proofs begin with the cells.
 - The ink simulation and the scanner. So it's only tested that a bad code fails the scan, and that a good one passes it however it's turned.
@@ -146,6 +146,6 @@ Most of that is stated in src/label.stet, src/label_rules.stet, src/placement.st
 
 Whole labels, and the files that the command writes, are compared on generated designs, for both `--dot` and `--dpi`, with a plain version that goes one dot at a time, in src/plain_label.tests. Runs of generated records are compared with the command's answer for each record alone. Nothing has been tried on a real printer.
 
-The example takes a few milliseconds at 600 dpi. A label of 65,536 by 65,536 dots, which is as many as are allowed, takes about 2 seconds and 512 MiB, or 20 seconds if it's packed with small text. A design with very many boxes can take longer, since each is compared with the others: 10,000 codes with a text each take under a second, and 40,000 take 8. So can a text that's tried at thousands of sizes before one fits, which giving it a `size` avoids. Dividers take time by their area: 100 that each cover the whole of that largest label take about 6 seconds.
+The example takes a few milliseconds at 600 dpi. A label of 65,536 by 65,536 dots, which is as many as are allowed, takes about 2 seconds and 512 MiB, or 20 seconds if it's packed with small text. A design with very many boxes can take longer, since each is compared with the others: 10,000 codes with a text each take under a second, and 40,000 take 9. So can a text that's tried at thousands of sizes before one fits, which giving it a `size` avoids. Dividers take time by their area: 100 that each cover the whole of that largest label take about 6 seconds.
 
 A run holds its table in memory, but only one label at a time, so it makes each label twice: once to try it, and once to write it. 10,000 of the example at 300 dpi make 1 GB, and take about 4 seconds and under 10 MB. A wide table takes about three times its own size: with 1,018 empty columns that one is 11 MB, and takes up to 35 MB. slow/memory.sh measures that, and is run by hand, with the built program's path in `PROGRAM`.
