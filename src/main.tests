@@ -1,22 +1,13 @@
 // These tests run the real main on a simulated machine.
 import csv
-import server/scenarios {
-  CommandResult, check_all_or_nothing, read_file, read_file_bytes, run_command, write_file,
-}
+import server/scenarios { CommandResult, read_file, read_file_bytes, run_command, write_file }
 import ./design { Area, Code }
 import ./pictures { packed }
 import ./plain_label { plain_label }
 import ./samples { Grid, part_of_an_inch, sample }
-
-fn with_design(design: Str, scene: fn()) {
-  scenarios.run(main, autostart: false, files: [("design", design)], scene)
+import ./command/helpers {
+  blank, failed, one_bar_code, one_letter, parcel, parcel_data, run_day, with_day, with_design,
 }
-
-fn failed(exit_code: u8, message: Str) -> CommandResult {
-  CommandResult { exit_code, stderr: "dotlabel: {message}\n" }
-}
-
-const blank = `{"width": 9, "height": 2}`
 
 test "rows are padded to whole bytes, with or without a header" with scenarios {
   with_design(blank, () => {
@@ -37,70 +28,6 @@ test "a label that's too small or too large for the grid is rejected" with scena
       == failed(1, "rejected: the label has more than 4,294,967,296 dots")
   })
 }
-
-test "bad input is refused" with scenarios {
-  with_design(blank, () => {
-    expect run_command("missing --dot 1 --spread 0") == failed(2, "missing: no such file or folder")
-    expect run_command("design --dot 0 --spread 0").exit_code == 2
-    expect run_command("design --dot 1 --spread 0 -o design")
-      == failed(2, "--out names one of the inputs")
-    write_file("design", `{"width": -1, "height": 2}`)
-    expect run_command("design --dot 1 --spread 0")
-      == failed(2, `design: "width": has to be from 0 to 10000 mm`)
-  })
-}
-
-test "the dot and the spread are taken right up to their limits" with scenarios {
-  with_design(`{"width": 10000, "height": 0.001}`, () => {
-    expect run_command("design --dot 0.001 --spread 10000 -o rows").exit_code == 0
-    expect run_command("design --dot 0.000999 --spread 0").exit_code == 2
-    expect run_command("design --dot 0.001 --spread 10000.000001").exit_code == 2
-    expect run_command("design --dot 0.001 --spread -0.000001").exit_code == 2
-    write_file("design", `{"width": 10000, "height": 10000}`)
-    expect run_command("design --dot 10000 --spread 0").stdout == "P4\n1 1\n\0"
-    expect run_command("design --dot 10000.000001 --spread 0").exit_code == 2
-
-    // This is one row more than the largest label, which test/largest.sh prints.
-    write_file("design", `{"width": 8192, "height": 8192.125}`)
-    expect run_command("design --dot 0.125 --spread 0")
-      == failed(1, "rejected: the label has more than 4,294,967,296 dots")
-  })
-}
-
-test "output that can't be written is reported" with scenarios {
-  with_design(blank, () => {
-    expect run_command("design --dot 1 --spread 0 -o no/rows")
-      == failed(3, "no/rows: no such file or folder")
-    expect run_command("design --dot 1 --spread 0 -o {"a".repeat(300)}").exit_code == 3
-  })
-}
-
-test "a path that can't be used exits with 2 as an input, and 3 as the output" with scenarios {
-  path = each("no/file", "design/file", "folder", "loop", "locked", "a".repeat(300))
-  with_design(blank, () => {
-    io.make_folders("folder")
-    scenarios.main_host().edit_disk(disk => disk.denied.push("locked"))
-    file_details.make_symlink("loop", "loop")
-    write_file("values", `{}`)
-
-    options = "--dot 1 --spread 0"
-    for inputs in ["design", "design values", "design -"] {
-      expect run_command("{inputs} {options} -o {path}", input: `{}`).exit_code == 3
-    }
-
-    expect run_command("{path} {options} -o rows").exit_code == 2
-    expect run_command("design {path} {options} -o rows").exit_code == 2
-  })
-}
-
-test "whatever fails, the output file is whole or absent" with scenarios {
-  with_design(blank, () => check_all_or_nothing("design --dot 1 --spread 0 -o rows"))
-}
-
-const one_bar_code = `
-  {"width": 50, "height": 4, "codes": [
-    {"kind": "bar", "data": "42", "box": {"x": 0, "y": 0, "width": 50, "height": 4}}]}
-  `
 
 test "the report gives each code's size, or why it has none" with scenarios {
   with_design(one_bar_code, () => {
@@ -182,99 +109,6 @@ test "a code under its least size isn't written, and its size is given" with sce
   })
 }
 
-const inch_square = `
-  {"width": 25.4, "height": 25.4, "codes": [
-    {"kind": "square", "data": "42", "box": {"x": 0, "y": 0, "width": 25.4, "height": 25.4}}]}
-  `
-
-test "an inch has all of its dots with --dpi, and one fewer with a rounded --dot" with scenarios {
-  with_design(inch_square, () => {
-    (option, module) = each(("--dpi 300", 20), ("--dot 0.084667", 19))
-    expect run_command("design {option} --spread 0 -o rows") == CommandResult {
-      stderr: "300 x 300 dots, 38 bytes a row\n"
-        + "code 1 reads back at {module} dots a module, trimmed by 0\n",
-    }
-  })
-}
-
-test "a tie in the trim is exact with --dpi" with scenarios {
-  design = `
-    {"width": 25.4, "height": 5, "codes": [
-      {"kind": "bar", "data": "42", "box": {"x": 0, "y": 0, "width": 25.4, "height": 5}}]}
-    `
-  with_design(design, () => {
-    (spread, trim) = each(("0.03175", 1), ("0.031751", 2))
-    expect run_command("design --dpi 600 --spread {spread} -o rows") == CommandResult {
-      stderr: "600 x 118 dots, 75 bytes a row\n"
-        + "code 1 reads back at 10 dots a module, trimmed by {trim}\n",
-    }
-  })
-}
-
-test "just one of --dot and --dpi is needed" with scenarios {
-  with_design(inch_square, () => {
-    expect run_command("design {each("", "--dpi 254 --dot 0.1")} --spread 0 -o rows")
-      == failed(2, "give just one of --dot and --dpi (see --help)")
-  })
-}
-
-test "a dpi is a whole number from 1 to 25400" with scenarios {
-  with_design(`{"width": 10000, "height": 0.001}`, () => {
-    for dpi in ["0", "-300", "25401", "203.2", "many", "", "99999999999999999999"] {
-      ended = run_command("design --spread 0 -o rows --dpi {dpi}")
-      expect ended.exit_code == 2 and ended.stderr.contains("--dpi")
-    }
-
-    expect run_command("design --dpi 25400 --spread 10000 -o rows")
-      == CommandResult { stderr: "10000000 x 1 dots, 1,250,000 bytes a row\n" }
-    expect run_command("design --dpi 25399 --spread 10000 -o rows")
-      == CommandResult { stderr: "9999606 x 1 dots, 1,249,951 bytes a row\n" }
-    write_file("design", `{"width": 25.4, "height": 25.4}`)
-    expect run_command("design --dpi 1 --spread 0").stdout == "P4\n1 1\n\0"
-  })
-}
-
-test "a label can be turned by quarters" with scenarios {
-  with_design(blank, () => {
-    expect run_command("design --dot 1 --spread 0 --turn 270") == CommandResult {
-      stdout: "P4\n2 9\n" + "\0".repeat(9),
-      stderr: "2 x 9 dots, 1 byte a row\n",
-    }
-
-    expect run_command("design --dot 1 --spread 0 --turn 45").exit_code == 2
-  })
-}
-
-test "the data comes from a file or from standard input" with scenarios {
-  with_design(one_bar_code, () => {
-    options = "--dot 0.125 --spread 0 -o rows"
-    expect run_command("design {options}").exit_code == 0
-    fixed = read_file_bytes("rows")
-
-    write_file("template", one_bar_code.replace("42", `4{n}`))
-    write_file("values", `{"n": "2", "unused": ""}`)
-    for source in ["values", "-"] {
-      write_file("rows", "")
-      expect run_command("template {source} {options}", input: `{"n": "2"}`).exit_code == 0
-      expect read_file_bytes("rows") == fixed
-    }
-  })
-}
-
-test "missing, empty or malformed data is refused" with scenarios {
-  with_design(one_bar_code.replace("42", `{n}`), () => {
-    command = "design - --dot 0.125 --spread 0"
-    expect run_command(command, input: `{}`)
-      == failed(2, `design: code 1 needs {n}, which isn't in the data`)
-    expect run_command(command, input: `{"n": ""}`) == failed(2, "design: code 1 has no data")
-    expect run_command(command, input: `{"n": 7}`) == failed(2, `-: "n": must be a string`)
-
-    write_file("values", `{"n": "7"}`)
-    expect run_command("design values --dot 0.125 --spread 0 -o values")
-      == failed(2, "--out names one of the inputs")
-  })
-}
-
 // Runs the command on the file "design", and compares all that it gives with the plain version.
 fn expect_plain_label(
   arguments: Str,
@@ -325,9 +159,6 @@ test "the file has the plain version's bytes, or is left alone" (
   })
 }
 
-const parcel: Str = embed "../examples/parcel.json"
-const parcel_data: Str = embed "../examples/parcel-data.json"
-
 test "the example's file has the plain version's bytes" with scenarios {
   printer = Printer { dot: each(Dot(0.125), part_of_an_inch(300)), spread: 0.06 }
   (turn, format) = each((0, Format.pbm), (90, Format.raw), (180, Format.raw), (270, Format.pbm))
@@ -339,32 +170,8 @@ test "the example's file has the plain version's bytes" with scenarios {
   })
 }
 
-test "a dpi that can be written as a dot gives the same bytes, report and exit code"
-    with scenarios {
-  (dpi, dot) = each((25, "1.016"), (100, "0.254"), (254, "0.1"), (320, "0.079375"))
-  options = "design values --spread {each("0.03", "0.254")}"
-  with_design(parcel, () => {
-    write_file("values", parcel_data)
-    expect run_command("{options} --dpi {dpi} -o a") == run_command("{options} --dot {dot} -o b")
-    expect read_file_bytes("a") == read_file_bytes("b")
-  })
-}
-
-const one_letter = `
-  {"width": 8, "height": 9, "texts": [
-    {"text": "{bin}", "box": {"x": 1, "y": 0, "width": 7, "height": 9}}]}
-  `
-
-const day = "id,bin,note\n1,A,\"two\nlines\"\n2,B,\n\"\"\"\",é,\"a, b\"\n4,C,\n5,WW,\n"
-
 const day_failures = "record 3 (line 5): text 1 has U+00E9, which isn't in the font\n"
   + "record 5 (line 7): text 1 doesn't fit its box, even at the smallest size\n"
-
-const run_day = "design --table day --dot 1 --spread 0"
-
-fn with_day(scene: fn()) {
-  scenarios.run(main, autostart: false, files: [("design", one_letter), ("day", day)], scene)
-}
 
 test "a run has a label for each record, with nothing between them" with scenarios {
   with_design(one_letter, () => {
@@ -407,7 +214,7 @@ test "a bad table stops a run before any record is tried" with scenarios {
   })
 }
 
-test "so does a design that no data could mend" with scenarios {
+test "a design that no data could mend stops a run before any record is tried" with scenarios {
   (text, problem) = each(
     (`"{shelf}"`, `text 1 needs {shelf}, which isn't in the data`),
     (`"{bin}é"`, "text 1 has U+00E9, which isn't in the font"),
@@ -418,44 +225,6 @@ test "so does a design that no data could mend" with scenarios {
     write_file("design", one_letter.replace(`"{bin}"`, text))
     expect run_command("{run_day} {each("", "--rejects again")}") == failed(2, "design: {problem}")
     expect read_file("again") is none
-  })
-}
-
-test "a table can't be given with DATA, or be the output" with scenarios {
-  with_day(() => {
-    expect run_command("{run_day} -") == failed(2, "give just one of DATA and --table (see --help)")
-    expect run_command("{run_day} -o {each("day", "design")}")
-      == failed(2, "--out names one of the inputs")
-  })
-}
-
-test "a table that's given twice is refused, and neither replaces the other" with scenarios {
-  with_design(one_letter, () => {
-    write_file("mon.csv", "bin\nA\n")
-    write_file("tue.csv", "bin\nB\n")
-    expect run_command("design --table mon.csv --table tue.csv --dot 1 --spread 0")
-      == failed(2, "--table was given twice (see --help)")
-  })
-}
-
-test "no option can be given twice, even with the same value" with scenarios {
-  (option, value) = each(
-    ("--table", "day"),
-    ("--dot", "1"),
-    ("--dpi", "25"),
-    ("--spread", "0"),
-    ("--turn", "0"),
-    ("--format", "pbm"),
-    ("--out", "rows"),
-    ("--rejects", "again"),
-  )
-  grid = if option == "--dpi" { "--dpi 25" } else { "--dot 1" }
-  command = "design --table day {grid} --spread 0 --turn 0 --format pbm -o rows --rejects again"
-  with_day(() => {
-    expect run_command("{command} {option}{each(" ", "=")}{value}")
-      == failed(2, "{option} was given twice (see --help)")
-    expect read_file("rows") is none and read_file("again") is none
-    expect run_command(command).exit_code == 4
   })
 }
 
@@ -535,65 +304,6 @@ test "a record whose code is blank is set aside, and other data isn't trimmed" w
     })
 
     expect read_file_bytes("rows") == labels
-  })
-}
-
-test "yesterday's labels and rejects never linger" with scenarios {
-  with_day(() => {
-    command = "{run_day} --rejects again -o rows"
-    expect run_command(command).exit_code == 4
-    write_file("day", "bin\nA")
-    expect run_command(command).exit_code == 0 and read_file("again") == "bin\r\n"
-
-    write_file("day", "bin\né")
-    expect run_command(command) == CommandResult {
-      exit_code: 4,
-      stderr: "record 1 (line 2): text 1 has U+00E9, which isn't in the font\n"
-        + "0 of 1 records printed\n",
-    }
-
-    expect read_file("rows") == "" and read_file("again") == "bin\r\né\r\n"
-  })
-}
-
-test "no label is written if the rejects can't be" with scenarios {
-  path = each("no/file", "design/file", "folder", "loop", "locked", "a".repeat(300))
-  with_day(() => {
-    io.make_folders("folder")
-    scenarios.main_host().edit_disk(disk => disk.denied.push("locked"))
-    file_details.make_symlink("loop", "loop")
-
-    for out in ["", "-o rows"] {
-      ended = run_command("{run_day} --rejects {path} {out}")
-      expect ended.exit_code == 3 and ended.stdout == "" and read_file("rows") is none
-    }
-  })
-}
-
-test "whatever fails, the rejects are whole or absent, and so are a run's labels" with scenarios {
-  with_day(() => {
-    write_file("good", "bin\nA\nB")
-    outputs = each("day --rejects again", "good -o rows")
-    check_all_or_nothing("design --dot 1 --spread 0 --table {outputs}")
-  })
-}
-
-test "the rejects need a table, and can't be an input or the labels" with scenarios {
-  with_day(() => {
-    expect run_command("design --dot 1 --spread 0 --rejects again")
-      == failed(2, "--rejects needs --table (see --help)")
-    for input in ["day", "design"] {
-      expect run_command("{run_day} --rejects {input}")
-        == failed(2, "--rejects names one of the inputs")
-    }
-
-    file_details.make_symlink("out", "link")
-    for (rejects, out) in [("./out", "out"), ("link", "out"), ("out", "link")] {
-      expect run_command("{run_day} --rejects {rejects} -o {out}")
-        == failed(2, "--rejects names the same file as --out")
-    }
-
-    expect read_file("out") is none and read_file("day") == day
   })
 }
 
