@@ -13,7 +13,7 @@ import ./printer { Dot, DotSize, Dpi, Length, Printer }
 import ./records { Record, Table, names_of }
 import ./template { Values }
 
-type Format = pbm | raw
+pub type Format = pbm | raw
 
 // Lays out a label on a printer's dot grid, and writes it as packed one-bit rows.
 data Options {
