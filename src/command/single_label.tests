@@ -1,9 +1,15 @@
-// These tests run the real main on a simulated machine.
+// A single label's bytes and report, and the reasons for which its size or a code rejects it.
+import json
 import server/scenarios { CommandResult, read_file, read_file_bytes, run_command, write_file }
-import ./pictures { packed }
-import ./plain_label { plain_label }
-import ./samples { Grid, part_of_an_inch, sample }
-import ./command/helpers { blank, failed, one_bar_code, parcel, parcel_data, with_design }
+import ../design { Design }
+import ../geometry { Turn }
+import ../main { Format }
+import ../pictures { packed }
+import ../plain_label { plain_label }
+import ../printer { Dot, Length, Printer }
+import ../samples { Grid, part_of_an_inch, sample }
+import ../template { Values }
+import ./helpers { blank, failed, one_bar_code, parcel, parcel_data, with_design }
 
 test "rows are padded to whole bytes, with or without a header" with scenarios {
   with_design(blank, () => {
