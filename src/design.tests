@@ -22,6 +22,12 @@ test "a misspelled field isn't skipped" {
   expect Design.parse(`{"width": 1, "height": 1, "code": []}`) fails json.Error { .. }
 }
 
+test "a number that isn't JSON is a mistake in the whole file, and is reported by its place" {
+  source = `{"width": 1, "height": 1, "dividers": [{"x": NUMBER}]}`
+  expect Design.parse(source.replace("NUMBER", each("NaN", ".5"))) fails json.Error { offset, .. }
+    and offset == source.find_bytes("NUMBER")
+}
+
 test "a text is aligned to the left and has no size, unless it says otherwise" {
   design = Design.parse(`
     {"width": 9, "height": 9, "texts": [

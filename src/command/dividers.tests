@@ -133,6 +133,21 @@ test "a divider whose ink would get into a code's box rejects the label" with sc
   })
 }
 
+test "a divider is named if the least ink reaches a box, though the code is far off"
+    with scenarios {
+  design = `
+    {"width": 50, "height": 25,
+     "codes": [
+       {"kind": "square", "data": "4820", "box": {"x": 1, "y": 1, "width": 48, "height": 20}}],
+     "dividers": [{"x": 0, "y": 22, "width": 50, "height": 0.5},
+                  {"x": 0, "y": 0, "width": 1, "height": 25}]}
+    `
+  with_design(design, () => {
+    expect run_command("design --dot 0.125 --spread 0.000001")
+      == failed(1, "rejected: divider 2 would put ink in the box of code 1")
+  })
+}
+
 test "a divider has to be more than twice the spread from a letter" with scenarios {
   design = `
     {"width": 8, "height": 3,

@@ -18,6 +18,18 @@ test "bad input is refused" with scenarios {
   })
 }
 
+test "a length that's out of range is named with its code, counting from 1" with scenarios {
+  design = `
+    {"width": 40, "height": 20, "codes": [
+      {"kind": "square", "data": "a", "box": {"x": 0, "y": 0, "width": 20, "height": 20}},
+      {"kind": "square", "data": "b", "box": {"x": -1, "y": 0, "width": 20, "height": 20}}]}
+    `
+  with_design(design, () => {
+    expect run_command("design --dot 0.125 --spread 0")
+      == failed(2, `design: code 2: "box.x": has to be from 0 to 10000 mm`)
+  })
+}
+
 test "the data comes from a file or from standard input" with scenarios {
   with_design(one_bar_code, () => {
     options = "--dot 0.125 --spread 0 -o rows"
@@ -115,6 +127,17 @@ test "no label is written if the rejects can't be" with scenarios {
     for out in ["", "-o rows"] {
       ended = run_command("{run_day} --rejects {path} {out}")
       expect ended.exit_code == 3 and ended.stdout == "" and read_file("rows") is none
+    }
+  })
+}
+
+test "rejects that can't be written are named, after the failed records" with scenarios {
+  with_day(() => {
+    write_file("day", "bin\nA\nWW\n")
+    expect run_command("{run_day} --rejects missing/rejects.csv") == CommandResult {
+      exit_code: 3,
+      stderr: "record 2 (line 3): text 1 doesn't fit its box, even at the smallest size\n"
+        + "dotlabel: missing/rejects.csv: no such file or folder\n",
     }
   })
 }

@@ -148,6 +148,25 @@ test "a record whose code is blank is set aside, and other data isn't trimmed" w
   })
 }
 
+test "a CR just before a name fails only the records whose value doesn't complete it"
+    with scenarios {
+  design = `
+    {"width": 8, "height": 19, "texts": [
+      {"text": "A\r{x}", "box": {"x": 1, "y": 0, "width": 7, "height": 19}}]}
+    `
+  with_design(design, () => {
+    write_file("day", "x\nB\n\"\nB\"\n")
+    expect run_command("{run_day} --rejects again") == CommandResult {
+      exit_code: 4,
+      stdout: "P4\n8 19\n8DD|DDD\0\0\0xDDxDDx\0\0",
+      stderr: "record 1 (line 2): text 1 has U+000D, which isn't in the font\n"
+        + "8 x 19 dots, 1 byte a row\n1 of 2 records printed\n",
+    }
+
+    expect read_file("again") == "x\r\nB\r\n"
+  })
+}
+
 type Cell = Int where 0 <= it < 8
 type Rows = List<(Cell, Cell)> where 1 <= it.size <= 5
 

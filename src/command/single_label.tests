@@ -56,6 +56,18 @@ test "a label that doesn't read back isn't written" with scenarios {
   })
 }
 
+test "longer data needs a wider box, and may not read back in one that's wide enough"
+    with scenarios {
+  with_design(one_bar_code.replace("42", "4820"), () => {
+    expect run_command("design --dot 1 --spread 0.1")
+      == failed(1, "rejected: code 1 needs 71 x 3 dots with its margins, and its box has 50 x 4")
+    expect run_command("design --dot 0.5 --spread 0.125") == failed(
+      1,
+      "rejected: code 1 doesn't read back once the ink has spread, at 1 dot a module, trimmed by 0",
+    )
+  })
+}
+
 test "a code under its least size isn't written, and its size is given" with scenarios {
   with_design(one_bar_code.replace(`"42"`, `"42", "min_module": 1`), () => {
     expect run_command("design --dot 0.125 --spread 0.06")

@@ -2,6 +2,35 @@
 import server/scenarios { CommandResult, read_file, run_command, write_file }
 import ./helpers { failed, with_design }
 
+test "braces are printed from the design and from the data, and unused data is ignored"
+    with scenarios {
+  design = `
+    {"width": 8, "height": 29, "texts": [
+      {"text": "{{\n{a}\n}}", "box": {"x": 1, "y": 0, "width": 7, "height": 29}}]}
+    `
+  (opening, closing) = ("\u{c}\u{10}\u{10}`\u{10}\u{10}\u{c}", "`\u{10}\u{10}\u{c}\u{10}\u{10}`")
+  with_design(design, () => {
+    expect run_command("design - --dot 1 --spread 0", input: `{"a": "{", "unused": "\u00e9"}`)
+      == CommandResult {
+        stdout: "P4\n8 29\n{opening}\0\0\0{opening}\0\0\0{closing}\0\0",
+        stderr: "8 x 29 dots, 1 byte a row\n",
+      }
+  })
+}
+
+test "a centered text turns with the label" with scenarios {
+  design = `
+    {"width": 14, "height": 10, "texts": [
+      {"text": "F", "align": "center", "box": {"x": 1, "y": 1, "width": 12, "height": 9}}]}
+    `
+  with_design(design, () => {
+    expect run_command("design --dot 1 --spread 0 --turn 270") == CommandResult {
+      stdout: "P4\n10 14\n" + "\0".repeat(10) + "@\0H\0H\0H\0\u{7f}\0" + "\0".repeat(8),
+      stderr: "10 x 14 dots, 2 bytes a row\n",
+    }
+  })
+}
+
 test "text whose strokes would be half a cell off isn't written" with scenarios {
   design = `
     {"width": 10, "height": 3, "texts": [
