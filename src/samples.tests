@@ -1,5 +1,6 @@
 // Makes up valid designs, and printers for them. A seed gives a more even mix than generated fields
 // would, since those lean toward boxes that are too small to hold anything.
+import json
 import random { Rng }
 import ./design { Area, Code, Design, Kind, TextBlock }
 import ./divider { Divider }
@@ -8,6 +9,16 @@ import ./printer { Dot, DotSize, Length, Millimeters, Printer }
 import ./text_flow { Align }
 
 pub data Sample { design: Design, printer: Printer, turn: Turn }
+
+// Returns the design's file, in which a text's braces have to be doubled.
+pub fn Sample.source(self) -> Text {
+  var design = copy @design
+  for edit block in design.texts {
+    block.text = block.text.replace(`{`, `{{`).replace(`}`, `}}`)
+  }
+
+  json.encode(design)
+}
 
 // The option that describes the printer.
 pub type Grid = dot | dpi
@@ -30,7 +41,8 @@ pub fn sample(seed: u64, grid: Grid) -> Sample {
   for box in any_boxes(edit rng, width, height, dot) {
     is_wide = box.width.units * dot.ticks_per_nanometer > 90 * dot.ticks
     kind: Kind = if is_wide and rng.below(3) > 0 { :bar } else { :square }
-    data = any_text(edit rng, ["a", "42", "7", "é", " "], 1 + rng.below(3))
+    var data = any_text(edit rng, ["a", "42", "7", "é", " "], 1 + rng.below(3))
+    if data.is_blank() { data.add("a") }
     design.codes.push(Code { kind, box, data })
   }
 
@@ -111,6 +123,17 @@ pub fn sample_with_close_texts(seed: u64, grid: Grid) -> Sample {
 
   chosen.design = design
   chosen
+}
+
+test "every kind of sample has a valid design" (seed: u64, grid: Grid) {
+  for chosen in [
+    sample(seed, grid),
+    sample_with_least_sizes(seed, grid),
+    sample_with_dividers(seed, grid),
+    sample_with_close_texts(seed, grid),
+  ] {
+    expect Design.parse(chosen.source()) == chosen.design
+  }
 }
 
 // Returns the edges of two or three stretches in a row.

@@ -75,6 +75,21 @@ test "a code under its least size isn't written, and its size is given" with sce
   })
 }
 
+test "the first blank code is named, and the file is left alone" with scenarios {
+  design = `
+    {"width": 60, "height": 20, "codes": [
+      {"kind": "square", "data": "{a}", "box": {"x": 0, "y": 0, "width": 20, "height": 20}},
+      {"kind": "bar", "data": "  ", "box": {"x": 20, "y": 0, "width": 40, "height": 20}}]}
+    `
+  (data, number) = each((`{"a": " "}`, 1), (`{"a": " 7"}`, 2))
+  with_design(design, () => {
+    write_file("rows", "the last label")
+    expect run_command("design - --dot 0.125 --spread 0 -o rows", input: data)
+      == failed(2, "design: code {number} has no data")
+    expect read_file("rows") == "the last label"
+  })
+}
+
 // Runs the command on the file "design", and compares all that it gives with the plain version.
 fn expect_plain_label(
   arguments: Str,
@@ -88,12 +103,6 @@ fn expect_plain_label(
   options = "{grid} --spread {printer.spread} --turn {turn} --format {format.name}"
   write_file("rows", "the last label")
   ended = run_command("{arguments} {options} -o rows")
-  if design.codes.find_where(code => code.data.replace(" ", "") == "") is some(i) {
-    expect ended == failed(2, "design: code {i + 1} has no data")
-    expect read_file("rows") == "the last label"
-    return
-  }
-
   plain = plain_label(design, printer, turn) catch rejection {
     expect ended == failed(1, "rejected: {rejection}")
     expect read_file("rows") == "the last label"
@@ -115,12 +124,7 @@ test "the file has the plain version's bytes, or is left alone" (
   format: Format,
 ) with scenarios {
   chosen = sample(seed, grid)
-  var template = copy chosen.design
-  for edit block in template.texts {
-    block.text = block.text.replace(`{`, `{{`).replace(`}`, `}}`)
-  }
-
-  with_design(json.encode(template), () => {
+  with_design(chosen.source(), () => {
     expect_plain_label("design", chosen.design, chosen.printer, chosen.turn, format)
   })
 }
