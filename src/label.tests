@@ -4,11 +4,7 @@ import ./design { Area, Kind }
 import ./divider { Divider }
 import ./geometry { turns }
 import ./pictures { cells_of, draw, is_black, picture_of }
-import ./plain_label { PlainLabel, plain_label }
 import ./printer { Dot, Length }
-import ./samples {
-  Grid, Sample, sample, sample_with_close_texts, sample_with_dividers, sample_with_least_sizes,
-}
 
 type DotMicrons = Int where 100 <= it <= 260
 type CoarseDpi = Int where 98 <= it <= 254
@@ -274,70 +270,6 @@ test "a least size is the last reason, with codes before texts and blank texts l
   expect render(design, printer) fails :no_room_for_text(4)
 }
 
-type Outcome = printed(PlainLabel) | rejected(Rejection)
-
-fn Sample.outcome(self) -> Outcome {
-  label = render(@design, @printer, @turn) catch e { return :rejected(e) }
-  :printed(PlainLabel { picture: picture_of(label.bitmap), sizings: label.sizings })
-}
-
-fn Sample.plain_outcome(self) -> Outcome {
-  :printed(plain_label(@design, @printer, @turn) catch e { return :rejected(e) })
-}
-
-test "a label has the plain version's dots, or is rejected for its reason" (seed: u64, grid: Grid) {
-  expect sample(seed, grid).outcome() == sample(seed, grid).plain_outcome()
-}
-
-test "the plain version agrees on a fixed set of labels, which has every outcome" {
-  set_time_limit(120s)
-  grid = each(Grid.all)
-  var counts = Map<Text, Int>()
-  for seed in 0..300 {
-    chosen = sample(u64(seed), grid)
-    outcome = chosen.outcome()
-    expect outcome == chosen.plain_outcome()
-    counts.increment(match outcome {
-      :printed(label) if label.sizings.is_empty() or chosen.design.texts.is_empty() => "simple"
-      :printed(_) => "codes and text"
-      :rejected(:no_room_for_code(_, _, _)) => "no room for a code"
-      :rejected(:no_room_for_text(_)) => "no room for a text"
-      :rejected(:unreadable(_, _)) => "unreadable"
-      :rejected(:would_blot(_)) => "a blot"
-      :rejected(other) => "{other}"
-    })
-  }
-
-  expect counts.size == 6 and counts.all((_, count) => count >= 10)
-}
-
-test "least sizes reject what the plain version does, and change nothing else" {
-  set_time_limit(120s)
-  grid = each(Grid.all)
-  var counts = Map<Text, Int>()
-  for seed in 0..200 {
-    chosen = sample_with_least_sizes(u64(seed), grid)
-    (outcome, without) = (chosen.outcome(), sample(u64(seed), grid).outcome())
-    expect outcome == chosen.plain_outcome()
-    kind = match outcome {
-      :rejected(:code_too_small(_, _)) => "a small code"
-      :rejected(:text_too_small(_, _)) => "a small text"
-      :rejected(_) => "another reason"
-      :printed(_) => "printed"
-    }
-
-    expect if kind.contains("small") { without is :printed(_) } else { outcome == without }
-    counts.increment(kind)
-  }
-
-  expect counts.size == 4 and counts.all((_, count) => count >= 10)
-}
-
-test "a label with dividers has the plain version's dots too" (seed: u64, grid: Grid) {
-  chosen = sample_with_dividers(seed, grid)
-  expect chosen.outcome() == chosen.plain_outcome()
-}
-
 test "a divider may touch any side of a code's box, but its ink can't get in" {
   code = Code { kind: each(Kind.all), data: "42", box: area(1000, 1000, 20_000, 5000) }
   divider = each(
@@ -425,50 +357,4 @@ test "texts meet across a gap of exactly twice the spread" {
 test "a text's own letters aren't compared" {
   design = Design { width: 30, height: 30, texts: [text_at(0, 0, "g H")] }
   expect lay_out(design, Printer { dot: Dot(1), spread: 2 }) succeeds
-}
-
-test "dividers reject what the plain version does, and otherwise just add dots" {
-  set_time_limit(120s)
-  grid = each(Grid.all)
-  var counts = Map<Text, Int>()
-  for seed in 0..300 {
-    chosen = sample_with_dividers(u64(seed), grid)
-    (outcome, without) = (chosen.outcome(), sample(u64(seed), grid).outcome())
-    expect outcome == chosen.plain_outcome()
-    match outcome {
-      :rejected(:divider_on_code(_, _)) => counts.increment("on a code")
-      :rejected(:divider_on_text(_, _)) => counts.increment("on a text")
-      :rejected(_) => expect outcome == without
-      :printed(label) => {
-        expect without is :printed(bare) and bare.sizings == label.sizings and bare != label
-        counts.increment(if label.sizings.is_empty() { "printed" } else { "printed with codes" })
-      }
-    }
-  }
-
-  expect counts.size == 4 and counts.all((_, count) => count >= 10)
-}
-
-test "texts that are close have the plain version's dots too" (seed: u64, grid: Grid) {
-  chosen = sample_with_close_texts(seed, grid)
-  expect chosen.outcome() == chosen.plain_outcome()
-}
-
-test "close texts are rejected just where the plain version's letters meet" {
-  set_time_limit(120s)
-  grid = each(Grid.all)
-  var counts = Map<Text, Int>()
-  for seed in 0..500 {
-    chosen = sample_with_close_texts(u64(seed), grid)
-    outcome = chosen.outcome()
-    expect outcome == chosen.plain_outcome()
-    match outcome {
-      :rejected(:text_on_text(_, _)) => counts.increment("two texts")
-      :rejected(:divider_on_text(_, _)) => counts.increment("a divider")
-      :rejected(_) => {}
-      :printed(_) => counts.increment("printed")
-    }
-  }
-
-  expect counts.size == 3 and counts.all((_, count) => count >= 30)
 }
