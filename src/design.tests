@@ -1,3 +1,5 @@
+import ./samples { area }
+
 fn with_codes_at(lefts: [Str]) -> Text {
   codes = lefts.map(x => {
     box = "\{\"x\": {x}, \"y\": 0, \"width\": 10, \"height\": 10}"
@@ -52,13 +54,8 @@ test "text that the font can't show is refused" {
 
 type Place = Int where 0 <= it <= 3
 
-fn area(x: Int, y: Int, width: Int, height: Int) -> Area {
-  Area {
-    x: Length.units(x),
-    y: Length.units(y),
-    width: Length.units(width),
-    height: Length.units(height),
-  }
+fn area_in_nanometers(x: Int, y: Int, width: Int, height: Int) -> Area {
+  area(Length.units(x), Length.units(y), Length.units(width), Length.units(height))
 }
 
 // The plain version marks each square nanometer of a label that's 5 by 4.
@@ -84,8 +81,8 @@ test "a design is taken just when its boxes are on the label, and apart from the
   code_boxes: Boxes,
   text_boxes: Boxes,
 ) {
-  for_codes = code_boxes.map(((x, y, width, height)) => area(x, y, width, height))
-  for_texts = text_boxes.map(((x, y, width, height)) => area(x, y, width, height))
+  for_codes = code_boxes.map(((x, y, width, height)) => area_in_nanometers(x, y, width, height))
+  for_texts = text_boxes.map(((x, y, width, height)) => area_in_nanometers(x, y, width, height))
   design = Design {
     width: Length.units(5),
     height: Length.units(4),

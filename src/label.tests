@@ -5,6 +5,9 @@ import ./divider { Divider }
 import ./geometry { turns }
 import ./pictures { cells_of, draw, is_black, picture_of }
 import ./printer { Dot, Length }
+import ./samples { area }
+
+// Generated jobs, whose dots are counted.
 
 type DotMicrons = Int where 100 <= it <= 260
 type CoarseDpi = Int where 98 <= it <= 254
@@ -24,10 +27,6 @@ data Job {
 
 fn microns(count: Int) -> Length { Length.units(count * 1000) }
 
-fn area(x: Int, y: Int, width: Int, height: Int) -> Area {
-  Area { x: microns(x), y: microns(y), width: microns(width), height: microns(height) }
-}
-
 fn Job.printer(self) -> Printer {
   dot = match @pitch {
     :microns(count) => Dot(microns(count))
@@ -43,12 +42,23 @@ fn Job.ticks(self) -> (Int, Int) { (@printer().dot.ticks, @printer().spread_tick
 // The two boxes touch, and each has room for its code at one dot a module, or more.
 fn Job.design(self) -> Design {
   data = @letters.map(letter => ["a", "B", "7", "é"][Int(letter)]).join("")
-  (width, side) = (33_000 + 3 * @bar_slack, 5500 + @square_slack)
+  left = microns(@left)
+  (width, side) = (33 + microns(3 * @bar_slack), 5.5 + microns(@square_slack))
   codes: List<Code> = [
-    Code { kind: :bar, data, box: area(@left, 0, width, 1500) },
-    Code { kind: :square, data, box: area(@left, 1500, side + 700, side) },
+    Code { kind: :bar, data, box: area(left, 0, width, 1.5) },
+    Code { kind: :square, data, box: area(left, 1.5, side + 0.7, side) },
   ]
-  Design { width: microns(@left + width), height: microns(1500 + side), codes }
+  Design { width: left + width, height: 1.5 + side, codes }
+}
+
+// The text's box is the whole label, which is made large enough for it at the smallest size.
+fn Job.design_with_text(self) -> Design {
+  var design = @design()
+  design.width += 8
+  design.height += 14
+  box = Area { x: 0, y: 0, width: design.width, height: design.height }
+  design.texts.push(TextBlock { box, text: "MM_M ".repeat(12), size: 3, align: :right })
+  design
 }
 
 // Returns the dots in each bar and space on a row, from the first bar to the last.
@@ -116,57 +126,6 @@ test "a label is rejected just when bars or strokes print half a unit off" (job:
   }
 }
 
-test "a code that holds other data doesn't count as reading back" {
-  printer = Printer { dot: Dot(0.125) }
-  code = Code { kind: each(Kind.all), data: "1234", box: area(0, 0, 20_000, 5000) }
-  label = render(Design { width: 20, height: 5, codes: [code] }, printer)
-  expect reads_back(label, code, printer)
-  expect not reads_back(label, Code { ..code, data: "1235" }, printer)
-}
-
-test "a speck in any corner of a finished code's box stops just that code reading back" {
-  printer = Printer { dot: Dot(each(0.125, 0.02)), spread: 0.01 }
-  codes: List<Code> = [
-    Code { kind: :bar, data: "1234", box: area(0, 0, 60_000, 5000) },
-    Code { kind: :square, data: "1234", box: area(1000, 6000, 20_000, 20_000) },
-  ]
-  label = render(Design { width: 60, height: 30, codes }, printer, each(turns))
-  for i, code in codes {
-    box = label.sheet.turned(code.box.dots(printer)).grown(-1)
-    for left in [box.x.start, box.x.end - 1] {
-      for top in [box.y.start, box.y.end - 1] {
-        var spoiled = copy label
-        speck = Stamp { cells: cells_of(["#"]), left, top, cell_width: 1, cell_height: 1, trim: 0 }
-        speck.draw(edit spoiled.bitmap)
-        expect not reads_back(spoiled, code, printer) and reads_back(spoiled, codes[1 - i], printer)
-      }
-    }
-  }
-}
-
-test "a turned label has the upright one's dots" (job: Job, turn: Turn) {
-  upright = lay_out(job.design_with_text(), job.printer()).bitmap
-  (width, height) = (upright.width, upright.height)
-  expected = match turn {
-    0 => picture_of(upright)
-    90 => draw(height, width, (x, y) => is_black(upright, y, height - 1 - x))
-    180 => draw(width, height, (x, y) => is_black(upright, width - 1 - x, height - 1 - y))
-    else => draw(height, width, (x, y) => is_black(upright, width - 1 - y, x))
-  }
-
-  expect picture_of(lay_out(job.design_with_text(), job.printer(), turn).bitmap) == expected
-}
-
-// The text's box is the whole label, which is made large enough for it at the smallest size.
-fn Job.design_with_text(self) -> Design {
-  var design = @design()
-  design.width += 8
-  design.height += 14
-  box = Area { x: 0, y: 0, width: design.width, height: design.height }
-  design.texts.push(TextBlock { box, text: "MM_M ".repeat(12), size: 3, align: :right })
-  design
-}
-
 test "text adds no ink to a code's box" (job: Job) {
   design = job.design_with_text()
   with_text = lay_out(design, job.printer()).bitmap
@@ -185,8 +144,53 @@ test "text adds no ink to a code's box" (job: Job) {
   }
 }
 
+test "a turned label has the upright one's dots" (job: Job, turn: Turn) {
+  upright = lay_out(job.design_with_text(), job.printer()).bitmap
+  (width, height) = (upright.width, upright.height)
+  expected = match turn {
+    0 => picture_of(upright)
+    90 => draw(height, width, (x, y) => is_black(upright, y, height - 1 - x))
+    180 => draw(width, height, (x, y) => is_black(upright, width - 1 - x, height - 1 - y))
+    else => draw(height, width, (x, y) => is_black(upright, width - 1 - y, x))
+  }
+
+  expect picture_of(lay_out(job.design_with_text(), job.printer(), turn).bitmap) == expected
+}
+
+// Reading codes back.
+
+test "a code that holds other data doesn't count as reading back" {
+  printer = Printer { dot: Dot(0.125) }
+  code = Code { kind: each(Kind.all), data: "1234", box: area(0, 0, 20, 5) }
+  label = render(Design { width: 20, height: 5, codes: [code] }, printer)
+  expect reads_back(label, code, printer)
+  expect not reads_back(label, Code { ..code, data: "1235" }, printer)
+}
+
+test "a speck in any corner of a finished code's box stops just that code reading back" {
+  printer = Printer { dot: Dot(each(0.125, 0.02)), spread: 0.01 }
+  codes: List<Code> = [
+    Code { kind: :bar, data: "1234", box: area(0, 0, 60, 5) },
+    Code { kind: :square, data: "1234", box: area(1, 6, 20, 20) },
+  ]
+  label = render(Design { width: 60, height: 30, codes }, printer, each(turns))
+  for i, code in codes {
+    box = label.sheet.turned(code.box.dots(printer)).grown(-1)
+    for left in [box.x.start, box.x.end - 1] {
+      for top in [box.y.start, box.y.end - 1] {
+        var spoiled = copy label
+        speck = Stamp { cells: cells_of(["#"]), left, top, cell_width: 1, cell_height: 1, trim: 0 }
+        speck.draw(edit spoiled.bitmap)
+        expect not reads_back(spoiled, code, printer) and reads_back(spoiled, codes[1 - i], printer)
+      }
+    }
+  }
+}
+
+// Text: its size, blots, and texts that meet.
+
 fn text_label(text: Str, size: Length?) -> List<Text> {
-  block = TextBlock { box: area(0, 0, 10_000, 18_000), text, size }
+  block = TextBlock { box: area(0, 0, 10, 18), text, size }
   picture_of(
     render(Design { width: 10, height: 18, texts: [block] }, Printer { dot: Dot(1) }).bitmap
   )
@@ -204,7 +208,7 @@ test "text is as large as its size and its box allow, or else is rejected" {
 fn stacked(texts: [(Str, Length)]) -> Design {
   var design = Design { width: 30, height: 30 }
   for i, (text, size) in texts {
-    design.texts.push(TextBlock { box: area(0, 4000 * i, 10_000, 4000), text, size })
+    design.texts.push(TextBlock { box: area(0, microns(4000 * i), 10, 4), text, size })
   }
 
   design
@@ -229,98 +233,12 @@ test "the first blot is the reason, but only if there's no other" {
   expect render(design, printer) fails :would_blot(4)
   expect render(stacked([("8", 1), ("88888888888888", 1)]), printer) fails :no_room_for_text(2)
 
-  code = Code { kind: :square, data: "42", box: area(20_000, 0, 3000, 3000) }
+  code = Code { kind: :square, data: "42", box: area(20, 0, 3, 3) }
   expect render(Design { ..design, codes: [code] }, printer) fails :unreadable(1, _)
 }
 
-fn bar_code_of_at_least(min_module: Length, data: Str) -> Design {
-  code = Code { kind: :bar, data, min_module, box: area(0, 0, 20_000, 5000) }
-  Design { width: 20, height: 5, codes: [code] }
-}
-
-test "a module is compared with its least exactly, before the trim" {
-  printer = Printer { dot: Dot.at_dpi(300), spread: 0.03 }
-  expect render(bar_code_of_at_least(0.254, "4242"), printer).sizings
-    == [Sizing { module: 3, trim: 1 }]
-  expect render(bar_code_of_at_least(0.254001, "4242"), printer) fails :code_too_small(1, size)
-    and size == 0.254
-
-  // One dot is 0.0846666... mm, which would pass if it were rounded to the nearest nanometer.
-  (long, dry) = ("42".repeat(9), Printer { ..printer, spread: 0 })
-  expect render(bar_code_of_at_least(0.084666, long), dry) succeeds
-  expect render(bar_code_of_at_least(0.084667, long), dry) fails :code_too_small(1, dot)
-    and dot == 0.084666
-}
-
-test "a least size is the last reason, with codes before texts and blank texts left out" {
-  printer = Printer { dot: Dot(0.125) }
-  var design = stacked([(" \n", 3), ("8", 2.625), ("8", 2), ("8", 1)])
-  for edit block in design.texts { block.min_size = block.size }
-  expect render(design, printer) fails :text_too_small(3, capital) and capital == 1.75
-
-  for i in 0..3 {
-    box = area(20_000, 10_000 * i, 9000, 9000)
-    design.codes.push(Code { kind: :square, data: "42", box, min_module: microns(1000 * i) })
-  }
-
-  expect render(design, printer) fails :code_too_small(2, _)
-  expect render(design, Printer { ..printer, spread: 0.04 }) fails :would_blot(4)
-  expect render(design, Printer { ..printer, spread: 0.5 }) fails :unreadable(1, _)
-  design.texts[3].text = "8".repeat(14)
-  expect render(design, printer) fails :no_room_for_text(4)
-}
-
-test "a divider may touch any side of a code's box, but its ink can't get in" {
-  code = Code { kind: each(Kind.all), data: "42", box: area(1000, 1000, 20_000, 5000) }
-  divider = each(
-    Divider { x: 0, y: 0, width: 22, height: 1 },
-    Divider { x: 0, y: 6, width: 22, height: 1 },
-    Divider { x: 0, y: 0, width: 1, height: 7 },
-    Divider { x: 21, y: 6, width: 1, height: 1 },
-  )
-  design = Design { width: 22, height: 7, codes: [code], dividers: [divider] }
-  (dry, turn) = (Printer { dot: Dot(0.125) }, each(turns))
-  expect render(design, dry, turn) succeeds
-  expect render(design, Printer { ..dry, spread: 0.000001 }, turn) fails :divider_on_code(1, 1)
-}
-
-test "a divider that widens a bar is rejected, though the code would read back" {
-  (design, printer) = (bar_code_of_at_least(0, "42"), Printer { dot: Dot(0.05) })
-  var label = render(design, printer)
-  last_bar = label.bitmap.black_columns(label.bitmap.bounds()).last() else panic("it has bars")
-  divider = Divider { x: microns(50 * last_bar.end), y: 0, width: 0.05, height: 5 }
-  label.bitmap.blacken(divider.dots(printer, label.sheet.width, label.sheet.height))
-  expect reads_back(label, design.codes[0], printer)
-  expect render(Design { ..design, dividers: [divider] }, printer) fails :divider_on_code(1, 1)
-}
-
-test "a divider may cross a text's box, but not meet a letter" {
-  texts: List<TextBlock> = [TextBlock { box: area(2000, 2000, 17_000, 19_000), text: "F F\ng" }]
-  (design, printer) = (Design { width: 22, height: 22, texts }, Printer { dot: Dot(1) })
-  above = Divider { x: 0, y: 0, width: 22, height: 1 }
-  underline = Divider { ..above, y: 10 }
-  between_words = Divider { x: 8, y: 0, width: 5, height: 22 }
-  expect render(Design { ..design, dividers: [above, underline, between_words] }, printer) succeeds
-
-  harmful = each(
-    Divider { ..above, y: 0.5, height: 0.2 },      // Only the rounding takes this up to the Fs.
-    Divider { ..above, y: 20 },                    // This is on the tail of the g.
-    Divider { x: 15, y: 8, width: 6, height: 1 },  // This makes an E, and covers no dot of the F.
-    Divider { x: 19, y: 9, width: 1, height: 1 },  // This is at the F's blank corner.
-    Divider { ..underline, y: 9 },
-    Divider { ..between_words, x: 7 },
-    Divider { ..between_words, width: 6 },
-    Divider { ..above, height: 22 },
-  )
-  expect render(
-    Design { ..design, dividers: [above, harmful] },
-    printer,
-    each(turns),
-  ) fails :divider_on_text(2, 1)
-}
-
-fn text_at(x: Int, y: Int, text: Str) -> TextBlock {
-  TextBlock { box: area(1000 * x, 1000 * y, 5000, 19_000), text }
+fn text_at(x: Length, y: Length, text: Str) -> TextBlock {
+  TextBlock { box: area(x, y, 5, 19), text }
 }
 
 test "a text is checked right after its dividers, and the first text that it meets is named" {
@@ -357,4 +275,94 @@ test "texts meet across a gap of exactly twice the spread" {
 test "a text's own letters aren't compared" {
   design = Design { width: 30, height: 30, texts: [text_at(0, 0, "g H")] }
   expect lay_out(design, Printer { dot: Dot(1), spread: 2 }) succeeds
+}
+
+// Least sizes.
+
+fn bar_code_of_at_least(min_module: Length, data: Str) -> Design {
+  code = Code { kind: :bar, data, min_module, box: area(0, 0, 20, 5) }
+  Design { width: 20, height: 5, codes: [code] }
+}
+
+test "a module is compared with its least exactly, before the trim" {
+  printer = Printer { dot: Dot.at_dpi(300), spread: 0.03 }
+  expect render(bar_code_of_at_least(0.254, "4242"), printer).sizings
+    == [Sizing { module: 3, trim: 1 }]
+  expect render(bar_code_of_at_least(0.254001, "4242"), printer) fails :code_too_small(1, size)
+    and size == 0.254
+
+  // One dot is 0.0846666... mm, which would pass if it were rounded to the nearest nanometer.
+  (long, dry) = ("42".repeat(9), Printer { ..printer, spread: 0 })
+  expect render(bar_code_of_at_least(0.084666, long), dry) succeeds
+  expect render(bar_code_of_at_least(0.084667, long), dry) fails :code_too_small(1, dot)
+    and dot == 0.084666
+}
+
+test "a least size is the last reason, with codes before texts and blank texts left out" {
+  printer = Printer { dot: Dot(0.125) }
+  var design = stacked([(" \n", 3), ("8", 2.625), ("8", 2), ("8", 1)])
+  for edit block in design.texts { block.min_size = block.size }
+  expect render(design, printer) fails :text_too_small(3, capital) and capital == 1.75
+
+  for i in 0..3 {
+    box = area(20, microns(10_000 * i), 9, 9)
+    design.codes.push(Code { kind: :square, data: "42", box, min_module: microns(1000 * i) })
+  }
+
+  expect render(design, printer) fails :code_too_small(2, _)
+  expect render(design, Printer { ..printer, spread: 0.04 }) fails :would_blot(4)
+  expect render(design, Printer { ..printer, spread: 0.5 }) fails :unreadable(1, _)
+  design.texts[3].text = "8".repeat(14)
+  expect render(design, printer) fails :no_room_for_text(4)
+}
+
+// Dividers.
+
+test "a divider may touch any side of a code's box, but its ink can't get in" {
+  code = Code { kind: each(Kind.all), data: "42", box: area(1, 1, 20, 5) }
+  divider = each(
+    Divider { x: 0, y: 0, width: 22, height: 1 },
+    Divider { x: 0, y: 6, width: 22, height: 1 },
+    Divider { x: 0, y: 0, width: 1, height: 7 },
+    Divider { x: 21, y: 6, width: 1, height: 1 },
+  )
+  design = Design { width: 22, height: 7, codes: [code], dividers: [divider] }
+  (dry, turn) = (Printer { dot: Dot(0.125) }, each(turns))
+  expect render(design, dry, turn) succeeds
+  expect render(design, Printer { ..dry, spread: 0.000001 }, turn) fails :divider_on_code(1, 1)
+}
+
+test "a divider that widens a bar is rejected, though the code would read back" {
+  (design, printer) = (bar_code_of_at_least(0, "42"), Printer { dot: Dot(0.05) })
+  var label = render(design, printer)
+  last_bar = label.bitmap.black_columns(label.bitmap.bounds()).last() else panic("it has bars")
+  divider = Divider { x: microns(50 * last_bar.end), y: 0, width: 0.05, height: 5 }
+  label.bitmap.blacken(divider.dots(printer, label.sheet.width, label.sheet.height))
+  expect reads_back(label, design.codes[0], printer)
+  expect render(Design { ..design, dividers: [divider] }, printer) fails :divider_on_code(1, 1)
+}
+
+test "a divider may cross a text's box, but not meet a letter" {
+  texts: List<TextBlock> = [TextBlock { box: area(2, 2, 17, 19), text: "F F\ng" }]
+  (design, printer) = (Design { width: 22, height: 22, texts }, Printer { dot: Dot(1) })
+  above = Divider { x: 0, y: 0, width: 22, height: 1 }
+  underline = Divider { ..above, y: 10 }
+  between_words = Divider { x: 8, y: 0, width: 5, height: 22 }
+  expect render(Design { ..design, dividers: [above, underline, between_words] }, printer) succeeds
+
+  harmful = each(
+    Divider { ..above, y: 0.5, height: 0.2 },      // Only the rounding takes this up to the Fs.
+    Divider { ..above, y: 20 },                    // This is on the tail of the g.
+    Divider { x: 15, y: 8, width: 6, height: 1 },  // This makes an E, and covers no dot of the F.
+    Divider { x: 19, y: 9, width: 1, height: 1 },  // This is at the F's blank corner.
+    Divider { ..underline, y: 9 },
+    Divider { ..between_words, x: 7 },
+    Divider { ..between_words, width: 6 },
+    Divider { ..above, height: 22 },
+  )
+  expect render(
+    Design { ..design, dividers: [above, harmful] },
+    printer,
+    each(turns),
+  ) fails :divider_on_text(2, 1)
 }

@@ -10,6 +10,11 @@ import ./text_flow { Align }
 
 pub data Sample { design: Design, printer: Printer, turn: Turn }
 
+// These are millimeters, as in a design's file.
+pub fn area(x: Length, y: Length, width: Length, height: Length) -> Area {
+  Area { x, y, width, height }
+}
+
 // Returns the design's file, in which a text's braces have to be doubled.
 pub fn Sample.source(self) -> Text {
   var design = copy @design
