@@ -27,6 +27,11 @@ try_outputs() {
   fi
 
   for way_out; do
+    case $way_out in
+      -*) refusal='names one of the inputs' ;;
+      *) refusal='standard output is one of the inputs' ;;
+    esac
+
     for target in in ./in soft hard other; do
       rm -f in soft hard && cp original in && ln -s in soft && ln in hard && : > other
       command="$reader $way_out $target" code=0
@@ -36,7 +41,7 @@ try_outputs() {
       elif [ $target = other ]; then
         [ $code -eq 0 ] && cmp -s other expected || complain "didn't write its output"
       else
-        [ $code -eq 2 ] && grep -q 'one of the inputs' report || complain "wasn't refused"
+        [ $code -eq 2 ] && grep -q "$refusal" report || complain "wasn't refused"
       fi
     done
   done
@@ -53,6 +58,14 @@ try_outputs data 'after_a_line label design - < in'
 try_outputs design 'label in --table table'
 try_outputs table 'label design --table in'
 try_outputs table 'label design --table - --rejects again < in'
+
+# An output that's new or a pipe can't be an input, and an input that's a pipe can't be an output.
+label design - -o new < data 2> report
+cmp new expected
+label design - -o /dev/stdout < data 2> report | cmp - expected
+: > other
+cat data | label design - -o other 2> report
+cmp other expected
 
 printf 'a\r\n' > expected
 try_outputs design 'label in --table table -o labels' --rejects

@@ -1,5 +1,5 @@
 #!/bin/sh
-# Runs the built program, $PROGRAM, on the example label. It starts in an empty folder.
+# Runs the built program, $PROGRAM, on the files in examples/. It starts in an empty folder.
 set -eu
 
 examples=$(dirname "$0")/../examples
@@ -32,28 +32,13 @@ test $code -eq 1
 test ! -e rejected.pbm
 grep -q "code 2 doesn't read back" report
 
-# The data's file isn't overwritten, even if it comes in as standard input.
-from_stdin() { "$PROGRAM" "$examples/parcel.json" - --dot 0.125 --spread 0.03 "$@"; }
-cp "$examples/parcel-data.json" data.json
-code=0
-from_stdin -o data.json < data.json 2> report || code=$?
-test $code -eq 2
-grep -q 'names one of the inputs' report
-cmp data.json "$examples/parcel-data.json"
-
-# Nor if that stream is open for writing too, as a caller's temporary file usually is.
-code=0
-from_stdin -o data.json <> data.json 2> report || code=$?
-cmp data.json "$examples/parcel-data.json"
-test $code -eq 2
-
-# Any other output is fine, whether it's new, old or a stream.
-from_stdin -o other.pbm < data.json
-cmp other.pbm label.pbm
-from_stdin -o other.pbm < data.json
-from_stdin -o /dev/stdout < data.json | cmp - label.pbm
-cat data.json | from_stdin -o other.pbm
-cmp other.pbm label.pbm
+# This is the single label that README.md shows.
+parcel --dpi 300 --spread 0.03 -o label.pbm 2> report
+cmp - report <<END
+1181 x 709 dots, 148 bytes a row
+code 1 reads back at 13 dots a module, trimmed by 1
+code 2 reads back at 8 dots a module, trimmed by 1
+END
 
 # This is the run that README.md shows.
 code=0
