@@ -36,12 +36,12 @@ pub fn Rect.grown(self, amount: Int) -> Rect { Rect { x: @x.grown(amount), y: @y
 
 // Whether there are fewer than `clearance` dots between them, both across and down.
 pub fn Rect.meets(self, other: Rect, clearance: Int) -> Bool {
-  claim result == @is_near(other, clearance)
+  claim result == @meets_spec(other, clearance)
 
   @x.gap_to(other.x) < clearance and @y.gap_to(other.y) < clearance
 }
 
-pub spec fn Rect.is_near(self, other: Rect, clearance: Int) -> Bool {
+pub spec fn Rect.meets_spec(self, other: Rect, clearance: Int) -> Bool {
   @x.start - clearance < other.x.end
     and other.x.start - clearance < @x.end
     and @y.start - clearance < other.y.end

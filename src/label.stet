@@ -209,13 +209,17 @@ fn draw_codes(
   sheet: Sheet,
   edit bitmap: Bitmap,
 ) -> List<Sizing> {
-  claim succeeds == (codes_have_room(codes, printer) and codes_are_clear(codes, dividers, printer))
+  claim succeeds
+    == (codes_have_room(codes, printer) and codes_avoid_dividers(codes, dividers, printer))
   claim if fails {
     fails Rejection.no_room_for_code(_, _, _) or fails Rejection.divider_on_code(_, _)
   }
 
   claim if fails Rejection.no_room_for_code(_, _, _) { not codes_have_room(codes, printer) }
-  claim if fails Rejection.divider_on_code(_, _) { not codes_are_clear(codes, dividers, printer) }
+  claim if fails Rejection.divider_on_code(_, _) {
+    not codes_avoid_dividers(codes, dividers, printer)
+  }
+
   claim if succeeds { are_modules_of(result, codes, printer) }
   claim if succeeds {
     adds_dots(old bitmap, bitmap, sheet, (x, y) => codes_cover(codes, printer, x, y))
@@ -253,7 +257,7 @@ fn draw_texts(
 ) -> List<Int?> {
   claim succeeds
     == (texts_have_room(blocks, codes, printer)
-      and texts_are_clear(blocks, codes, dividers, printer)
+      and texts_avoid_dividers(blocks, codes, dividers, printer)
       and texts_are_apart(blocks, codes, printer))
   claim if fails {
     fails Rejection.no_room_for_text(_)
@@ -263,7 +267,7 @@ fn draw_texts(
 
   claim if fails Rejection.no_room_for_text(_) { not texts_have_room(blocks, codes, printer) }
   claim if fails Rejection.divider_on_text(_, _) {
-    not texts_are_clear(blocks, codes, dividers, printer)
+    not texts_avoid_dividers(blocks, codes, dividers, printer)
   }
 
   claim if fails Rejection.text_on_text(_, _) { not texts_are_apart(blocks, codes, printer) }
@@ -286,7 +290,7 @@ fn draw_texts(
         and lettering_of(blocks[j], codes, printer) == earlier[j]
     }
 
-    invariant texts_are_clear(blocks[..i], codes, dividers, printer)
+    invariant texts_avoid_dividers(blocks[..i], codes, dividers, printer)
     invariant texts_are_apart(blocks[..i], codes, printer)
 
     flow = fit_text(block, obstacles, printer) else fail Rejection.no_room_for_text(i + 1)
@@ -315,25 +319,25 @@ fn draw_texts(
 
 // Fails if a letter of a text meets a divider, or a letter of one of the texts before it.
 fn check_letters(text: Lettering, dividers: [Rect], earlier: [Lettering], printer: Printer) {
-  spec is_apart = every other in earlier { not text.is_near(other, printer.clearance()) }
-  claim succeeds == (is_clear(text, dividers, printer) and is_apart)
+  spec is_apart = every other in earlier { not text.meets_spec(other, printer.clearance()) }
+  claim succeeds == (avoids_dividers(text, dividers, printer) and is_apart)
   claim if fails {
     fails Rejection.divider_on_text(_, _) or fails Rejection.text_on_text(_, _)
   }
 
-  claim if fails Rejection.divider_on_text(_, _) { not is_clear(text, dividers, printer) }
+  claim if fails Rejection.divider_on_text(_, _) { not avoids_dividers(text, dividers, printer) }
 
   // A divider comes first, and then the first text that's met.
   claim if fails Rejection.text_on_text(_, other) {
-    is_clear(text, dividers, printer)
+    avoids_dividers(text, dividers, printer)
       and 1 <= other <= earlier.size
-      and text.is_near(earlier[other - 1], printer.clearance())
-      and every j in 0..other - 1 { not text.is_near(earlier[j], printer.clearance()) }
+      and text.meets_spec(earlier[other - 1], printer.clearance())
+      and every j in 0..other - 1 { not text.meets_spec(earlier[j], printer.clearance()) }
   }
 
   (number, clearance) = (earlier.size + 1, printer.clearance())
   for line in text.lines {
-    if dividers.find_where(divider => line.meets(divider, clearance)) is some(k) {
+    if dividers.find_where(divider => line.meets_rect(divider, clearance)) is some(k) {
       fail Rejection.divider_on_text(k + 1, number)
     }
   }

@@ -217,13 +217,13 @@ fn stacked(texts: [(Str, Length)]) -> Design {
 test "text blots from exactly half a cell off, and isn't enlarged to pass" {
   // At 3 dots a cell, 2 are trimmed, so the limit is a spread of 1.75 dots, or 0.14816... mm.
   // At 2 dots a cell it's 1 dot, and at 4 it's 2.5.
-  (size, last_clear) = each((1200, 84_666), (1800, 148_166), (2400, 211_666))
+  (size, last_unblotted) = each((1200, 84_666), (1800, 148_166), (2400, 211_666))
   design = stacked([("8B06", microns(size))])
-  printer = Printer { dot: Dot.at_dpi(300), spread: Length.units(last_clear) }
+  printer = Printer { dot: Dot.at_dpi(300), spread: Length.units(last_unblotted) }
   expect render(design, printer) succeeds
   expect render(design, Printer {
     ..printer,
-    spread: Length.units(last_clear + 1),
+    spread: Length.units(last_unblotted + 1),
   }) fails :would_blot(1)
 }
 

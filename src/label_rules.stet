@@ -44,7 +44,7 @@ spec fn dividers_cover(dividers: [Rect], x: Int, y: Int) -> Bool {
 }
 
 // Whether the dividers are far enough from the codes' boxes that their ink can't spread in.
-spec fn codes_are_clear(codes: [Code], dividers: [Rect], printer: Printer) -> Bool {
+spec fn codes_avoid_dividers(codes: [Code], dividers: [Rect], printer: Printer) -> Bool {
   every code in codes {
     every divider in dividers {
       not is_within_reach(divider, code.box.dots(printer), printer.reach())
@@ -65,7 +65,7 @@ fn lettering_of(block: TextBlock, codes: [Code], printer: Printer) -> Lettering?
 }
 
 // Whether no divider meets a letter.
-spec fn texts_are_clear(
+spec fn texts_avoid_dividers(
   blocks: [TextBlock],
   codes: [Code],
   dividers: [Rect],
@@ -73,13 +73,15 @@ spec fn texts_are_clear(
 ) -> Bool {
   every block in blocks {
     lettering_of(block, codes, printer) returns _
-      and if lettering_of(block, codes, printer) is some(text) { is_clear(text, dividers, printer) }
+      and if lettering_of(block, codes, printer) is some(text) {
+        avoids_dividers(text, dividers, printer)
+      }
   }
 }
 
-spec fn is_clear(text: Lettering, dividers: [Rect], printer: Printer) -> Bool {
+spec fn avoids_dividers(text: Lettering, dividers: [Rect], printer: Printer) -> Bool {
   every line in text.lines {
-    every divider in dividers { not line.has_letter_near(divider, printer.clearance()) }
+    every divider in dividers { not line.meets_rect_spec(divider, printer.clearance()) }
   }
 }
 
@@ -89,7 +91,7 @@ spec fn texts_are_apart(blocks: [TextBlock], codes: [Code], printer: Printer) ->
     every j in 0..i {
       if lettering_of(block, codes, printer) is some(text)
           and lettering_of(blocks[j], codes, printer) is some(other) {
-        not text.is_near(other, printer.clearance())
+        not text.meets_spec(other, printer.clearance())
       }
     }
   }
@@ -97,8 +99,8 @@ spec fn texts_are_apart(blocks: [TextBlock], codes: [Code], printer: Printer) ->
 
 spec fn no_divider_is_in_the_way(design: Design, printer: Printer) -> Bool {
   dividers_of(design, printer) returns _
-    and codes_are_clear(design.codes, dividers_of(design, printer), printer)
-    and texts_are_clear(design.texts, design.codes, dividers_of(design, printer), printer)
+    and codes_avoid_dividers(design.codes, dividers_of(design, printer), printer)
+    and texts_avoid_dividers(design.texts, design.codes, dividers_of(design, printer), printer)
 }
 
 spec fn codes_have_room(codes: [Code], printer: Printer) -> Bool {
@@ -247,14 +249,14 @@ pub proof fn a_codes_box_has_no_other_ink(
     prove every block in design.texts {
       not text_covers(block, design.codes, printer, from_x, from_y)
     } by {
-      text_keeps_clear(block, design.codes, printer, from_x, from_y)
+      text_stays_in_its_gaps(block, design.codes, printer, from_x, from_y)
     }
 
     prove every j in 0..design.codes.size {
       j == i or not code_covers(design.codes[j], printer, from_x, from_y)
     } by {
       if j != i {
-        other_code_keeps_clear(design.codes[i], design.codes[j], printer, from_x, from_y)
+        other_code_keeps_its_ink_out(design.codes[i], design.codes[j], printer, from_x, from_y)
       }
     }
   }
@@ -270,7 +272,9 @@ pub proof fn text_stays_in_its_box(
 ) {
   claim if text_covers(block, codes, printer, x, y) { block.box.dots(printer).has(x, y) }
 
-  if text_covers(block, codes, printer, x, y) { text_keeps_clear(block, codes, printer, x, y) }
+  if text_covers(block, codes, printer, x, y) {
+    text_stays_in_its_gaps(block, codes, printer, x, y)
+  }
 }
 
 // No dot of a text is lost under a divider.
@@ -349,13 +353,13 @@ pub proof fn no_two_texts_join(
   text_is_all_letters(design.texts[j], design.codes, printer, other.0, other.1)
   if lettering_of(design.texts[i], design.codes, printer) is some(later)
       and lettering_of(design.texts[j], design.codes, printer) is some(earlier) {
-    prove not later.is_near(earlier, printer.clearance())
+    prove not later.meets_spec(earlier, printer.clearance())
     prove every line in later.lines {
       every other_line in earlier.lines {
         if line.has_letter_at(one.0, one.1)
             and other_line.has_letter_at(other.0, other.1)
             and run_together(one, other, printer) {
-          line.is_near(other_line, printer.clearance())
+          line.meets_line_spec(other_line, printer.clearance())
         }
       }
     }
@@ -363,14 +367,14 @@ pub proof fn no_two_texts_join(
 }
 
 // Whether a stroke of one cell, with its ink, is over half a cell wide and under one and a half.
-spec fn has_clear_strokes(stamp: Stamp, printer: Printer) -> Bool {
+spec fn is_unblotted(stamp: Stamp, printer: Printer) -> Bool {
   cell = stamp.cell_width * printer.dot.ticks
   inked = (stamp.cell_width - stamp.trim) * printer.dot.ticks + 2 * printer.spread_ticks()
   cell < 2 * inked < 3 * cell
 }
 
 // `Label.shows` says that these stamps are all the text that's on the label.
-pub proof fn accepted_text_has_clear_strokes(
+pub proof fn accepted_text_is_unblotted(
   design: Design,
   printer: Printer,
   turn: Turn,
@@ -383,14 +387,14 @@ pub proof fn accepted_text_has_clear_strokes(
       and fit_text(block, obstacles_of(design.codes, printer), printer) is some(flow)
       and flow.pieces.has(piece)
       and piece.stamp(flow.scale, block.align, printer) returns stamp {
-    has_clear_strokes(stamp, printer)
+    is_unblotted(stamp, printer)
   }
 
   if render(design, printer, turn) returns _
       and fit_text(block, obstacles_of(design.codes, printer), printer) is some(flow)
       and flow.pieces.has(piece)
       and piece.stamp(flow.scale, block.align, printer) returns stamp {
-    best_trim_clears_strokes(stamp, printer)
+    best_trim_leaves_it_unblotted(stamp, printer)
   }
 }
 

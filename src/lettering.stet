@@ -1,6 +1,7 @@
 // Finds what a text's letters come near. A letter is the smallest rectangle around its dots, since
 // a divider needn't cover any of an F to make it an E. Two things meet if there are fewer than
-// `clearance` blank dots between them, both across and down.
+// `clearance` blank dots between them, both across and down. Each function that asks this has a
+// spec of the same name, ending in `_spec`, which tries every letter.
 part proofs/lettering
 
 import ./font
@@ -17,18 +18,6 @@ pub spec fn Line.lies_in(self, box: Rect) -> Bool {
     and @left + (6 * @words.size - 1) * @scale - @trim <= box.x.end
     and box.y.start <= @top
     and @top + 9 * @scale - @trim <= box.y.end
-}
-
-pub spec fn Line.has_letter_near(self, rect: Rect, clearance: Int) -> Bool {
-  any i in 0..@words.size {
-    @letter(i) returns _ and @letter(i) is some(letter) and letter.is_near(rect, clearance)
-  }
-}
-
-pub spec fn Line.is_near(self, other: Line, clearance: Int) -> Bool {
-  any i in 0..@words.size {
-    @letter(i) returns _ and @letter(i) is some(letter) and other.has_letter_near(letter, clearance)
-  }
 }
 
 // Whether a dot is on one of the dark cells of a character, and wasn't trimmed from its edge.
@@ -78,7 +67,7 @@ pub fn Line.letter(self, i: Int) -> Rect? {
 fn Line.characters_near(self, rect: Rect, clearance: Int) -> Span {
   claim 0 <= result.start and result.end <= @words.size
   claim every i in 0..@words.size {
-    if @letter(i) returns _ and @letter(i) is some(letter) and letter.is_near(rect, clearance) {
+    if @letter(i) returns _ and @letter(i) is some(letter) and letter.meets_spec(rect, clearance) {
       result.start <= i < result.end
     }
   }
@@ -91,8 +80,8 @@ fn Line.characters_near(self, rect: Rect, clearance: Int) -> Span {
   }
 }
 
-pub fn Line.meets(self, rect: Rect, clearance: Int) -> Bool {
-  claim result == @has_letter_near(rect, clearance)
+pub fn Line.meets_rect(self, rect: Rect, clearance: Int) -> Bool {
+  claim result == @meets_rect_spec(rect, clearance)
 
   near = @characters_near(rect, clearance)
   for i in near.start..near.end {
@@ -102,15 +91,27 @@ pub fn Line.meets(self, rect: Rect, clearance: Int) -> Bool {
   false
 }
 
+pub spec fn Line.meets_rect_spec(self, rect: Rect, clearance: Int) -> Bool {
+  any i in 0..@words.size {
+    @letter(i) returns _ and @letter(i) is some(letter) and letter.meets_spec(rect, clearance)
+  }
+}
+
 fn Line.meets_line(self, other: Line, clearance: Int) -> Bool {
-  claim result == @is_near(other, clearance)
+  claim result == @meets_line_spec(other, clearance)
 
   near = @characters_near(other.bounds(), clearance)
   for i in near.start..near.end {
-    if @letter(i) is some(letter) and other.meets(letter, clearance) { return true }
+    if @letter(i) is some(letter) and other.meets_rect(letter, clearance) { return true }
   }
 
   false
+}
+
+pub spec fn Line.meets_line_spec(self, other: Line, clearance: Int) -> Bool {
+  any i in 0..@words.size {
+    @letter(i) returns _ and @letter(i) is some(letter) and other.meets_rect_spec(letter, clearance)
+  }
 }
 
 // All of a text's lines. They hold no dots, so they can be kept for every text of a label.
@@ -132,23 +133,17 @@ pub fn Lettering.new(box: Rect, take lines: List<Line>) -> Lettering {
   Lettering { box, lines }
 }
 
-pub spec fn Lettering.is_near(self, other: Lettering, clearance: Int) -> Bool {
-  any line in @lines {
-    any other_line in other.lines { line.is_near(other_line, clearance) }
-  }
-}
-
 // Returns the positions of the lines that could meet `rect`.
 fn Lettering.lines_near(self, rect: Rect, clearance: Int) -> Span {
   claim 0 <= result.start and result.end <= @lines.size
   claim every i, line in @lines {
-    if line.has_letter_near(rect, clearance) { result.start <= i < result.end }
+    if line.meets_rect_spec(rect, clearance) { result.start <= i < result.end }
   }
 
   start = @lines.partition_point(line => line.bounds().y.end + clearance <= rect.y.start)
   end = @lines.partition_point(line => line.top < rect.y.end + clearance)
   prove every line in @lines {
-    if line.has_letter_near(rect, clearance) {
+    if line.meets_rect_spec(rect, clearance) {
       rect.y.start < line.top + 9 * line.scale - line.trim + clearance
         and line.top < rect.y.end + clearance
     }
@@ -163,13 +158,13 @@ fn Lettering.lines_near(self, rect: Rect, clearance: Int) -> Span {
 }
 
 pub fn Lettering.meets(self, other: Lettering, clearance: Int) -> Bool {
-  claim result == @is_near(other, clearance)
+  claim result == @meets_spec(other, clearance)
 
   // A letter lies in its text's box, so whatever is far from that box can be skipped.
   prove every line in @lines {
     every other_line in other.lines {
-      if line.is_near(other_line, clearance) {
-        line.has_letter_near(other.box, clearance) and @box.is_near(other.box, clearance)
+      if line.meets_line_spec(other_line, clearance) {
+        line.meets_rect_spec(other.box, clearance) and @box.meets_spec(other.box, clearance)
       }
     }
   }
@@ -179,7 +174,9 @@ pub fn Lettering.meets(self, other: Lettering, clearance: Int) -> Bool {
   for i in own.start..own.end {
     bounds = @lines[i].bounds()
     prove every other_line in other.lines {
-      if @lines[i].is_near(other_line, clearance) { other_line.has_letter_near(bounds, clearance) }
+      if @lines[i].meets_line_spec(other_line, clearance) {
+        other_line.meets_rect_spec(bounds, clearance)
+      }
     }
 
     near = other.lines_near(bounds, clearance)
@@ -189,4 +186,10 @@ pub fn Lettering.meets(self, other: Lettering, clearance: Int) -> Bool {
   }
 
   false
+}
+
+pub spec fn Lettering.meets_spec(self, other: Lettering, clearance: Int) -> Bool {
+  any line in @lines {
+    any other_line in other.lines { line.meets_line_spec(other_line, clearance) }
+  }
 }

@@ -85,10 +85,10 @@ fn place_bars(take cells: Cells, box: Rect, printer: Printer) -> Stamp {
   }
 
   modules = cells.columns + 2 * bar_code.margin
-  clearance = 2 * printer.reach()
-  no_room = NoRoom { width: modules + clearance, height: 1 + clearance }
+  room_for_ink = 2 * printer.reach()
+  no_room = NoRoom { width: modules + room_for_ink, height: 1 + room_for_ink }
   module = printer.largest_module(modules, box.x.size()) else fail no_room
-  height = box.y.size() - clearance
+  height = box.y.size() - room_for_ink
   if height < 1 { fail no_room }
 
   trim = printer.trim(module)

@@ -106,7 +106,7 @@ test "a record whose texts meet is set aside" with scenarios {
   })
 }
 
-test "with no spread, one blank dot keeps a letter clear" with scenarios {
+test "with no spread, one blank dot keeps a letter from meeting anything" with scenarios {
   design = `
     {"width": 16, "height": 9,
      "texts": [{"text": "0", "box": {"x": 3, "y": 0, "width": 6, "height": 9}},

@@ -1,7 +1,7 @@
 // Steps toward the claims in label_rules.stet.
 part of label
 
-proof fn text_keeps_clear(block: TextBlock, codes: [Code], printer: Printer, x: Int, y: Int) {
+proof fn text_stays_in_its_gaps(block: TextBlock, codes: [Code], printer: Printer, x: Int, y: Int) {
   require text_covers(block, codes, printer, x, y)
   claim block.box.dots(printer).has(x, y)
   claim every other in obstacles_of(codes, printer) { not other.has(x, y) }
@@ -49,12 +49,12 @@ proof fn joined_dots_are_near(one: (Int, Int), other: (Int, Int), printer: Print
   }
 }
 
-spec fn is_near(dot: Int, dots: Span, reach: Int) -> Bool {
+spec fn dot_is_within_reach(dot: Int, dots: Span, reach: Int) -> Bool {
   dots.start < dots.end and dots.start - reach <= dot < dots.end + reach
 }
 
 proof fn ink_is_within_reach(dot: Int, dots: Span, printer: Printer) {
-  claim if inks(dot, dots, printer) { is_near(dot, dots, printer.reach()) }
+  claim if inks(dot, dots, printer) { dot_is_within_reach(dot, dots, printer.reach()) }
 }
 
 proof fn code_keeps_its_ink(stamp: Stamp, kind: Kind, box: Rect, printer: Printer, x: Int, y: Int) {
@@ -87,7 +87,7 @@ proof fn whole_dots_are_apart(a: Area, b: Area, printer: Printer) {
   prove not (one.has(x, y) and other.has(x, y))
 }
 
-proof fn other_code_keeps_clear(code: Code, other: Code, printer: Printer, x: Int, y: Int) {
+proof fn other_code_keeps_its_ink_out(code: Code, other: Code, printer: Printer, x: Int, y: Int) {
   require not share_space(code.box, other.box)
   require code_covers(other, printer, x, y)
 
@@ -105,8 +105,8 @@ proof fn other_code_keeps_clear(code: Code, other: Code, printer: Printer, x: In
   whole_dots_are_apart(code.box, other.box, printer)
 }
 
-proof fn best_trim_clears_strokes(stamp: Stamp, printer: Printer) {
+proof fn best_trim_leaves_it_unblotted(stamp: Stamp, printer: Printer) {
   require printer.is_best_trim(stamp.trim, stamp.cell_width)
   require not printer.is_always_half_off(stamp.cell_width)
-  claim has_clear_strokes(stamp, printer)
+  claim is_unblotted(stamp, printer)
 }
