@@ -277,33 +277,14 @@ pub proof fn text_stays_in_its_box(
   }
 }
 
-// No dot of a text is lost under a divider.
-pub proof fn no_divider_hides_text(
-  design: Design,
-  printer: Printer,
-  turn: Turn,
-  label: Label,
-  x: Int,
-  y: Int,
-) {
-  require label.shows(design, printer, turn)
-
-  claim if dividers_of(design, printer) returns dividers and dividers_cover(dividers, x, y) {
-    not texts_cover(design.texts, design.codes, printer, x, y)
-  }
-
-  if texts_cover(design.texts, design.codes, printer, x, y) {
-    no_divider_joins_text(design, printer, turn, label, (x, y), (x, y))
-  }
-}
-
 // Whether the ink of two dots overlaps or touches, even at a corner.
 spec fn run_together(one: (Int, Int), other: (Int, Int), printer: Printer) -> Bool {
   blank_dots = max((one.0 - other.0).abs(), (one.1 - other.1).abs()) - 1
   blank_dots * printer.dot.ticks <= 2 * printer.spread_ticks()
 }
 
-// A text's ink never joins that of a divider.
+// A text's ink never joins that of a divider. The two dots may be the same one, so no divider hides
+// a dot of text either.
 pub proof fn no_divider_joins_text(
   design: Design,
   printer: Printer,
