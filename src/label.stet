@@ -11,7 +11,7 @@ import ./placement { NoRoom, is_placed, place }
 import ./printer { Length, Millimeters, Printer }
 import ./scanner { scan_code }
 import ./stamp { Stamp, stays_in_bounds }
-import ./text_flow { Align, Flow, Piece }
+import ./text_flow
 
 // The whole label is held in memory, where this many dots take 512 MiB.
 const max_dots = 1 << 32
@@ -177,9 +177,10 @@ fn lay_out(design: Design, printer: Printer, turn: Turn = 0) -> Label {
 
   dividers = dividers_of(design, printer)
   sizings = draw_codes(design.codes, dividers, printer, sheet, edit bitmap)
-  scales = draw_texts(design.texts, design.codes, dividers, printer, sheet, edit bitmap)
+  texts = set_texts(design.texts, design.codes, dividers, printer)
+  draw_texts(texts, sheet, edit bitmap)
   draw_dividers(dividers, sheet, edit bitmap)
-  Label { bitmap, sheet, sizings, scales }
+  Label { bitmap, sheet, sizings, scales: texts.map(text => text.scale()) }
 }
 
 fn dividers_of(design: Design, printer: Printer) -> List<Rect> {
@@ -246,15 +247,15 @@ fn draw_codes(
   sizings
 }
 
-// Returns each text's scale, as a `Label` has them.
-fn draw_texts(
+// Each text is checked before the next is fitted, since the first that fails is the one to name.
+fn set_texts(
   blocks: [TextBlock],
   codes: [Code],
   dividers: [Rect],
   printer: Printer,
-  sheet: Sheet,
-  edit bitmap: Bitmap,
-) -> List<Int?> {
+) -> List<Lettering> {
+  from blocks
+
   claim succeeds
     == (texts_have_room(blocks, codes, printer)
       and texts_avoid_dividers(blocks, codes, dividers, printer)
@@ -271,54 +272,31 @@ fn draw_texts(
   }
 
   claim if fails Rejection.text_on_text(_, _) { not texts_are_apart(blocks, codes, printer) }
-  claim if succeeds { are_scales_of(result, blocks, codes, printer) }
-  claim if succeeds {
-    adds_dots(old bitmap, bitmap, sheet, (x, y) => texts_cover(blocks, codes, printer, x, y))
-  }
+  claim if succeeds { are_letterings_of(result, blocks, codes, printer) }
 
   obstacles = obstacles_of(codes, printer)
-  var scales = List<Int?>(), earlier = List<Lettering>()
+  var texts = List<Lettering>()
   for i, block in blocks {
-    invariant adds_dots(
-      old bitmap,
-      bitmap,
-      sheet,
-      (x, y) => texts_cover(blocks[..i], codes, printer, x, y),
-    )
-    invariant earlier.size == i and every j in 0..i {
-      lettering_of(blocks[j], codes, printer) returns _
-        and lettering_of(blocks[j], codes, printer) == earlier[j]
-    }
-
+    invariant are_letterings_of(texts, blocks[..i], codes, printer)
     invariant texts_avoid_dividers(blocks[..i], codes, dividers, printer)
     invariant texts_are_apart(blocks[..i], codes, printer)
 
-    flow = fit_text(block, obstacles, printer) else fail Rejection.no_room_for_text(i + 1)
-    scales.push(if flow.pieces.is_empty() { none } else { flow.scale })
-    text = flow.lettering(block.box.dots(printer), block.align, printer)
-    prove lettering_of(block, codes, printer) returns _
-    prove lettering_of(block, codes, printer) == text
-    check_letters(text, dividers, earlier, printer)
-    earlier.push(text)
-
-    spec before = bitmap
-    for j, piece in flow.pieces {
-      invariant adds_dots(
-        before,
-        bitmap,
-        sheet,
-        (x, y) => pieces_cover(flow.pieces[..j], flow.scale, block.align, printer, x, y),
-      )
-
-      piece.stamp(flow.scale, block.align, printer).turned(sheet).draw(edit bitmap)
-    }
+    text = fit_text(block, obstacles, printer) else fail Rejection.no_room_for_text(i + 1)
+    check_letters(text, i + 1, dividers, texts, printer)
+    texts.push(text)
   }
 
-  scales
+  texts
 }
 
 // Fails if a letter of a text meets a divider, or a letter of one of the texts before it.
-fn check_letters(text: Lettering, dividers: [Rect], earlier: [Lettering], printer: Printer) {
+fn check_letters(
+  text: Lettering,
+  number: Int,
+  dividers: [Rect],
+  earlier: [Lettering],
+  printer: Printer,
+) {
   spec is_apart = every other in earlier { not text.meets_spec(other, printer.clearance()) }
   claim succeeds == (avoids_dividers(text, dividers, printer) and is_apart)
   claim if fails {
@@ -335,7 +313,7 @@ fn check_letters(text: Lettering, dividers: [Rect], earlier: [Lettering], printe
       and every j in 0..other - 1 { not text.meets_spec(earlier[j], printer.clearance()) }
   }
 
-  (number, clearance) = (earlier.size + 1, printer.clearance())
+  clearance = printer.clearance()
   for line in text.lines {
     if dividers.find_where(divider => line.meets_rect(divider, clearance)) is some(k) {
       fail Rejection.divider_on_text(k + 1, number)
@@ -352,21 +330,41 @@ fn obstacles_of(codes: [Code], printer: Printer) -> List<Rect> {
   codes.map(code => code.box.dots(printer).grown(printer.reach()))
 }
 
-fn fit_text(block: TextBlock, obstacles: [Rect], printer: Printer) -> Flow? {
-  claim if result is some(flow) {
-    text_flow.letters_of(flow.pieces) == text_flow.letters(block.text)
-      and text_flow.read_in_order(flow.pieces, flow.scale)
-      and flow.scale >= 1
-      and every piece in flow.pieces { piece.fits(flow.scale, block.box.dots(printer), obstacles) }
+fn fit_text(block: TextBlock, obstacles: [Rect], printer: Printer) -> Lettering? {
+  from block
+
+  claim if result is some(text) {
+    text_flow.letters_of(text.lines) == text_flow.letters(block.text)
+      and text_flow.read_in_order(text.lines)
+      and every line in text.lines {
+        text_flow.is_set(line, block.box.dots(printer), obstacles, block.align, printer)
+      }
   }
 
-  claim if result is some(flow) and block.size is some(size) {
-    flow.scale == 1 or 7 * flow.scale <= printer.nearest_dots(size)
+  claim if result is some(text) and block.size is some(size) {
+    every line in text.lines {
+      line.scale == 1 or 7 * line.scale <= printer.nearest_dots(size)
+    }
   }
 
   capital = printer.nearest_dots(block.size else block.box.height)
 
   // If the printer can't make letters as small as were asked for, it uses its smallest.
   max_scale = max(capital / font.capital_height, 1)
-  text_flow.fit(block.text, block.box.dots(printer), obstacles, max_scale)
+  text_flow.fit(block.text, block.box.dots(printer), obstacles, max_scale, block.align, printer)
+}
+
+fn draw_texts(texts: [Lettering], sheet: Sheet, edit bitmap: Bitmap) {
+  claim adds_dots(old bitmap, bitmap, sheet, (x, y) => letterings_cover(texts, x, y))
+
+  for i, text in texts {
+    invariant adds_dots(old bitmap, bitmap, sheet, (x, y) => letterings_cover(texts[..i], x, y))
+
+    spec before = bitmap
+    for j, line in text.lines {
+      invariant adds_dots(before, bitmap, sheet, (x, y) => lines_cover(text.lines[..j], x, y))
+
+      line.stamp().turned(sheet).draw(edit bitmap)
+    }
+  }
 }

@@ -114,12 +114,12 @@ test "a label is rejected just when bars or strokes print half a unit off" (job:
   })
 
   design = job.design_with_text()
-  flow = fit_text(design.texts[0], obstacles_of(design.codes, job.printer()), job.printer())
-    else panic("the label is large enough for its text")
-  errors = List.filled_by(flow.scale, trim => (2 * spread - trim * dot).abs())
+  text = fit_text(design.texts[0], obstacles_of(design.codes, job.printer()), job.printer())
+  scale = text?.scale() else panic("the label is large enough for its text")
+  errors = List.filled_by(scale, trim => (2 * spread - trim * dot).abs())
   if first_bad is some(i) {
     expect render(design, job.printer(), turn) fails :unreadable(number, _) and number == i + 1
-  } else if errors.all(error => 2 * error >= flow.scale * dot) {
+  } else if errors.all(error => 2 * error >= scale * dot) {
     expect render(design, job.printer(), turn) fails :would_blot(1)
   } else {
     expect render(design, job.printer(), turn).sizings == sizings

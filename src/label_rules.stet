@@ -7,6 +7,11 @@ fn stamp_of(code: Code, printer: Printer) -> Stamp? {
   place(code.kind, code.data, code.box.dots(printer), printer) catch _ { return none }
 }
 
+// Returns the text as it's set around the codes, if it fits. Every claim finds a text by this.
+spec fn lettering_of(block: TextBlock, codes: [Code], printer: Printer) -> Lettering? {
+  fit_text(block, obstacles_of(codes, printer), printer)
+}
+
 // Whether the code blackens this dot of the upright label.
 spec fn code_covers(code: Code, printer: Printer, x: Int, y: Int) -> Bool {
   stamp_of(code, printer) is some(stamp) and stamp.covers(x, y)
@@ -18,25 +23,19 @@ spec fn codes_cover(codes: [Code], printer: Printer, x: Int, y: Int) -> Bool {
 
 // The same for a text, when it's fitted around the codes.
 spec fn text_covers(block: TextBlock, codes: [Code], printer: Printer, x: Int, y: Int) -> Bool {
-  fit_text(block, obstacles_of(codes, printer), printer) is some(flow)
-    and pieces_cover(flow.pieces, flow.scale, block.align, printer, x, y)
+  lettering_of(block, codes, printer) is some(text) and lines_cover(text.lines, x, y)
 }
 
 spec fn texts_cover(blocks: [TextBlock], codes: [Code], printer: Printer, x: Int, y: Int) -> Bool {
   any block in blocks { text_covers(block, codes, printer, x, y) }
 }
 
-spec fn pieces_cover(
-  pieces: [Piece],
-  scale: Int,
-  align: Align,
-  printer: Printer,
-  x: Int,
-  y: Int,
-) -> Bool {
-  any piece in pieces {
-    piece.stamp(scale, align, printer) returns _ and piece.stamp(scale, align, printer).covers(x, y)
-  }
+spec fn lines_cover(lines: [Line], x: Int, y: Int) -> Bool {
+  any line in lines { line.covers(x, y) }
+}
+
+spec fn letterings_cover(texts: [Lettering], x: Int, y: Int) -> Bool {
+  any text in texts { lines_cover(text.lines, x, y) }
 }
 
 spec fn dividers_cover(dividers: [Rect], x: Int, y: Int) -> Bool {
@@ -57,13 +56,6 @@ spec fn is_within_reach(divider: Rect, box: Rect, reach: Int) -> Bool {
     and max(divider.y.start - reach, box.y.start) < min(divider.y.end + reach, box.y.end)
 }
 
-// Returns a text's lines as they're set around the codes, if it fits. Like `stamp_of`, this is just
-// for claims.
-fn lettering_of(block: TextBlock, codes: [Code], printer: Printer) -> Lettering? {
-  flow = try fit_text(block, obstacles_of(codes, printer), printer)
-  flow.lettering(block.box.dots(printer), block.align, printer)
-}
-
 // Whether no divider meets a letter.
 spec fn texts_avoid_dividers(
   blocks: [TextBlock],
@@ -72,10 +64,9 @@ spec fn texts_avoid_dividers(
   printer: Printer,
 ) -> Bool {
   every block in blocks {
-    lettering_of(block, codes, printer) returns _
-      and if lettering_of(block, codes, printer) is some(text) {
-        avoids_dividers(text, dividers, printer)
-      }
+    if lettering_of(block, codes, printer) is some(text) {
+      avoids_dividers(text, dividers, printer)
+    }
   }
 }
 
@@ -108,9 +99,7 @@ spec fn codes_have_room(codes: [Code], printer: Printer) -> Bool {
 }
 
 spec fn texts_have_room(blocks: [TextBlock], codes: [Code], printer: Printer) -> Bool {
-  every block in blocks {
-    fit_text(block, obstacles_of(codes, printer), printer) is not none
-  }
+  every block in blocks { lettering_of(block, codes, printer) is not none }
 }
 
 // Whether these have the modules that the codes are drawn at.
@@ -118,6 +107,16 @@ spec fn are_modules_of(sizings: [Sizing], codes: [Code], printer: Printer) -> Bo
   sizings.size == codes.size and every i, code in codes {
     stamp_of(code, printer) is some(stamp) and sizings[i].module == stamp.cell_width
   }
+}
+
+spec fn are_letterings_of(
+  texts: [Lettering],
+  blocks: [TextBlock],
+  codes: [Code],
+  printer: Printer,
+) -> Bool {
+  texts.size == blocks.size
+    and every i, block in blocks { lettering_of(block, codes, printer) == texts[i] }
 }
 
 // Whether these are the scales that the texts are drawn at, with none for those that are blank.
@@ -128,16 +127,16 @@ spec fn are_scales_of(
   printer: Printer,
 ) -> Bool {
   scales.size == blocks.size and every i, block in blocks {
-    fit_text(block, obstacles_of(codes, printer), printer) is some(flow)
-      and if flow.pieces.size == 0 { scales[i] is none } else { scales[i] == flow.scale }
+    lettering_of(block, codes, printer) is some(text)
+      and (scales[i] is none) == (text.lines.size == 0)
+      and every line in text.lines { scales[i] == line.scale }
   }
 }
 
 // Whether a text has something to print, at a size at which no trim saves its strokes.
 spec fn text_blots(block: TextBlock, codes: [Code], printer: Printer) -> Bool {
-  fit_text(block, obstacles_of(codes, printer), printer) is some(flow)
-    and flow.pieces.size > 0
-    and printer.is_always_half_off(flow.scale)
+  lettering_of(block, codes, printer) is some(text)
+    and any line in text.lines { printer.is_always_half_off(line.scale) }
 }
 
 spec fn none_blots(blocks: [TextBlock], codes: [Code], printer: Printer) -> Bool {
@@ -160,9 +159,8 @@ spec fn code_is_small(code: Code, printer: Printer) -> Bool {
 // Whether a text has something to print, with capitals of 7 cells that are under its least.
 spec fn text_is_small(block: TextBlock, codes: [Code], printer: Printer) -> Bool {
   block.min_size is some(least)
-    and fit_text(block, obstacles_of(codes, printer), printer) is some(flow)
-    and flow.pieces.size > 0
-    and 7 * flow.scale * printer.dot.ticks < printer.ticks_in(least)
+    and lettering_of(block, codes, printer) is some(text)
+    and any line in text.lines { 7 * line.scale * printer.dot.ticks < printer.ticks_in(least) }
 }
 
 spec fn no_code_is_small(codes: [Code], printer: Printer) -> Bool {
@@ -360,21 +358,21 @@ pub proof fn accepted_text_is_unblotted(
   printer: Printer,
   turn: Turn,
   block: TextBlock,
-  piece: Piece,
+  line: Line,
 ) {
   require design.texts.has(block)
 
   claim if render(design, printer, turn) returns _
-      and fit_text(block, obstacles_of(design.codes, printer), printer) is some(flow)
-      and flow.pieces.has(piece)
-      and piece.stamp(flow.scale, block.align, printer) returns stamp {
+      and lettering_of(block, design.codes, printer) is some(text)
+      and text.lines.has(line)
+      and line.stamp() returns stamp {
     is_unblotted(stamp, printer)
   }
 
   if render(design, printer, turn) returns _
-      and fit_text(block, obstacles_of(design.codes, printer), printer) is some(flow)
-      and flow.pieces.has(piece)
-      and piece.stamp(flow.scale, block.align, printer) returns stamp {
+      and lettering_of(block, design.codes, printer) is some(text)
+      and text.lines.has(line)
+      and line.stamp() returns stamp {
     best_trim_leaves_it_unblotted(stamp, printer)
   }
 }

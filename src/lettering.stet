@@ -1,7 +1,7 @@
-// Finds what a text's letters come near. A letter is the smallest rectangle around its dots, since
-// a divider needn't cover any of an F to make it an E. Two things meet if there are fewer than
-// `clearance` blank dots between them, both across and down. Each function that asks this has a
-// spec of the same name, ending in `_spec`, which tries every letter.
+// A fitted text, and what its letters meet. A letter is the smallest rectangle around its dots,
+// since a divider needn't cover any of an F to make it an E. Two things meet if there are fewer
+// than `clearance` blank dots between them, both across and down. Each function that asks this has
+// a spec of the same name, ending in `_spec`, which tries every letter.
 part proofs/lettering
 
 import ./font
@@ -29,7 +29,17 @@ spec fn Line.is_on_dark_cell(self, i: Int, x: Int, y: Int) -> Bool {
   font.has_dark(@words[i], (x - @left).floor_div(@scale) - 6 * i, (y - @top).floor_div(@scale))
 }
 
+// Whether the line blackens this dot.
+pub spec fn Line.covers(self, x: Int, y: Int) -> Bool {
+  @stamp() returns _ and @stamp().covers(x, y)
+}
+
 pub fn Line.stamp(self) -> Stamp {
+  claim result.cells == font.to_cells(@words)
+    and (result.cells.columns, result.cells.rows) == (6 * @words.size - 1, 9)
+    and (result.left, result.top, result.trim) == (@left, @top, @trim)
+    and (result.cell_width, result.cell_height) == (@scale, @scale)
+
   // The other claims are about letters, so this is what ties them to the dots that are printed.
   claim every x: Int {
     every y: Int {
@@ -114,7 +124,8 @@ pub spec fn Line.meets_line_spec(self, other: Line, clearance: Int) -> Bool {
   }
 }
 
-// All of a text's lines. They hold no dots, so they can be kept for every text of a label.
+// A fitted text, as it's both checked and drawn. Its lines hold no dots, so they can be kept for
+// every text of a label.
 pub type Lettering { box: Rect, pub readonly lines: List<Line> }
   claim go_down(@lines) and every line in @lines { line.lies_in(@box) }
 
@@ -132,6 +143,9 @@ pub fn Lettering.new(box: Rect, take lines: List<Line>) -> Lettering {
 
   Lettering { box, lines }
 }
+
+// Returns the dots in a cell of the font, or none if there's nothing to print.
+pub fn Lettering.scale(self) -> Int? { @lines.first()?.scale }
 
 // Returns the positions of the lines that could meet `rect`.
 fn Lettering.lines_near(self, rect: Rect, clearance: Int) -> Span {

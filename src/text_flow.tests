@@ -1,9 +1,11 @@
 import ./printer { Dot, Length }
 
-// Lists each piece as "words@left,top".
+const dry = Printer { dot: Dot(1) }
+
+// Lists each line as "words@left,top".
 fn flowed(text: Str, box: Rect, obstacles: [Rect] = [], max_scale: Int = 1) -> Text? {
-  flow = try fit(text, box, obstacles, max_scale)
-  flow.pieces.map(piece => "{piece.words}@{piece.gap.start},{piece.top}").join(" ")
+  fitted = try fit(text, box, obstacles, max_scale, :left, dry)
+  fitted.lines.map(line => "{line.words}@{line.left},{line.top}").join(" ")
 }
 
 test "lines break between words, and at each newline" {
@@ -25,15 +27,15 @@ test "text flows past both sides of an obstacle, and below it" {
 }
 
 test "the scale is the largest that fits, up to the limit" {
-  expect fit("ab", Rect(0, 0, 44, 99), [], 9)?.scale == 4
-  expect fit("ab", Rect(0, 0, 43, 99), [], 9)?.scale == 3
-  expect fit("ab", Rect(0, 0, 44, 99), [], 2)?.scale == 2
-  expect fit("ab", Rect(0, 0, 44, 35), [], 9)?.scale == 3
+  expect fit("ab", Rect(0, 0, 44, 99), [], 9, :left, dry)?.scale() == 4
+  expect fit("ab", Rect(0, 0, 43, 99), [], 9, :left, dry)?.scale() == 3
+  expect fit("ab", Rect(0, 0, 44, 99), [], 2, :left, dry)?.scale() == 2
+  expect fit("ab", Rect(0, 0, 44, 35), [], 9, :left, dry)?.scale() == 3
 }
 
 test "a piece is aligned in its gap" {
   piece = Piece { words: "a", gap: Span { start: 10, end: 30 }, top: 0 }
-  lefts = Align.all.map(align => piece.stamp(2, align, Printer { dot: Dot(1) }).left)
+  lefts = Align.all.map(align => piece.line(2, align, dry).stamp().left)
   expect lefts == [10, 15, 20]
 }
 
@@ -60,12 +62,12 @@ test "all the words are there, in order, inside the box and clear of everything 
 
   // There's always room below the obstacles.
   box = Rect(20, 20, 130, 210 + 10 * words.size)
-  flow = fit(text, box, taken, 9) else panic("it fits at the smallest scale")
-  expect flow.pieces.map(piece => piece.words).join(" ").words().list() == text.words().list()
+  fitted = fit(text, box, taken, 9, align, printer) else panic("it fits at the smallest scale")
+  expect fitted.lines.map(line => line.words).join(" ").words().list() == text.words().list()
 
   var previous = (0, 0)
-  for piece in flow.pieces {
-    bounds = piece.stamp(flow.scale, align, printer).bounds()
+  for line in fitted.lines {
+    bounds = line.stamp().bounds()
     expect box.contains(bounds) and not taken.any(other => other.overlaps(bounds))
     expect (bounds.y.start, bounds.x.start) > previous
     previous = (bounds.y.start, bounds.x.start)

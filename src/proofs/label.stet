@@ -7,37 +7,31 @@ proof fn text_stays_in_its_gaps(block: TextBlock, codes: [Code], printer: Printe
   claim every other in obstacles_of(codes, printer) { not other.has(x, y) }
 
   (box, obstacles) = (block.box.dots(printer), obstacles_of(codes, printer))
-  if fit_text(block, obstacles, printer) is some(flow) {
-    prove every piece in flow.pieces {
-      if piece.stamp(flow.scale, block.align, printer) returns _
-          and piece.stamp(flow.scale, block.align, printer).covers(x, y) {
+  if lettering_of(block, codes, printer) is some(text) {
+    prove every line in text.lines {
+      if line.covers(x, y) {
         box.has(x, y) and every other in obstacles { not other.has(x, y) }
       }
     } by {
-      stamp = piece.stamp(flow.scale, block.align, printer)
-      text_flow.piece_stays_in_its_gap(
-        piece, flow.scale, block.align, printer, box, obstacles, stamp, x, y,
-      )
+      if line.covers(x, y) {
+        text_flow.line_stays_in_its_gap(line, box, obstacles, block.align, printer, x, y)
+      }
     }
   }
 }
 
 proof fn text_is_all_letters(block: TextBlock, codes: [Code], printer: Printer, x: Int, y: Int) {
-  require text_covers(block, codes, printer, x, y) and lettering_of(block, codes, printer) returns _
+  require text_covers(block, codes, printer, x, y)
   claim lettering_of(block, codes, printer) is some(text)
     and any line in text.lines { line.has_letter_at(x, y) }
 
-  if fit_text(block, obstacles_of(codes, printer), printer) is some(flow)
-      and lettering_of(block, codes, printer) is some(text) {
-    prove every k, piece in flow.pieces {
-      if piece.stamp(flow.scale, block.align, printer) returns _
-          and piece.stamp(flow.scale, block.align, printer).covers(x, y) {
-        text.lines[k].has_letter_at(x, y)
-      }
+  if lettering_of(block, codes, printer) is some(text) {
+    prove every k, line in text.lines {
+      if line.covers(x, y) { line.has_letter_at(x, y) }
     } by {
-      line = piece.line(flow.scale, block.align, printer)
-      prove line.has_dot((x - line.left) / (6 * line.scale), x, y)
-      lettering.dot_is_in_a_letter(text, k, (x - line.left) / (6 * line.scale), x, y)
+      if line.covers(x, y) {
+        lettering.dot_is_in_a_letter(text, k, (x - line.left) / (6 * line.scale), x, y)
+      }
     }
   }
 }

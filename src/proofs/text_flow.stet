@@ -57,20 +57,40 @@ proof fn paragraphs_keep_letters(text: Str, paragraphs: [Str]) {
   same_letters(paragraphs, lines)
 }
 
-pub proof fn piece_stays_in_its_gap(
-  piece: Piece,
+// What holds for a text's pieces holds for the lines that are made of them.
+proof fn lines_keep_the_rules(
+  pieces: [Piece],
+  lines: [Line],
   scale: Int,
-  align: Align,
-  printer: Printer,
   box: Rect,
   obstacles: [Rect],
-  stamp: Stamp,
+  align: Align,
+  printer: Printer,
+) {
+  require lines.size == pieces.size and pieces_are_in_order(pieces, scale)
+  require every i, piece in pieces {
+    piece.fits(scale, box, obstacles) and piece.is_set_as(lines[i], scale, align, printer)
+  }
+
+  claim every line in lines {
+    line.lies_in(box) and is_set(line, box, obstacles, align, printer)
+  }
+
+  claim read_in_order(lines) and lettering.go_down(lines)
+  claim letters_of(lines) == letters_in_pieces(pieces)
+}
+
+pub proof fn line_stays_in_its_gap(
+  line: Line,
+  box: Rect,
+  obstacles: [Rect],
+  align: Align,
+  printer: Printer,
   x: Int,
   y: Int,
 ) {
-  require piece.fits(scale, box, obstacles) and piece.is_drawn_by(stamp, scale, align, printer)
-  require stamp.covers(x, y)
+  require is_set(line, box, obstacles, align, printer) and line.covers(x, y)
   claim box.has(x, y) and every other in obstacles { not other.has(x, y) }
 
-  stays_in_bounds(stamp, x, y)
+  stays_in_bounds(line.stamp(), x, y)
 }
