@@ -1,12 +1,12 @@
 // A run of labels, which share a design and a printer.
-import ./design { Design }
+import ./form { Form }
 import ./geometry { Turn }
 import ./label { Label, render }
 import ./printer { Printer }
 import ./records { Record }
 
-// `design` is the design's JSON, and `columns` names the cells of each record.
-pub data Batch { design: List<u8>, columns: List<Text>, printer: Printer, turn: Turn }
+// `columns` names the cells of each record.
+pub data Batch { form: Form, columns: List<Text>, printer: Printer, turn: Turn }
 
 pub data Reject { record: Record, reason: Text }
 
@@ -20,15 +20,15 @@ pub data Verdict { good: List<Record> = [], rejects: List<Reject> = [], size: Te
 // These are the two calls that make a single label, so no record can affect another.
 pub fn Batch.label(self, record: Record) -> Label {
   claim succeeds
-    == (Design.parse(@design, record.values(@columns)) returns design
+    == (@form.fill(record.values(@columns)) returns design
       and render(design, @printer, @turn) returns _)
   claim if succeeds {
-    Design.parse(@design, record.values(@columns)) returns design
+    @form.fill(record.values(@columns)) returns design
       and render(design, @printer, @turn) returns alone
       and result == alone
   }
 
-  render(Design.parse(@design, record.values(@columns)), @printer, @turn)
+  render(@form.fill(record.values(@columns)), @printer, @turn)
 }
 
 pub spec fn Batch.passes(self, record: Record) -> Bool { @label(record) returns _ }

@@ -1,11 +1,9 @@
 // A label's design, as its JSON file gives it. It's in millimeters, and knows of no printer.
 import json { Json }
 import ./divider { Divider }
-import ./font
 import ./geometry { Rect }
 import ./printer { Length, Millimeters, Printer }
-import ./template { Values, fill }
-import ./text_flow { Align, is_printable }
+import ./text_flow { Align }
 
 // x and y are measured from the label's top left corner.
 pub data Area { x: Length, y: Length, width: Length, height: Length }
@@ -85,94 +83,25 @@ spec fn is_part_of(from: Millimeters, size: Millimeters, whole: Length) -> Bool 
   0 <= from.units < from.units + size.units <= whole.units
 }
 
-// Reads a design, and puts the label's data into it.
-pub fn Design.parse(source: [u8], values: Values = Map()) -> Design {
-  claim if succeeds { result.codes_are_apart() }
-  claim if succeeds {
-    every code in result.codes { result.has_on_it(code.box) }
-  }
-
-  claim if succeeds {
-    every code in result.codes { code.has_data() }
-  }
-
-  claim if succeeds {
-    every i, block in result.texts {
-      result.has_on_it(block.box)
-        and every j in 0..i { not share_space(result.texts[j].box, block.box) }
+// Whether every box and divider is on the label, and each box is apart from those of its own kind.
+pub spec fn Design.is_well_placed(self) -> Bool {
+  @codes_are_apart()
+    and (every code in @codes { @has_on_it(code.box) })
+    and (every i, block in @texts {
+      @has_on_it(block.box) and every j in 0..i { not share_space(@texts[j].box, block.box) }
+    })
+    and every divider in @dividers {
+      is_part_of(divider.x, divider.width, @width)
+        and is_part_of(divider.y, divider.height, @height)
     }
-  }
-
-  claim if succeeds {
-    every block in result.texts { is_printable(block.text) }
-  }
-
-  claim if succeeds {
-    every divider in result.dividers {
-      is_part_of(divider.x, divider.width, result.width)
-        and is_part_of(divider.y, divider.height, result.height)
-    }
-  }
-
-  var design = decode(source)
-  design.check_boxes("code", design.codes.map(code => code.box.nanometers()))
-  design.check_boxes("text", design.texts.map(block => block.box.nanometers()))
-  design.check_dividers()
-  for i, edit code in design.codes {
-    code.data = fill(code.data, values) catch e { fail Mistake { message: "code {i + 1} {e}" } }
-
-    // A blank code would scan, but it identifies nothing.
-    if is_blank(code.data) { fail Mistake { message: "code {i + 1} has no data" } }
-  }
-
-  for i, edit block in design.texts {
-    block.text = fill(block.text, values) catch e { fail Mistake { message: "text {i + 1} {e}" } }
-    if first_missing_from_font(block.text) is some(character) {
-      code_point = Int(character).hex(4).upper_ascii()
-      fail Mistake { message: "text {i + 1} has U+{code_point}, which isn't in the font" }
-    }
-  }
-
-  for i, block in design.texts {
-    if block.min_size is some(least) and block.size is some(size) and least > size {
-      fail Mistake { message: "text {i + 1} has a min_size above its size" }
-    }
-  }
-
-  design
 }
 
-// The reader's paths count from 0, as in `codes[1].box.x`, where every other message counts from 1.
-fn decode(source: [u8]) -> Design {
-  json.decode_strict<Design>(source) catch e {
-    (noun, some(rest)) = e.logged_path().cut_text("s[") else fail e
-    (digits, some(field)) = rest.cut(']') else fail e
-    index = digits.to_int() else fail e
-    place = if field.is_empty() { "" } else { " \"{field.trim_prefix(".")}\":" }
-    fail Mistake { message: "{noun} {index + 1}:{place} {e.reason}" }
-  }
-}
+pub fn Design.check_places(self) {
+  claim if succeeds { @is_well_placed() }
 
-// Fails if a design would be refused whatever values these names had. No value does better than a
-// line feed and a letter, which isn't blank, can be printed, and even completes a CR before it.
-pub fn Design.check_for_names(source: [u8], names: [Text]) {
-  _ = Design.parse(source, Map.of(names, name => (name, "\na")))
-}
-
-// `Str.is_blank` and `trim` count other characters too, which a code may hold.
-fn is_blank(data: Str) -> Bool { data.bytes.all(byte => byte is ' ' | '\t' | '\r' | '\n') }
-
-fn first_missing_from_font(text: Str) -> Char? {
-  claim (result is none) == is_printable(text)
-
-  for at, byte in text.bytes {
-    is_line_break = byte == '\n' or (byte == '\r' and text.get(at + 1) == '\n')
-    if is_line_break or font.has(Char(byte)) { continue }
-    (character, _) = text.bytes.decode_char(at) else panic("only ASCII comes before this byte")
-    return character
-  }
-
-  none
+  @check_boxes("code", @codes.map(code => code.box.nanometers()))
+  @check_boxes("text", @texts.map(block => block.box.nanometers()))
+  @check_dividers()
 }
 
 fn Design.check_boxes(self, noun: Str, boxes: [Rect]) {

@@ -2,7 +2,8 @@
 import ./geometry { Rect, Span }
 import ./printer { Dots, Length, Millimeters, Printer }
 
-// These aren't Lengths, so that one that's negative or huge is refused with its divider's number.
+// These aren't Lengths, so that one that's negative or huge gets past the reader, and is refused as
+// having no size or running off the label.
 pub data Divider { x: Millimeters, y: Millimeters, width: Millimeters, height: Millimeters }
 
 // Whether these are a stretch's dots: rounded, at least one, and moved back no further than needed.
@@ -13,7 +14,7 @@ spec fn is_rounded(dots: Span, from: Length, size: Length, room: Int, printer: P
     and (dots.start == nearest or (dots.start < nearest and dots.end == room))
 }
 
-// Returns its dots on an upright label of this size. `Design.parse` has checked that it's on it.
+// Returns its dots on an upright label of this size. `Form.parse` has checked that it's on it.
 pub fn Divider.dots(self, printer: Printer, columns: Dots, rows: Dots) -> Rect {
   claim is_rounded(result.x, @x, @width, columns, printer)
   claim is_rounded(result.y, @y, @height, rows, printer)

@@ -7,6 +7,7 @@ import system
 import ./batch { Batch }
 import ./bitmap { Bitmap }
 import ./design { Design }
+import ./form { Form }
 import ./geometry { Turn }
 import ./label { Label, render }
 import ./printer { Dot, DotSize, Dpi, Length, Printer }
@@ -84,18 +85,25 @@ fn read_values(data: cli.FileOrDash?) -> Values {
   json.decode_strict<Values>(source) catch e {
     // The error's own text hides the names in a map, in case it goes to a log.
     problem = if e.path.is_empty() { "{e}" } else { "\"{e.path}\": {e.reason}" }
-    fail bad_input("{file.text()}: {problem}")
+    fail mistake_in(file.text(), problem)
   }
 }
 
-fn read_design(file: cli.File, values: Values) -> Design {
+fn mistake_in(name: Str, problem: Str) -> Failure { bad_input("{name}: {problem}") }
+
+fn read_form(file: cli.File) -> Form {
   source = io.read(file.path()) catch e { fail bad_input(e.unquoted()) }
-  Design.parse(source, values) catch e { fail bad_input("{file.text()}: {e}") }
+  Form.parse(source) catch e { fail mistake_in(file.text(), "{e}") }
+}
+
+fn read_design(file: cli.File, values: Values) -> Design {
+  form = read_form(file)
+  form.fill(values) catch e { fail mistake_in(file.text(), "{e}") }
 }
 
 fn read_table(file: cli.FileOrDash) -> Table {
   source = read_input(file)
-  Table.parse(source) catch e { fail bad_input("{file.text()}: {e}") }
+  Table.parse(source) catch e { fail mistake_in(file.text(), "{e}") }
 }
 
 fn read_batch(options: Options, columns: [Text]) -> Batch {
@@ -105,10 +113,9 @@ fn read_batch(options: Options, columns: [Text]) -> Batch {
       and result.turn == options.turn
   }
 
-  file = options.design
-  design = io.read(file.path()) catch e { fail bad_input(e.unquoted()) }
-  Design.check_for_names(design, names_of(columns)) catch e { fail bad_input("{file.text()}: {e}") }
-  Batch { design, columns, printer: options.printer(), turn: options.turn }
+  form = read_form(options.design)
+  form.check_for_names(names_of(columns)) catch e { fail mistake_in(options.design.text(), "{e}") }
+  Batch { form, columns, printer: options.printer(), turn: options.turn }
 }
 
 // Where there's no path, the standard stream is used, and it may be redirected to the same file.

@@ -4,6 +4,7 @@ import json
 import random { Rng }
 import ./design { Area, Code, Design, Kind, TextBlock }
 import ./divider { Divider }
+import ./form { Form }
 import ./geometry { Rect, Span, Turn, turns }
 import ./printer { Dot, DotSize, Length, Millimeters, Printer }
 import ./text_flow { Align }
@@ -137,7 +138,7 @@ test "every kind of sample has a valid design" (seed: u64, grid: Grid) {
     sample_with_dividers(seed, grid),
     sample_with_close_texts(seed, grid),
   ] {
-    expect Design.parse(chosen.source()) == chosen.design
+    expect Form.parse(chosen.source()).fill(Map()) == chosen.design
   }
 }
 

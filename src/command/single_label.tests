@@ -2,6 +2,7 @@
 import json
 import server/scenarios { CommandResult, read_file, read_file_bytes, run_command, write_file }
 import ../design { Design }
+import ../form { Form }
 import ../geometry { Turn }
 import ../main { Format }
 import ../pictures { packed }
@@ -132,7 +133,7 @@ test "the file has the plain version's bytes, or is left alone" (
 test "the example's file has the plain version's bytes" with scenarios {
   printer = Printer { dot: each(Dot(0.125), part_of_an_inch(300)), spread: 0.06 }
   (turn, format) = each((0, Format.pbm), (90, Format.raw), (180, Format.raw), (270, Format.pbm))
-  design = Design.parse(parcel, json.decode<Values>(parcel_data))
+  design = Form.parse(parcel).fill(json.decode<Values>(parcel_data))
   expect plain_label(design, printer) succeeds
   with_design(parcel, () => {
     write_file("values", parcel_data)

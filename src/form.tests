@@ -1,4 +1,11 @@
+import ./design { Area, Code, Kind }
+import ./divider { Divider }
+import ./printer { Length }
 import ./samples { area }
+
+fn parse(source: [u8], values: Values = Map()) -> Design { Form.parse(source).fill(values) }
+
+fn check_for_names(source: [u8], names: [Text]) { Form.parse(source).check_for_names(names) }
 
 fn with_codes_at(lefts: [Str]) -> Text {
   codes = lefts.map(x => {
@@ -10,28 +17,24 @@ fn with_codes_at(lefts: [Str]) -> Text {
 }
 
 test "boxes may touch each other and the label's edge, but not cross them" {
-  expect Design.parse(with_codes_at(["0", "10"])).codes.size == 2
-  expect Design.parse(with_codes_at(["0", "9.999999"])) fails Mistake {
-    message: "code 2 overlaps code 1",
-  }
+  expect parse(with_codes_at(["0", "10"])).codes.size == 2
+  expect parse(with_codes_at(["0", "9.999999"])) fails Mistake { message: "code 2 overlaps code 1" }
 
-  expect Design.parse(with_codes_at(["10.000001"])) fails Mistake {
-    message: "code 1 runs off the label",
-  }
+  expect parse(with_codes_at(["10.000001"])) fails Mistake { message: "code 1 runs off the label" }
 }
 
 test "a misspelled field isn't skipped" {
-  expect Design.parse(`{"width": 1, "height": 1, "code": []}`) fails json.Error { .. }
+  expect parse(`{"width": 1, "height": 1, "code": []}`) fails json.Error { .. }
 }
 
 test "a number that isn't JSON is a mistake in the whole file, and is reported by its place" {
   source = `{"width": 1, "height": 1, "dividers": [{"x": NUMBER}]}`
-  expect Design.parse(source.replace("NUMBER", each("NaN", ".5"))) fails json.Error { offset, .. }
+  expect parse(source.replace("NUMBER", each("NaN", ".5"))) fails json.Error { offset, .. }
     and offset == source.find_bytes("NUMBER")
 }
 
 test "a text is aligned to the left and has no size, unless it says otherwise" {
-  design = Design.parse(`
+  design = parse(`
     {"width": 9, "height": 9, "texts": [
       {"text": "a", "box": {"x": 1, "y": 2, "width": 3, "height": 4}}]}
     `)
@@ -44,10 +47,10 @@ test "text that the font can't show is refused" {
     {"width": 9, "height": 9, "texts": [
       {"text": "{name}", "box": {"x": 0, "y": 0, "width": 9, "height": 9}}]}
     `
-  expect Design.parse(source, Map.of_pairs([("name", "a\r\nb")])).texts[0].text == "a\r\nb"
+  expect parse(source, Map.of_pairs([("name", "a\r\nb")])).texts[0].text == "a\r\nb"
   names = [("Zoë", "00EB"), ("a\tb", "0009"), ("a\rb", "000D"), ("\u{feff}\na", "FEFF")]
   for (name, code_point) in names {
-    expect Design.parse(source, Map.of_pairs([("name", name)])) fails Mistake { message }
+    expect parse(source, Map.of_pairs([("name", name)])) fails Mistake { message }
       and message == "text 1 has U+{code_point}, which isn't in the font"
   }
 }
@@ -91,9 +94,9 @@ test "a design is taken just when its boxes are on the label, and apart from the
   }
 
   if are_on_label_and_apart(for_codes) and are_on_label_and_apart(for_texts) {
-    expect Design.parse(json.encode(design)) == design
+    expect parse(json.encode(design)) == design
   } else {
-    expect Design.parse(json.encode(design)) fails Mistake { .. }
+    expect parse(json.encode(design)) fails Mistake { .. }
   }
 }
 
@@ -107,22 +110,22 @@ test "every code and text is filled in and checked, and not just the first" {
   })
 
   var values: Values = Map.of_pairs([("a", "1"), ("b", " é\n")])
-  expect Design.parse(source, values) fails Mistake {
+  expect parse(source, values) fails Mistake {
     message: `text 2 needs {c}, which isn't in the data`,
   }
 
   values["c"] = "~"
-  design = Design.parse(source, values)
+  design = parse(source, values)
   expect design.codes.map(code => code.data) == ["1", " é\n"]
   expect design.texts.map(block => block.text) == ["1", "one\n~"]
 
   values["c"] = "\u{7f}"
-  expect Design.parse(source, values) fails Mistake {
+  expect parse(source, values) fails Mistake {
     message: "text 2 has U+007F, which isn't in the font",
   }
 
   values["b"] = ""
-  expect Design.parse(source, values) fails Mistake { message: "code 2 has no data" }
+  expect parse(source, values) fails Mistake { message: "code 2 has no data" }
 }
 
 test "a code is refused just if it's blank once it's filled in, and is never trimmed" {
@@ -133,9 +136,9 @@ test "a code is refused just if it's blank once it's filled in, and is never tri
   source = json.encode(Design { width: 1, height: 1, codes: [code] })
   values: Values = Map.of_pairs([("a", value)])
   if blanks.has(fixed) and blanks.has(value) {
-    expect Design.parse(source, values) fails Mistake { message: "code 1 has no data" }
+    expect parse(source, values) fails Mistake { message: "code 1 has no data" }
   } else {
-    expect Design.parse(source, values).codes[0].data == value + fixed + value
+    expect parse(source, values).codes[0].data == value + fixed + value
   }
 }
 
@@ -148,16 +151,50 @@ test "a design is refused for its names just if no values would do" {
   ] {
     source = json.encode(design)
     has_good_value = parts.any(value => {
-      _ = Design.parse(source, Map.of_pairs([("x", value)])) catch _ { return false }
+      _ = parse(source, Map.of_pairs([("x", value)])) catch _ { return false }
       true
     })
 
     if has_good_value {
-      expect Design.check_for_names(source, ["x"]) succeeds
+      expect check_for_names(source, ["x"]) succeeds
     } else {
-      expect Design.check_for_names(source, ["x"]) fails Mistake { .. }
+      expect check_for_names(source, ["x"]) fails Mistake { .. }
     }
   }
+}
+
+test "mistakes are reported in order: places, codes, texts, and then least sizes" {
+  box = area(0, 0, 0, 0)
+  var design = Design {
+    width: 1,
+    height: 1,
+    codes: [Code { kind: :bar, box, data: " " }, Code { kind: :bar, box, data: `{` }],
+    texts: [
+      TextBlock { box, text: "a", size: 1, min_size: 2 },
+      TextBlock { box, text: "é" },
+      TextBlock { box, text: `é{y}{` },
+    ],
+    dividers: [Divider { x: 0, y: 0, width: 0, height: 1 }],
+  }
+
+  expect_mistake(design, "divider 1 needs a width and a height above 0")
+  design.dividers.clear()
+  expect_mistake(design, "code 1 has no data")
+  design.codes[0].data = `{x}`
+  expect_mistake(design, "code 2 has a stray brace. To print one, double it")
+  design.codes[1].data = "a"
+  expect_mistake(design, "text 2 has U+00E9, which isn't in the font")
+  design.texts[1].text = `{x}`
+  expect_mistake(design, `text 3 needs {y}, which isn't in the data`)
+  design.texts[2].text = "a"
+  expect_mistake(design, "text 1 has a min_size above its size")
+}
+
+// The same mistake has to stop a single label and a run.
+fn expect_mistake(design: Design, expected: Str) {
+  source = json.encode(design)
+  expect parse(source, Map.of_pairs([("x", "a")])) fails Mistake { message } and message == expected
+  expect check_for_names(source, ["x"]) fails Mistake { message } and message == expected
 }
 
 fn with_dividers(dividers: [Divider]) -> Text {
@@ -168,7 +205,7 @@ const corner = Divider { x: 1, y: 10, width: 7, height: 2 }
 
 test "dividers may reach the label's edges, and cross each other" {
   dividers = [corner, corner, Divider { x: 0, y: 0, width: 0.000001, height: 12 }]
-  expect Design.parse(with_dividers(dividers)).dividers == dividers
+  expect parse(with_dividers(dividers)).dividers == dividers
 }
 
 test "the first divider that has no size, or is off the label, is named" {
@@ -184,12 +221,12 @@ test "the first divider that has no size, or is off the label, is named" {
     (Divider { ..corner, x: 9_000_000_000_000, width: 9_000_000_000_000 }, off),
   )
   later = each(Divider { ..corner, height: 0 }, Divider { ..corner, x: -1 })
-  expect Design.parse(with_dividers([corner, bad, later])) fails Mistake { message }
+  expect parse(with_dividers([corner, bad, later])) fails Mistake { message }
     and message == "divider 2 {problem}"
 }
 
 fn problem_with(source: Str) -> Text? {
-  _ = Design.parse(source) catch e { return "{e}" }
+  _ = parse(source) catch e { return "{e}" }
   none
 }
 
