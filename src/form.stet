@@ -53,9 +53,29 @@ pub fn Form.fill(self, values: Values) -> Design {
   design
 }
 
-// Fails if a design would be refused whatever values these names had. No value does better than a
-// line feed and a letter, which isn't blank, can be printed, and even completes a CR before it.
-pub fn Form.check_for_names(self, names: [Text]) { _ = @fill(Map.of(names, name => (name, "\na"))) }
+// Fails if the form would be refused whatever values these names had. It takes the steps of `fill`
+// in the same order, on just the text that no value changes.
+pub fn Form.check_for_names(self, names: [Text]) {
+  known = Set.of(names)
+  for i, code in @design.codes {
+    fixed = template.fixed_stretches(code.data, known) catch e { fail mistake_in("code", i, "{e}") }
+
+    // If the code has a name in it, its value can keep the code from being blank.
+    if fixed is [all] { check_data(all, i) }
+  }
+
+  for i, block in @design.texts {
+    fixed = template.fixed_stretches(block.text, known) catch e {
+      fail mistake_in("text", i, "{e}")
+    }
+
+    // A CR may come just before a name, since its value can begin with the LF.
+    for stretch in fixed[..fixed.size - 1] { check_characters(stretch.trim_suffix("\r"), i) }
+    check_characters(fixed[fixed.size - 1], i)
+  }
+
+  check_least_sizes(@design.texts)
+}
 
 fn mistake_in(noun: Str, index: Int, problem: Str) -> Mistake {
   Mistake { message: "{noun} {index + 1} {problem}" }

@@ -163,6 +163,27 @@ test "a design is refused for its names just if no values would do" {
   }
 }
 
+// No value does better than a line feed and a letter, which isn't blank, can be printed, and even
+// completes a CR before it.
+test "a design is refused for its names with the mistake that the best value would meet" {
+  parts = ["", " ", "\r", "\n", "é", "\t", `{`, `}`, `{{`, `{x}`, `{y}`]
+  (start, box) = (each(parts) + each(parts), area(0, 0, 0, 0))
+  for template in parts.flat_map(third => parts.map(fourth => start + third + fourth)) {
+    for design in [
+      Design { width: 1, height: 1, codes: [Code { kind: :bar, box, data: template }] },
+      Design { width: 1, height: 1, texts: [TextBlock { box, text: template }] },
+    ] {
+      form = Form.parse(json.encode(design))
+      _ = form.fill(Map.of_pairs([("x", "\na")])) catch mistake {
+        expect form.check_for_names(["x"]) fails Mistake { message } and message == mistake.message
+        continue
+      }
+
+      expect form.check_for_names(["x"]) succeeds
+    }
+  }
+}
+
 test "mistakes are reported in order: places, codes, texts, and then least sizes" {
   box = area(0, 0, 0, 0)
   var design = Design {

@@ -16,23 +16,50 @@ pub TemplateError is Shown {
 
 const braces = ascii_set(`{}`)
 
+type Part = fixed(Str) | name(Str)
+
+// Returns a template's first part, and what follows it.
+fn first_part(template: Str) -> (Part, Str) {
+  at = template.find_in(braces) else template.size
+  if at > 0 { return (:fixed(template[..at]), template[at..]) }
+  if template.starts_with(`{{`) or template.starts_with(`}}`) {
+    return (:fixed(template[..1]), template[2..])
+  }
+
+  opened = template.strip_prefix(`{`) else fail TemplateError.stray_brace
+  (name, some(rest)) = opened.cut('}') else fail TemplateError.stray_brace
+  (:name(name), rest)
+}
+
 pub fn fill(template: Str, values: Values) -> Text {
   var filled = "", rest = template
-  while rest.find_in(braces) is some(at) {
-    filled.add(rest[..at])
-    rest = rest[at..]
-    if rest.starts_with(`{{`) or rest.starts_with(`}}`) {
-      filled.add(rest[..1])
-      rest = rest[2..]
-      continue
+  while not rest.is_empty() {
+    (part, after) = first_part(rest)
+    match part {
+      :fixed(text) => filled.add(text)
+      :name(name) => filled.add(values.get(name) else fail TemplateError.no_value(name))
     }
 
-    opened = rest.strip_prefix(`{`) else fail TemplateError.stray_brace
-    (name, some(after)) = opened.cut('}') else fail TemplateError.stray_brace
-    filled.add(values.get(name) else fail TemplateError.no_value(name))
     rest = after
   }
 
-  filled.add(rest)
   filled
+}
+
+// Returns the text that no value changes, cut at each name, so there's one more stretch than there
+// are names. It fails just as `fill` would with values for these names.
+pub fn fixed_stretches(template: Str, names: Set<Text>) -> List<Text> {
+  var stretches: List<Text> = [""], rest = template
+  while not rest.is_empty() {
+    (part, after) = first_part(rest)
+    match part {
+      :fixed(text) => stretches[stretches.size - 1].add(text)
+      :name(name) if names.has(name) => stretches.push("")
+      :name(name) => fail TemplateError.no_value(name)
+    }
+
+    rest = after
+  }
+
+  stretches
 }
