@@ -119,7 +119,7 @@ fn read_batch(options: Options, columns: [Text]) -> Batch {
 }
 
 // Where there's no path, the standard stream is used, and it may be redirected to the same file.
-fn refuse_to_overwrite(input: Path?, out: Path?, option: Str = "--out") {
+fn refuse_to_overwrite(input: Path?, out: Path?, option: Str) {
   found_output = io.stat(out else "/dev/stdout") catch e { fail output_failed(e) }
   found_input = io.stat(input else "/dev/stdin") catch e { fail bad_input(e.unquoted()) }
   (some(target), some(source)) = (found_output, found_input) else return
@@ -140,18 +140,23 @@ fn lead_to_one_file(a: Path, b: Path) -> Bool {
   io.is_within(first, second) and io.is_within(second, first)
 }
 
-fn check_outputs_of_run(options: Options, table: Path?) {
+fn check_outputs(options: Options) {
   out = options.out?.path()
-  refuse_to_overwrite(options.design.path(), out)
-  refuse_to_overwrite(table, out)
+  refuse_to_overwrite_inputs(options, out, "--out")
 
   rejects = options.rejects?.path() else return
-  refuse_to_overwrite(options.design.path(), rejects, "--rejects")
-  refuse_to_overwrite(table, rejects, "--rejects")
+  refuse_to_overwrite_inputs(options, rejects, "--rejects")
   is_shared = lead_to_one_file(rejects, out else "/dev/stdout") catch e { fail output_failed(e) }
   if is_shared {
     other = if out is none { "standard output" } else { "--out" }
     fail bad_input("--rejects names the same file as {other}")
+  }
+}
+
+fn refuse_to_overwrite_inputs(options: Options, out: Path?, option: Str) {
+  refuse_to_overwrite(options.design.path(), out, option)
+  if (options.data else options.table) is some(file) {
+    refuse_to_overwrite(file.path(), out, option)
   }
 }
 
@@ -161,6 +166,13 @@ spec fn bytes_of(bitmap: Bitmap, format: Format) -> [u8] {
   header + bitmap.bytes
 }
 
+// It isn't joined to the rows, since that would copy a label that may be very large.
+fn header_of(bitmap: Bitmap, format: Format) -> Text {
+  claim result.bytes + bitmap.bytes == bytes_of(bitmap, format)
+
+  if format is :pbm { bitmap.pbm_header() } else { "" }
+}
+
 fn write_rows(bitmap: Bitmap, format: Format, out: Path?) {
   // A file gets its bytes from the same closure, but a proof can't follow them there.
   claim if succeeds and out is none { io.printed() == bytes_of(bitmap, format) }
@@ -168,7 +180,7 @@ fn write_rows(bitmap: Bitmap, format: Format, out: Path?) {
   claim if succeeds { io.save_or_print returned _ }
 
   io.save_or_print(out, add => {
-    if format is :pbm { add(bitmap.pbm_header()) }
+    add(header_of(bitmap, format))
     add(bitmap.bytes)
   }) catch e {
     fail output_failed(e)
@@ -181,13 +193,11 @@ spec fn bytes_for(batch: Batch, record: Record, format: Format) -> [u8] {
   if batch.label(record) returns label { bytes_of(label.bitmap, format) } else { [] }
 }
 
-// The two aren't joined, since that would copy a label that may be very large.
-fn header_and_rows(batch: Batch, record: Record, format: Format) -> (Text, Bitmap) {
-  claim result.0.bytes + result.1.bytes == bytes_for(batch, record, format)
+fn bitmap_for(batch: Batch, record: Record) -> Bitmap {
+  claim every format: Format { bytes_of(result, format) == bytes_for(batch, record, format) }
 
   label = batch.label(record) catch _ { panic("only good records are written") }
-  header = if format is :pbm { label.bitmap.pbm_header() } else { "" }
-  (header, label.bitmap)
+  label.bitmap
 }
 
 // Each label is made and scanned again as it's written, so that only one is in memory at a time.
@@ -202,9 +212,9 @@ fn write_labels(batch: Batch, records: [Record], format: Format, out: Path?) {
   io.save_or_print(
     out,
     add => for record in records {
-      (header, rows) = header_and_rows(batch, record, format)
-      add(header)
-      add(rows.bytes)
+      bitmap = bitmap_for(batch, record)
+      add(header_of(bitmap, format))
+      add(bitmap.bytes)
     },
   ) catch e {
     fail output_failed(e)
@@ -256,8 +266,7 @@ fn print_label(options: Options) {
   claim if fails Failure { fault: :rejected | :bad_input, .. } { io.save_or_print never called }
 
   design = read_design(options.design, read_values(options.data))
-  refuse_to_overwrite(options.design.path(), options.out?.path())
-  if options.data is some(file) { refuse_to_overwrite(file.path(), options.out?.path()) }
+  check_outputs(options)
   label = render(design, options.printer(), options.turn) catch e {
     fail Failure { fault: :rejected, message: "rejected: {e}" }
   }
@@ -305,7 +314,7 @@ fn print_run(options: Options, file: cli.FileOrDash) -> u8 {
 
   Table { columns, records } = read_table(file)
   batch = read_batch(options, columns)
-  check_outputs_of_run(options, file.path())
+  check_outputs(options)
 
   verdict = batch.judge(records)
   for reject in verdict.rejects { io.print_error("{reject}") }
