@@ -60,11 +60,17 @@ pub proof fn dot_and_dpi_give_the_same_printer(a: Options, b: Options, size: Dot
   claim a.printer() == b.printer()
 }
 
+// What became of the labels, once the command has done its job and given its report.
+table Outcome | exit_code: u8 {
+  printed     | 0
+  rejected    | 1
+  set_aside   | 4
+}
+
+// Why the command couldn't do its job.
 table Fault     | exit_code: u8 {
-  rejected      | 1
   bad_input     | 2
   output_failed | 3
-  set_aside     | 4
 }
 
 data Failure { fault: Fault, message: Text }
@@ -241,7 +247,7 @@ claim never uses write_rows except [print_label]
 claim never uses write_labels except [print_run]
 claim never uses write_rejects except [print_run]
 
-fn print_label(options: Options) {
+fn print_label(options: Options) -> Outcome {
   // Nothing is written for a label that's rejected.
   claim before io.save_or_print(_, _) { render returned _ }
 
@@ -262,21 +268,23 @@ fn print_label(options: Options) {
   }
 
   claim write_rows.calls.size <= 1
-  claim if succeeds { write_rows returned _ }
-  claim if fails Failure { fault: :rejected | :bad_input, .. } { io.save_or_print never called }
+  claim if succeeds and result is not :rejected { write_rows returned _ }
+  claim if succeeds and result is :rejected { io.save_or_print never called }
+  claim if fails Failure { fault: :bad_input, .. } { io.save_or_print never called }
 
   design = read_design(options.design, read_values(options.data))
   check_outputs(options)
   label = render(design, options.printer(), options.turn) catch e {
-    fail Failure { fault: :rejected, message: "rejected: {e}" }
+    complain("rejected: {e}")
+    return :rejected
   }
 
   write_rows(label.bitmap, options.format, options.out?.path())
   report_sizes(label)
+  :printed
 }
 
-// Returns the exit code.
-fn print_run(options: Options, file: cli.FileOrDash) -> u8 {
+fn print_run(options: Options, file: cli.FileOrDash) -> Outcome {
   // The labels are those of the records that pass, in order, as and where the options say.
   claim before write_labels(batch, good, format, out) {
     (last read_batch returned found and batch == found)
@@ -308,9 +316,9 @@ fn print_run(options: Options, file: cli.FileOrDash) -> u8 {
   }
 
   claim write_labels.calls.size <= 1 and write_rejects.calls.size <= 1
-  claim if succeeds and result != 1 { write_labels returned _ }
-  claim if succeeds and result == 1 { io.save_or_print never called }
-  claim if fails Failure { fault: :rejected | :bad_input, .. } { io.save_or_print never called }
+  claim if succeeds and result is not :rejected { write_labels returned _ }
+  claim if succeeds and result is :rejected { io.save_or_print never called }
+  claim if fails Failure { fault: :bad_input, .. } { io.save_or_print never called }
 
   Table { columns, records } = read_table(file)
   batch = read_batch(options, columns)
@@ -323,24 +331,27 @@ fn print_run(options: Options, file: cli.FileOrDash) -> u8 {
     write_rejects(Table { columns, records: failed }, rejects.path())
   } else if not verdict.rejects.is_empty() {
     io.print_error("0 of {records.size} records printed")
-    return Fault.rejected.exit_code
+    return :rejected
   }
 
   write_labels(batch, verdict.good, options.format, options.out?.path())
   if verdict.size is some(size) { io.print_error(size) }
   io.print_error("{verdict.good.size} of {records.size} records printed")
-  if verdict.rejects.is_empty() { 0 } else { Fault.set_aside.exit_code }
+  if verdict.rejects.is_empty() { :printed } else { :set_aside }
 }
 
-fn print(options: Options) -> u8 {
-  if options.table is some(file) { return print_run(options, file) }
-  print_label(options)
-  0
+fn print(options: Options) -> Outcome {
+  if options.table is some(file) { print_run(options, file) } else { print_label(options) }
 }
+
+fn complain(message: Str) { Log.line("dotlabel: {system.unquoted_line(message)}") }
 
 fn main() -> u8 {
   options = cli.read<Options>("dotlabel", reject_repeats: true) catch e { return cli.report(e) }
-  print(options) catch failure {
-    io.report(failure.fault.exit_code, "dotlabel: {system.unquoted_line(failure.message)}")
+  outcome = print(options) catch failure {
+    complain(failure.message)
+    return failure.fault.exit_code
   }
+
+  outcome.exit_code
 }
