@@ -4,7 +4,7 @@ import server/scenarios { CommandResult, read_file, read_file_bytes, run_command
 import ../design { Design }
 import ../form { Form }
 import ../geometry { Turn }
-import ../main { Format }
+import ../options { Format }
 import ../pictures { packed }
 import ../plain_label { plain_label }
 import ../printer { Dot, Length, Printer }
