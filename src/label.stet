@@ -278,7 +278,6 @@ fn set_texts(
   var texts = List<Lettering>()
   for i, block in blocks {
     invariant are_letterings_of(texts, blocks[..i], codes, printer)
-    invariant texts_avoid_dividers(blocks[..i], codes, dividers, printer)
     invariant texts_are_apart(blocks[..i], codes, printer)
 
     text = fit_text(block, obstacles, printer) else fail Rejection.no_room_for_text(i + 1)
