@@ -336,7 +336,7 @@ fn fit_text(block: TextBlock, obstacles: [Rect], printer: Printer) -> Lettering?
     text_flow.letters_of(text.lines) == text_flow.letters(block.text)
       and text_flow.read_in_order(text.lines)
       and every line in text.lines {
-        text_flow.is_set(line, block.box.dots(printer), obstacles, block.align, printer)
+        text_flow.is_set_in_a_gap(line, block.box.dots(printer), obstacles, block.align, printer)
       }
   }
 

@@ -31,7 +31,7 @@ spec fn is_gap(gap: Span, columns: Span, top: Int, bottom: Int, obstacles: [Rect
 }
 
 // Whether a line is trimmed as bars are, and stands in one of the box's gaps as `align` says.
-pub spec fn is_set(
+pub spec fn is_set_in_a_gap(
   line: Line,
   box: Rect,
   obstacles: [Rect],
@@ -97,7 +97,7 @@ pub fn fit(
 
   claim if result is some(fitted) {
     every line in fitted.lines {
-      1 <= line.scale <= max(max_scale, 1) and is_set(line, box, obstacles, align, printer)
+      1 <= line.scale <= max(max_scale, 1) and is_set_in_a_gap(line, box, obstacles, align, printer)
     }
   }
 

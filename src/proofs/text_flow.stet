@@ -73,7 +73,7 @@ proof fn lines_keep_the_rules(
   }
 
   claim every line in lines {
-    line.lies_in(box) and is_set(line, box, obstacles, align, printer)
+    line.lies_in(box) and is_set_in_a_gap(line, box, obstacles, align, printer)
   }
 
   claim read_in_order(lines) and lettering.go_down(lines)
@@ -89,7 +89,7 @@ pub proof fn line_stays_in_its_gap(
   x: Int,
   y: Int,
 ) {
-  require is_set(line, box, obstacles, align, printer) and line.covers(x, y)
+  require is_set_in_a_gap(line, box, obstacles, align, printer) and line.covers(x, y)
   claim box.has(x, y) and every other in obstacles { not other.has(x, y) }
 
   stays_in_bounds(line.stamp(), x, y)
