@@ -28,7 +28,7 @@ pub fn Batch.label(self, record: Record) -> Label {
       and result == alone
   }
 
-  render(@form.fill(record.values(@columns)), @printer, @turn)
+  render((copy @form).fill(record.values(@columns)), @printer, @turn)
 }
 
 pub spec fn Batch.passes(self, record: Record) -> Bool { @label(record) returns _ }

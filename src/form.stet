@@ -28,7 +28,7 @@ fn decode(source: [u8]) -> Design {
   }
 }
 
-pub fn Form.fill(self, values: Values) -> Design {
+pub fn Form.fill(take self, values: Values) -> Design {
   claim if succeeds { result.is_well_placed() }
   claim if succeeds {
     every code in result.codes { code.has_data() }
@@ -38,7 +38,7 @@ pub fn Form.fill(self, values: Values) -> Design {
     every block in result.texts { is_printable(block.text) }
   }
 
-  var design = copy @design
+  var design = take @design
   for i, edit code in design.codes {
     code.data = template.fill(code.data, values) catch e { fail mistake_in("code", i, "{e}") }
     check_data(code.data, i)

@@ -174,7 +174,7 @@ test "a design is refused for its names with the mistake that the best value wou
       Design { width: 1, height: 1, texts: [TextBlock { box, text: template }] },
     ] {
       form = Form.parse(json.encode(design))
-      _ = form.fill(Map.of_pairs([("x", "\na")])) catch mistake {
+      _ = (copy form).fill(Map.of_pairs([("x", "\na")])) catch mistake {
         expect form.check_for_names(["x"]) fails Mistake { message } and message == mistake.message
         continue
       }

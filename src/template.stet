@@ -46,20 +46,23 @@ pub fn fill(template: Str, values: Values) -> Text {
   filled
 }
 
-// Returns the text that no value changes, cut at each name, so there's one more stretch than there
-// are names. It fails just as `fill` would with values for these names.
-pub fn fixed_stretches(template: Str, names: Set<Text>) -> List<Text> {
-  var stretches: List<Text> = [""], rest = template
+// Returns the template cut at each name, so there's one more stretch than there are names. Braces
+// stay doubled. It fails just as `fill` would with values for these names.
+pub fn fixed_stretches(template: Str, names: Set<Text>) -> List<Str> {
+  from template
+
+  var stretches = List<Str>(), since_name = template, rest = template
   while not rest.is_empty() {
     (part, after) = first_part(rest)
-    match part {
-      :fixed(text) => stretches[stretches.size - 1].add(text)
-      :name(name) if names.has(name) => stretches.push("")
-      :name(name) => fail TemplateError.no_value(name)
+    if part is :name(name) {
+      if not names.has(name) { fail TemplateError.no_value(name) }
+      stretches.push(since_name[..since_name.size - rest.size])
+      since_name = after
     }
 
     rest = after
   }
 
+  stretches.push(since_name)
   stretches
 }

@@ -15,10 +15,10 @@ test "any text can be written by doubling its braces" (text: Text) {
   expect fill(text.replace(`{`, `{{`).replace(`}`, `}}`), sample) == text
 }
 
-test "the fixed text is cut at each name, and its braces are undoubled" {
+test "the fixed text is cut at each name, and a mistake is found as it is when filling" {
   names: Set<Text> = Set.of(["a"])
   expect fixed_stretches("", names) == [""]
-  expect fixed_stretches(`x{{{a}{a}}}y`, names) == [`x{`, "", `}y`]
+  expect fixed_stretches(`x{{{a}{a}}}y`, names) == [`x{{`, "", `}}y`]
   expect fixed_stretches(`{b}{`, names) fails :no_value("b")
   expect fixed_stretches(`{a}}{b}`, names) fails :stray_brace
 }
